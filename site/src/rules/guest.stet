@@ -1,5 +1,6 @@
 // One of the guest's selves, and how two of them become one again.
 import ./memories { Memory }
+import ./refusal { Refusal }
 import ./rooms { Room }
 import ./ties { Conflict, Tie, conflicts, contradicts }
 
@@ -31,13 +32,13 @@ pub fn Guest.take_on(edit self, tie: Tie) {
   claim if fails { identical(self, old self) } else { @ties.has(tie) }
 
   for held in @ties {
-    if contradicts(held, tie) { fail Conflict { mine: held, theirs: tie } }
+    if contradicts(held, tie) {
+      fail Refusal.already_bound(Conflict { mine: held, theirs: tie })
+    }
   }
 
   @ties.add(tie)
 }
-
-pub type Discord = apart | conflicts(List<Conflict>)
 
 pub spec fn agree(one: Guest, other: Guest) -> Bool {
   every mine in one.ties {
@@ -62,9 +63,9 @@ pub fn merge(one: Guest, other: Guest) -> Guest {
   claim succeeds == (one.room == other.room and agree(one, other))
   claim if succeeds { result.room == one.room and is_union(result, one, other) }
 
-  if one.room != other.room { fail Discord.apart }
+  if one.room != other.room { fail Refusal.apart }
   found = conflicts(one.ties, other.ties)
-  if not found.is_empty() { fail Discord.conflicts(found) }
+  if not found.is_empty() { fail Refusal.conflicts(found) }
 
   Guest {
     room: one.room,

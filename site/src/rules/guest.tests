@@ -18,7 +18,7 @@ test "a merged self has what either had, and a shared thing only once" {
 test "a refusal names every conflict, between belongings, promises or one of each" {
   one = holding([:brass_key, :lady_dance, :iron_key])
   other = holding([:no_iron, :captain_dance, :silver_key])
-  expect merge(one, other) fails Discord.conflicts([
+  expect merge(one, other) fails Refusal.conflicts([
     Conflict { mine: :brass_key, theirs: :silver_key },
     Conflict { mine: :lady_dance, theirs: :captain_dance },
     Conflict { mine: :iron_key, theirs: :no_iron },
@@ -26,12 +26,16 @@ test "a refusal names every conflict, between belongings, promises or one of eac
 }
 
 test "selves in different rooms can't merge" {
-  expect merge(Guest(:hall), Guest(:pantry)) fails Discord.apart
+  expect merge(Guest(:hall), Guest(:pantry)) fails Refusal.apart
 }
 
 test "one self can't make two promises that contradict" {
   var guest = holding([:lady_dance])
-  expect guest.take_on(:captain_dance) fails Conflict { mine: :lady_dance, theirs: :captain_dance }
+  expect guest.take_on(:captain_dance) fails Refusal.already_bound(Conflict {
+    mine: :lady_dance,
+    theirs: :captain_dance,
+  })
+
   guest.give_up(:lady_dance)
   guest.take_on(:captain_dance)
   expect guest.ties.keys() == [:captain_dance]
