@@ -85,6 +85,13 @@ pub fn Palace.after_walk(self, guest: Guest, to: Room) -> Guest {
   walker
 }
 
+pub fn Palace.after_step(self, guest: Guest, side: Side) -> Guest {
+  mirror = @mirror_in(guest.room) else fail Refusal.impossible
+  var stepper = guest
+  stepper.enter(mirror.beyond(side))
+  stepper
+}
+
 // Whether the deed is in this self's room, and would change anything for it.
 pub fn Deed.concerns(self, guest: Guest) -> Bool {
   if @room != guest.room { return false }

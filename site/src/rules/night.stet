@@ -1,0 +1,173 @@
+// A night in progress: one candle, and all the selves who are burning it.
+import json { Json }
+import ./guest { Guest, agree, is_union, merge }
+import ./memories { Memory }
+import ./palace { Palace, Side, first_room, gate_room }
+import ./refusal { Refusal }
+import ./rooms { Room }
+import ./ties { contradicts }
+
+// A deed is named by its position in the palace's list, and a self by its position in the night's.
+pub type Move =
+  | walk(to: Room)
+  | step(side: Side)
+  | step_both_ways
+  | perform(deed: Int)
+  | rejoin(other: Int)
+  | leave
+
+pub data Turn { who: Int, move: Move }
+pub Turn is Json
+
+// Stepping both ways is two steps.
+pub fn Move.cost(self) -> Size {
+  if self == :step_both_ways { 2 } else { 1 }
+}
+
+pub type Night {
+  pub readonly wax: Size,
+  pub readonly selves: List<Guest>,
+  pub readonly has_left: Bool = false,
+}
+  claim @selves.size >= 1
+  // Only one whole person ever leaves, and with several memories.
+  claim if @has_left { @selves.size == 1 and @selves[0].memories.size >= 2 }
+
+pub fn Night.new(palace: Palace) -> Night {
+  var guest = Guest(first_room)
+  if palace.brought is some(tie) {
+    guest.take_on(tie) catch _ { panic("an empty pocket contradicts nothing") }
+  }
+
+  Night { wax: palace.wax, selves: [guest] }
+}
+
+pub fn Night.is_over(self) -> Bool { @has_left or @wax == 0 }
+
+spec fn is_known(selves: [Guest], memory: Memory) -> Bool {
+  any guest in selves { guest.memories.has(memory) }
+}
+
+// This is the only way to change a night.
+pub fn Night.act(edit self, palace: Palace, turn: Turn) {
+  // Every action by any self uses wax from the one supply, and a refusal changes nothing.
+  claim if succeeds { @wax == old @wax - turn.move.cost() and @wax < old @wax }
+  claim if fails { identical(self, old self) }
+  claim if old @is_over() { fails }
+
+  // Whatever anyone does, nothing that some self has learned is lost.
+  claim every memory: Memory {
+    if is_known(old @selves, memory) { is_known(@selves, memory) }
+  }
+
+  claim if succeeds and @has_left {
+    @selves[0].room == gate_room and @selves[0].memories.size >= palace.memories_needed
+  }
+
+  if @is_over() { fail Refusal.night_is_over }
+  if turn.move.cost() > @wax { fail Refusal.too_little_wax }
+  selves = selves_after(@selves, palace, turn)
+  self = Night { wax: @wax - turn.move.cost(), selves, has_left: turn.move == :leave }
+}
+
+pub fn Night.after(self, palace: Palace, turn: Turn) -> Night {
+  var next = self
+  next.act(palace, turn)
+  next
+}
+
+// Why this turn would be refused, or none if it wouldn't be.
+pub fn Night.refusal_of(self, palace: Palace, turn: Turn) -> Refusal? {
+  _ = @after(palace, turn) catch refusal { return refusal }
+  none
+}
+
+fn selves_after(selves: [Guest], palace: Palace, turn: Turn) -> List<Guest> {
+  guest = selves.get(turn.who) else fail Refusal.impossible
+  var after = selves.list()
+  match turn.move {
+    :walk(to) => after[turn.who] = palace.after_walk(guest, to)
+    :step(side) => after[turn.who] = palace.after_step(guest, side)
+    :step_both_ways => {
+      after[turn.who] = palace.after_step(guest, :left)
+      after.insert(turn.who + 1, palace.after_step(guest, :right))
+    }
+    :perform(number) => {
+      deed = palace.deeds.get(number) else fail Refusal.impossible
+      after[turn.who] = deed.done_by(guest)
+    }
+    :rejoin(other) => {
+      if other == turn.who { fail Refusal.impossible }
+      partner = selves.get(other) else fail Refusal.impossible
+      after[min(turn.who, other)] = merge(guest, partner)
+      after.remove(max(turn.who, other))
+    }
+    :leave => {
+      if guest.room != gate_room { fail Refusal.impossible }
+      if selves.size > 1 { fail Refusal.still_divided }
+      if guest.memories.size < palace.memories_needed { fail Refusal.too_few_memories }
+    }
+  }
+
+  after
+}
+
+// Two selves who meet are merged if they agree, and only then. The merged self takes the place of
+// the earlier one, knows exactly what the two knew, and leaves the others as they were.
+pub proof fn selves_merge_when_they_agree(night: Night, palace: Palace, who: Int, other: Int) {
+  require not night.is_over() and who != other
+  require 0 <= who < night.selves.size and 0 <= other < night.selves.size
+
+  spec (one, two) = (night.selves[who], night.selves[other])
+  spec turn = Turn { who, move: :rejoin(other) }
+  claim (night.after(palace, turn) succeeds) == (one.room == two.room and agree(one, two))
+  claim if night.after(palace, turn) returns next {
+    next.selves.size == night.selves.size - 1
+      and is_union(next.selves[min(who, other)], one, two)
+      and every i in 0..night.selves.size {
+        i == who
+          or i == other
+          or next.selves[if i < max(who, other) { i } else { i - 1 }] == night.selves[i]
+      }
+  }
+}
+
+// If two selves meet and are refused, the refusal names a conflict, and each one that it names is
+// real.
+pub proof fn a_refusal_names_the_conflict(night: Night, palace: Palace, who: Int, other: Int) {
+  require not night.is_over() and who != other
+  require 0 <= who < night.selves.size and 0 <= other < night.selves.size
+  require night.selves[who].room == night.selves[other].room
+  claim if night.refusal_of(palace, Turn { who, move: :rejoin(other) }) is some(refusal) {
+    refusal is :conflicts(found) and found.size > 0 and every conflict in found {
+      night.selves[who].ties.has(conflict.mine)
+        and night.selves[other].ties.has(conflict.theirs)
+        and contradicts(conflict.mine, conflict.theirs)
+    }
+  }
+}
+
+// Any self can step both ways at any mirror while there's wax for it, and each half has all that
+// the whole had.
+pub proof fn any_mirror_divides(night: Night, palace: Palace, who: Int) {
+  require not night.has_left and night.wax >= 2 and 0 <= who < night.selves.size
+
+  spec whole = night.selves[who]
+  claim if palace.mirror_in(whole.room) is some(mirror) {
+    night.after(palace, Turn { who, move: :step_both_ways }) returns next
+      and next.selves.size == night.selves.size + 1
+      and next.selves[who].room == mirror.left
+      and is_union(next.selves[who], whole, whole)
+      and next.selves[who + 1].room == mirror.right
+      and is_union(next.selves[who + 1], whole, whole)
+  }
+}
+
+// A self who walks, steps one way or does a deed changes no other self.
+pub proof fn selves_are_separate(night: Night, palace: Palace, turn: Turn) {
+  require turn.move is :walk(_) | :step(_) | :perform(_)
+  claim if night.after(palace, turn) returns next {
+    next.selves.size == night.selves.size
+      and every i in 0..night.selves.size { i == turn.who or next.selves[i] == night.selves[i] }
+  }
+}
