@@ -1,0 +1,108 @@
+// Tells a night as prose, with a column for each self. All that the page shows is worked out here
+// from the list of turns, so taking a turn back is only a matter of dropping it from that list.
+import ../nights/chapter { Chapter }
+import ../rules/memories { Memory }
+import ../rules/night { Night, Turn }
+import ../rules/palace { Palace, Side, first_room }
+import ../rules/rooms { Room }
+import ./voices { Voice }
+
+pub type Topic = prose | scene(Room) | mirror | memory(Memory)
+
+pub data Line { key id: Int, voice: Voice, topic: Topic, text: Text }
+
+pub data Column { key voice: Voice, lines: List<Line> = [] }
+
+// `columns` is in the same order as the night's selves.
+pub type Chronicle {
+  pub readonly night: Night,
+  pub readonly turns: List<Turn> = [],
+  pub readonly columns: List<Column>,
+  line_count: Int = 0,
+}
+
+// Stops at a turn that's refused, which only a damaged save would have.
+pub fn tell(chapter: Chapter, turns: [Turn]) -> Chronicle {
+  var told = Chronicle { night: Night(chapter.palace), columns: [Column { voice: :amber }] }
+  told.write(0, :prose, chapter.opening)
+  told.arrive(chapter.palace, 0, first_room)
+  for turn in turns {
+    told.add(chapter.palace, turn) catch _ { break }
+  }
+
+  told
+}
+
+pub fn Column.has_seen(self, room: Room) -> Bool { @lines.any(line => line.topic == :scene(room)) }
+
+fn Chronicle.add(edit self, palace: Palace, turn: Turn) {
+  before = copy @night
+  @night.act(palace, turn)
+  @turns.push(turn)
+
+  who = turn.who
+  match turn.move {
+    :walk(to) => {
+      if @night.selves[who].ways.size > before.selves[who].ways.size {
+        @write(who, :prose, "The stair ends behind a panel. Only you could find it again.")
+      }
+
+      @arrive(palace, who, to)
+    }
+    :step(side) => {
+      @write(who, :mirror, "You step {side.name}. Behind you, the other way goes dark for good.")
+      @arrive(palace, who, @night.selves[who].room)
+    }
+    :step_both_ways => @divide(palace, who)
+    :perform(number) => {
+      deed = palace.deeds[number]
+      @write(who, :prose, deed.story)
+      if deed.teaches is some(memory) and not before.selves[who].memories.has(memory) {
+        @write(who, :memory(memory), memory.text)
+      }
+    }
+    :rejoin(other) => @join(min(who, other), max(who, other))
+    :leave => @write(who, :mirror, "The gate counts you, makes it one, and opens.")
+  }
+}
+
+fn Chronicle.write(edit self, who: Int, topic: Topic, text: Str) {
+  @columns[who].lines.push(Line { id: @line_count, voice: @columns[who].voice, topic, text })
+  @line_count += 1
+}
+
+fn Chronicle.arrive(edit self, palace: Palace, who: Int, room: Room) {
+  if @columns[who].has_seen(room) { return @write(who, :prose, "The {room.title} again.") }
+  place = palace.place(room) else panic("a door leads out of the palace")
+  @write(who, :scene(room), place.scene)
+}
+
+// Both halves keep the story so far.
+fn Chronicle.divide(edit self, palace: Palace, who: Int) {
+  voice = Voice.all.first_where(voice => not @columns.any(column => column.voice == voice))
+    else panic("the palace has more selves than there are names")
+  @columns.insert(who + 1, Column { ..@columns[who], voice })
+  @step_apart(palace, who, :left)
+  @step_apart(palace, who + 1, :right)
+}
+
+fn Chronicle.step_apart(edit self, palace: Palace, who: Int, side: Side) {
+  text = match side {
+    :left => "You step left, and see your own back go right."
+    :right => "You step right, and the candle comes too, and also doesn’t."
+  }
+
+  @write(who, :mirror, text)
+  @arrive(palace, who, @night.selves[who].room)
+}
+
+// The merged self's story has every line of both, and their shared past only once.
+fn Chronicle.join(edit self, kept: Int, joined: Int) {
+  other = @columns.remove(joined)
+  edit column = @columns[kept]
+  unshared = other.lines.filter(line => not column.lines.any(mine => mine.id == line.id))
+  column.lines.append(unshared)
+  text = "{column.voice.title} and {other.voice.title} reach for the same candle, and it is one "
+    + "hand that closes on it. You remember coming here by both ways."
+  @write(kept, :mirror, text)
+}
