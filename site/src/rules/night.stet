@@ -82,6 +82,30 @@ pub fn Night.refusal_of(self, palace: Palace, turn: Turn) -> Refusal? {
   none
 }
 
+// The moves that make sense where this self stands, though some of them may be refused.
+pub fn Night.moves_to_try(self, palace: Palace, who: Int) -> List<Move> {
+  guest = @selves[who]
+  var moves = List<Move>()
+  for other, partner in @selves {
+    if other != who and partner.room == guest.room { moves.push(:rejoin(other)) }
+  }
+
+  if palace.mirror_in(guest.room) is not none {
+    moves.extend([:step_both_ways, :step(:left), :step(:right)])
+  }
+
+  for number, deed in palace.deeds {
+    if deed.concerns(guest) { moves.push(:perform(number)) }
+  }
+
+  if guest.room == gate_room { moves.push(:leave) }
+  for door in palace.doors {
+    if door.other_side(guest.room) is some(room) { moves.push(:walk(room)) }
+  }
+
+  moves
+}
+
 fn selves_after(selves: [Guest], palace: Palace, turn: Turn) -> List<Guest> {
   guest = selves.get(turn.who) else fail Refusal.impossible
   var after = selves.list()

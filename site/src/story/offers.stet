@@ -1,0 +1,74 @@
+// What each self is offered, and the words in which a move is refused.
+import ../rules/night { Move, Turn }
+import ../rules/palace { Palace }
+import ../rules/refusal { Refusal }
+import ../rules/ties { Conflict, Tie, contradicts }
+import ./chronicle { Chronicle }
+
+// An offer that has an `obstacle` is shown so that the reader knows what to look for.
+pub data Offer { turn: Turn, label: Text, obstacle: Text? }
+
+pub fn offers(palace: Palace, told: Chronicle, who: Int) -> List<Offer> {
+  if told.night.is_over() { return [] }
+
+  var found = List<Offer>()
+  for move in told.night.moves_to_try(palace, who) {
+    turn = Turn { who, move }
+    obstacle: Text? = match told.night.refusal_of(palace, turn) {
+      some(:door_is_hidden) => continue
+      // Two selves may always try to rejoin, and are then told what's between them.
+      none | some(:conflicts(_)) => none
+      some(refusal) => explain(palace, refusal)
+    }
+
+    found.push(Offer { turn, label: label(palace, told, move), obstacle })
+  }
+
+  found
+}
+
+pub fn label(palace: Palace, told: Chronicle, move: Move) -> Text {
+  match move {
+    :walk(to) => "Go to the {to.title}"
+    :step(side) => "Step {side.name}"
+    :step_both_ways => "Step both ways"
+    :perform(number) => palace.deeds[number].label
+    :rejoin(other) => "Rejoin {told.columns[other].voice.title}"
+    :leave => "Leave the palace"
+  }
+}
+
+fn explain(palace: Palace, refusal: Refusal) -> Text {
+  match refusal {
+    :too_little_wax => "There isn’t enough wax."
+    :lacks(tie) => "Only for one who {tie.account}."
+    :does_not_know(memory) => "You would have to remember “{memory.title}”."
+    :already_bound(conflict) => "Not for one who {conflict.mine.account}."
+    :still_divided => "Only one may go out. Rejoin your other selves."
+    :too_few_memories => "You need {palace.memories_needed} true memories."
+    :night_is_over | :impossible | :door_is_hidden | :apart | :conflicts(_) => "That can’t be done."
+  }
+}
+
+// A sentence for each thing that stops this turn's two selves from rejoining.
+pub fn quarrel(palace: Palace, told: Chronicle, turn: Turn) -> List<Text> {
+  :rejoin(other) = turn.move else return []
+  some(:conflicts(found)) = told.night.refusal_of(palace, turn) else return []
+  found.map(conflict => {
+    name_conflict(told.columns[turn.who].voice.title, told.columns[other].voice.title, conflict)
+  })
+}
+
+fn name_conflict(me: Str, them: Str, conflict: Conflict) -> Text {
+  "{me} {conflict.mine.account}, but {them} {conflict.theirs.account}. {conflict.mine.matter.reason}"
+}
+
+// The names of the selves who have something that contradicts this tie.
+pub fn objectors(told: Chronicle, tie: Tie) -> List<Text> {
+  var names = List<Text>()
+  for who, guest in told.night.selves {
+    if guest.ties.any(held => contradicts(held, tie)) { names.push(told.columns[who].voice.title) }
+  }
+
+  names
+}
