@@ -1,0 +1,19 @@
+.notice {
+  display: grid;
+  place-items: center;
+  min-height: 3rem;
+  padding: 0.25rem 1rem;
+  text-align: center;
+  line-height: 1.25;
+}
+
+p { margin: 0; }
+
+.goal { color: var(--faint); font-style: italic; }
+
+.refusal { color: var(--alarm); animation: shudder 0.4s; }
+
+@keyframes shudder {
+  20%, 60% { translate: -5px 0; }
+  40%, 80% { translate: 5px 0; }
+}
