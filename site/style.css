@@ -19,7 +19,7 @@ body { background: var(--night); color: var(--ink); font: 1.04rem var(--font-hea
 
 main {
   display: grid;
-  grid-template: auto auto minmax(0, 1fr) / minmax(0, 1fr);
+  grid-template: auto auto auto minmax(0, 1fr) / minmax(0, 1fr);
   height: 100dvh;
   min-height: 40rem;
   background: var(--night);

@@ -2,10 +2,12 @@ import icons { Icon }
 import ./game
 import ./views/columns { Columns }
 import ./views/notice { Notice }
+import ./views/stage { Stage }
 
 view Page() {
   <main class="dark">
     <Masthead/>
+    <Stage/>
     <Notice/>
     <Columns/>
   </main>
