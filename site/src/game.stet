@@ -7,7 +7,7 @@ import ./story/offers { quarrel }
 var turns: List<Turn> = []
 
 // This is the reunion that was just refused, until something else happens.
-var refused: Turn? = none
+pub var refused: Turn? = none
 
 pub live chapter = two_keys.night
 pub live told = tell(@chapter, @turns)

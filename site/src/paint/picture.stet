@@ -1,18 +1,50 @@
 // The whole picture, from back to front.
 import browser
-import ../rules/palace { Palace, Place }
+import ../rules/night { Turn }
+import ../rules/palace { Palace }
 import ../story/chronicle { Chronicle }
 import ./brush { Pen }
 import ./building { paint_building }
+import ./candle { flame_point, paint_candle }
+import ./cast { Cast, standing_spot }
+import ./figures { paint_crack, paint_figure, paint_glimmer, paint_ripple, paint_thread }
 import ./outside { paint_outside }
-import ./plan { Plan }
+import ./plan { Plan, Point }
 
-pub fn paint(pen: Pen, plan: Plan, palace: Palace, told: Chronicle, seconds: F64) {
+pub fn paint(pen: Pen, plan: Plan, palace: Palace, told: Chronicle, cast: Cast, seconds: F64) {
   paint_outside(pen, plan, seconds)
-  paint_building(pen, plan, palace, seconds, place => light_in(told, place))
+  paint_building(pen, plan, palace, seconds, place => cast.light_in(place.room))
+  for spot in unfound_spots(palace, told) { paint_glimmer(pen, plan, spot, seconds) }
+
+  is_lit = told.night.wax > 0
+  flame = flame_point(plan, cast.wax, palace.wax)
+  for figure in cast.figures {
+    if is_lit { paint_thread(pen, plan, flame, figure, seconds) }
+    paint_figure(pen, plan, figure, is_lit, seconds)
+  }
+
+  for ripple in cast.ripples { paint_ripple(pen, plan, ripple) }
+  paint_candle(pen, plan, cast.wax, palace.wax, seconds)
 }
 
-fn light_in(told: Chronicle, place: Place) -> F64 {
-  if told.night.selves.any(guest => guest.room == place.room) { return 1.0 }
-  if told.columns.any(column => column.has_seen(place.room)) { 0.42 } else { 0.16 }
+pub fn paint_refusal(pen: Pen, plan: Plan, palace: Palace, told: Chronicle, refused: Turn) {
+  :rejoin(other) = refused.move else return
+  (one, two) = (standing_spot(palace, told, refused.who), standing_spot(palace, told, other))
+  paint_crack(pen, plan, Point { ..one, x: (one.x + two.x) / 2.0 })
+}
+
+// A room's unfound memories hang one below another, toward its top right.
+fn unfound_spots(palace: Palace, told: Chronicle) -> List<Point> {
+  var spots = List<Point>()
+  for place in palace.places {
+    unfound = palace.deeds.count(deed => {
+      deed.room == place.room and deed.teaches is some(memory) and not told.night.is_known(memory)
+    })
+
+    for i in 0..unfound {
+      spots.push(Point { x: F64(place.column) + 0.7, y: F64(place.floor) + 0.32 + F64(i) * 0.2 })
+    }
+  }
+
+  spots
 }

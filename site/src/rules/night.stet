@@ -44,8 +44,10 @@ pub fn Night.new(palace: Palace) -> Night {
 
 pub fn Night.is_over(self) -> Bool { @has_left or @wax == 0 }
 
-spec fn is_known(selves: [Guest], memory: Memory) -> Bool {
-  any guest in selves { guest.memories.has(memory) }
+pub fn Night.is_known(self, memory: Memory) -> Bool {
+  claim result == any guest in @selves { guest.memories.has(memory) }
+
+  @selves.any(guest => guest.memories.has(memory))
 }
 
 // This is the only way to change a night.
@@ -57,7 +59,7 @@ pub fn Night.act(edit self, palace: Palace, turn: Turn) {
 
   // Whatever anyone does, nothing that some self has learned is lost.
   claim every memory: Memory {
-    if is_known(old @selves, memory) { is_known(@selves, memory) }
+    if (old self).is_known(memory) { @is_known(memory) }
   }
 
   claim if succeeds and @has_left {

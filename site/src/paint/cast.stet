@@ -1,0 +1,120 @@
+// What moves in the picture. It follows the night a little behind, so that nothing jumps, and it
+// needs to know nothing about which turn was taken or taken back.
+import ../rules/palace { Palace }
+import ../rules/rooms { Room }
+import ../story/chronicle { Chronicle }
+import ../story/voices { Voice }
+import ./plan { Point, stair_position }
+
+// A spot is measured in rooms, and is where the figure's feet are.
+pub data Figure { voice: Voice, spot: Point, presence: F64 = 0.0, memories: Int = 0 }
+
+// A ring of light, which spreads as `age` goes from 0 to 1.
+pub data Ripple { spot: Point, voice: Voice, age: F64 = 0.0 }
+
+pub data Cast {
+  figures: List<Figure> = [],
+  ripples: List<Ripple> = [],
+  lights: Map<Room, F64> = Map(),
+  wax: F64,
+}
+
+const rooms_a_second = 2.6
+const unseen_light = 0.2
+const remembered_light = 0.45
+
+pub fn Cast.new(told: Chronicle) -> Cast { Cast { wax: F64(told.night.wax) } }
+
+pub fn Cast.light_in(self, room: Room) -> F64 { @lights.get(room) else unseen_light }
+
+pub fn Cast.advance(edit self, palace: Palace, told: Chronicle, seconds: F64) {
+  for who in 0..told.columns.size { @follow(palace, told, who, seconds) }
+  @fade_the_departed(told, seconds)
+  for edit ripple in @ripples { ripple.age += seconds / 1.2 }
+  @ripples.retain(ripple => ripple.age < 1.0)
+  @wax = eased(@wax, F64(told.night.wax), seconds)
+  for place in palace.places {
+    @lights[place.room] = eased(@light_in(place.room), wanted_light(told, place.room), seconds)
+  }
+}
+
+fn wanted_light(told: Chronicle, room: Room) -> F64 {
+  if told.night.has_left { return 0.8 }
+  if told.night.wax == 0 { return unseen_light }
+  if told.night.selves.any(guest => guest.room == room) { return 1.0 }
+  if told.columns.any(column => column.has_seen(room)) { remembered_light } else { unseen_light }
+}
+
+fn eased(from: F64, to: F64, seconds: F64) -> F64 { to + (from - to) * (-5.0 * seconds).exp() }
+
+// Selves who share a room stand in a row.
+pub fn standing_spot(palace: Palace, told: Chronicle, who: Int) -> Point {
+  selves = told.night.selves
+  room = selves[who].room
+  place = palace.place(room) else panic("a self is outside the palace")
+  rank = F64(selves[..who].count(guest => guest.room == room))
+  crowd = F64(selves.count(guest => guest.room == room))
+  Point {
+    x: F64(place.column) + 0.5 + (rank - (crowd - 1.0) / 2.0) * 0.22,
+    y: F64(place.floor + 1),
+  }
+}
+
+fn Cast.follow(edit self, palace: Palace, told: Chronicle, who: Int, seconds: F64) {
+  voice = told.columns[who].voice
+  goal = standing_spot(palace, told, who)
+  if not @figures.any(figure => figure.voice == voice) {
+    // A new self comes out of the one that it divided from.
+    spot = @figures.min_by(figure => distance(figure.spot, goal))?.spot else goal
+    @figures.push(Figure { voice, spot })
+    @ripples.push(Ripple { spot, voice })
+  }
+
+  edit figure = @figures.first_where(figure => figure.voice == voice) else return
+  figure.walk_toward(goal, seconds)
+  figure.presence = eased(figure.presence, if told.night.has_left { 0.0 } else { 1.0 }, seconds)
+  memories = told.night.selves[who].memories.size
+  if memories > figure.memories { @ripples.push(Ripple { spot: figure.spot, voice }) }
+  figure.memories = memories
+}
+
+// A self that's no longer in the night melts into the nearest one that is.
+fn Cast.fade_the_departed(edit self, told: Chronicle, seconds: F64) {
+  voices = told.columns.map(column => column.voice)
+  staying = @figures.filter(figure => voices.has(figure.voice)).map(figure => figure.spot)
+  for edit figure in @figures {
+    if voices.has(figure.voice) { continue }
+    here = figure.spot
+    figure.walk_toward(staying.min_by(spot => distance(spot, here)) else here, seconds * 0.2)
+    figure.presence = eased(figure.presence, 0.0, seconds)
+  }
+
+  @figures.retain(figure => voices.has(figure.voice) or figure.presence > 0.02)
+}
+
+// To change floors, a figure first crosses to the stairs.
+fn Figure.walk_toward(edit self, goal: Point, seconds: F64) {
+  var stride = rooms_a_second * seconds * max(distance(@spot, goal), 1.0)
+  if @spot.y != goal.y {
+    slide(edit @spot.x, goal.x.floor() + stair_position, edit stride)
+    slide(edit @spot.y, goal.y, edit stride)
+  }
+
+  slide(edit @spot.x, goal.x, edit stride)
+}
+
+// Moves `value` toward `goal` by at most `stride`, and takes what it used from that.
+fn slide(edit value: F64, goal: F64, edit stride: F64) {
+  gap = goal - value
+  value = if gap.abs() <= stride {
+    goal
+  } else if gap > 0.0 {
+    value + stride
+  } else {
+    value - stride
+  }
+
+  stride = max(stride - gap.abs(), 0.0)
+}
+
+fn distance(from: Point, to: Point) -> F64 { (to.x - from.x).abs() + (to.y - from.y).abs() }

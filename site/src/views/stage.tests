@@ -1,0 +1,68 @@
+// These read the picture back. In a window of 1280 by 800, the first night's rooms are 287 by 130
+// pixels, starting at (210, 81), and the candle stands at x = 105, from y = 84 down to 310.
+import test_tabs { BrowserTab, TestColor, css, open_blank_tab, wait }
+import ../helpers { act, make_up, meet_with_two_keys }
+
+with test_tabs
+
+const amber = TestColor { r: 255, g: 194, b: 102, a: 255 }
+const rose = TestColor { r: 255, g: 148, b: 184, a: 255 }
+
+fn open_still() -> BrowserTab {
+  tab = open_blank_tab()
+  tab.set_reduced_motion(true)
+  tab.set_frame_rate(4)
+  tab.visit("/")
+  tab
+}
+
+fn color(tab: BrowserTab, x: F64, y: F64) -> TestColor {
+  wait(600ms)
+  tab.color_at(css("#palace"), x, y)
+}
+
+fn brightness(tab: BrowserTab, x: F64, y: F64) -> Int {
+  seen = color(tab, x, y)
+  seen.r + seen.g + seen.b
+}
+
+test "each self is drawn in its own room and color" {
+  tab = open_still()
+  expect color(tab, 640.0, 195.0) == amber
+  act(tab, "amber", ["Step both ways", "Go to the Cloakroom"])
+  expect color(tab, 353.0, 325.0) == amber and color(tab, 927.0, 195.0) == rose
+  expect color(tab, 640.0, 195.0) != amber
+  expect tab.name_of(css("#palace")) == "The palace, with you in the Cloakroom and the Library."
+}
+
+test "a room is dark until it's entered, and dim once it's left" {
+  tab = open_still()
+  unseen = brightness(tab, 310.0, 120.0)
+  tab.click("Step left")
+  lit = brightness(tab, 310.0, 120.0)
+  tab.click("Go to the Cloakroom")
+  expect unseen + 30 < brightness(tab, 310.0, 120.0) < lit - 30
+}
+
+test "the candle is half as tall when half of its wax is gone" {
+  tab = open_still()
+  expect brightness(tab, 88.0, 90.0) > 600
+  meet_with_two_keys(tab)
+  expect brightness(tab, 88.0, 191.0) < 400 and brightness(tab, 88.0, 201.0) > 600
+}
+
+test "a memory glimmers in its room until it's found" {
+  tab = open_still()
+  act(tab, "amber", ["Step both ways", "Borrow the brass key", "Wind the music box"])
+  expect brightness(tab, 410.0, 123.0) < 550 and brightness(tab, 984.0, 123.0) > 700
+}
+
+test "the glass cracks between two selves who are refused, until they move" {
+  tab = open_still()
+  meet_with_two_keys(tab)
+  before = color(tab, 634.0, 306.0).r  // This is between two bars of the gate.
+  act(tab, "amber", ["Rejoin Rose"])
+  expect color(tab, 634.0, 306.0).r > before + 50
+  make_up(tab)
+  expect color(tab, 640.0, 325.0) == amber
+}
