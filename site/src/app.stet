@@ -1,6 +1,7 @@
 import icons { Icon }
 import ./game
 import ./views/columns { Columns }
+import ./views/ending { Ending }
 import ./views/notice { Notice }
 import ./views/stage { Stage }
 
@@ -8,8 +9,12 @@ view Page() {
   <main class="dark">
     <Masthead/>
     <Stage/>
-    <Notice/>
-    <Columns/>
+    if game.told.night.is_over() {
+      <Ending/>
+    } else {
+      <Notice/>
+      <Columns/>
+    }
   </main>
 }
 

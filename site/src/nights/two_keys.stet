@@ -10,6 +10,7 @@ pub const night = Chapter {
     + "rooms and at the same moment, and neither will give way to the other. Tomorrow you will ask "
     + "for another candle.",
   palace: Palace { places, doors, deeds, wax: 20, memories_needed: 2 },
+  least_wax: 13,
 }
 
 const places: List<Place> = [

@@ -8,7 +8,7 @@ import ./plan { Plan, Point }
 const cloak =
   "M-11 0C-9-12-8-24-6-31Q-5-35-2-36h4Q5-35 6-31l7 3l3-3l2 2l-4 5l-7-1C8-18 9-9 11 0q-11 2-22 0z"
 
-const sparkle = "M0-7Q1-1 7 0Q1 1 0 7Q-1 1-7 0Q-1-1 0-7z"
+pub const sparkle = "M0-7Q1-1 7 0Q1 1 0 7Q-1 1-7 0Q-1-1 0-7z"
 
 // Figures are drawn larger than the furniture in a small room, so that they can still be seen.
 fn figure_scale(plan: Plan) -> F64 { plan.room_height() / 88.0 }
