@@ -3,7 +3,8 @@
 import ../rules/rooms { Room }
 
 // `furniture` is filled in as a silhouette, and `gilt` is drawn over it in gold lines.
-pub data Decor { wall: Text, furniture: Text, gilt: Text }
+// The people who live here all have the same figure, so a `resident` is only what she wears.
+pub data Decor { wall: Text, furniture: Text, gilt: Text, resident: Text? = none }
 
 pub fn decor(room: Room) -> Decor {
   match room {
@@ -48,6 +49,46 @@ pub fn decor(room: Room) -> Decor {
       furniture: "M-62 0v-5h3v-58l-4-5h20l-4 5v58h3V0zM44 0v-5h3v-58l-4-5h20l-4 5v58h3V0z"
         + "M-86 0v-3l4-3q-9-8-6-14h16q3 6-6 14l4 3v3zM-80-20q-16-14 0-30q16 16 0 30z",
       gilt: "M-55-60v52M-51-60v52M51-60v52M55-60v52",
+    }
+    :salon => Decor {
+      wall: "#a83a4c",
+      furniture: "M-90 0l2-9q-8-8-4-22q8-8 14 2q2 9 12 9h26q8 0 6 9L-34 0h-3l-3-8h-42l-5 8z"
+        + "M-72-68h28v24h-28z",
+      gilt: "M-86-13h48M-70-66h24v20h-24zM-66-49l6-9l4 5l3-3l4 7",
+      resident: "M-20 0q2-24 16-30h8q14 6 16 30zM1-49q2-14 12-14q-8 5-9 15zM-9-34l-11-6q5-8 13-7z",
+    }
+    :balcony => Decor {
+      wall: "#34508a",
+      furniture: "M-100-24h200v3h-200zM-92 0v-22h4V0zM-76 0v-22h4V0zM-60 0v-22h4V0zM-44 0v-22h4V0z"
+        + "M-28 0v-22h4V0zM24 0v-22h4V0zM72 0v-22h4V0zM88 0v-22h4V0zM38 0l11-38h3L63 0h-3l-9.5-32L41 0z"
+        + "M34-50l2-4l34 12l-3 8z",
+      gilt: "M45-51l-2 5M60-45l-2 7M-70-56v4m-2-2h4M-48-66v4m-2-2h4M-36-44v4m-2-2h4",
+    }
+    :map_room => Decor {
+      wall: "#3c7684",
+      furniture: "M-88 0v-2l9-3v-7a14 14 0 1 1 4 0v7l9 3v2zM-66-72h38v26h-38z",
+      gilt: "M-91-26h28M-77-40q-12 14 0 28q12-14 0-28M-62-52q4-14 12-8t16-8M-37-55l4 4m0-4l-4 4",
+      resident: "M-12-48q12-14 24 0q-12 3-24 0zM-9-37h18v3h-18zM7-22l12 16l-1 1l-12-15z",
+    }
+    :clock_room => Decor {
+      wall: "#7d6e3c",
+      furniture: "M-82-42a20 20 0 1 1 40 0a20 20 0 1 1-40 0zM-80 0v-16h36V0h-3v-12h-30V0z"
+        + "M42 0v-8h3v-38h-3v-16q11-12 22 0v16h-3v38h3v8z",
+      gilt: "M-78-42a16 16 0 1 1 32 0a16 16 0 1 1-32 0M-62-42v-13M-62-42l1.5-9M-72-18q5-3 10 0q5-3 10 0"
+        + "M47-55a6 6 0 1 1 12 0a6 6 0 1 1-12 0M53-55v-5M53-44l2 24m-3 3a3 3 0 1 1 6 0a3 3 0 1 1-6 0",
+    }
+    :gallery => Decor {
+      wall: "#70446e",
+      furniture: "M-90-64h24v32h-24zM-58-58h22v26h-22zM38-66h28v36H38zM-84 0v-12h42V0h-3v-8h-36V0z",
+      gilt: "M-88-62h20v28h-20zM-56-56h18v22h-18zM40-64h24v32H40zM-84-35q0-9 6-9a4 4 0 1 1 1 0q5 0 5 9"
+        + "M-52-35q0-7 5-7a3.5 3.5 0 1 1 1 0q4 0 4 7M45-33q0-11 7-11a5 5 0 1 1 1 0q6 0 6 11",
+    }
+    :ballroom => Decor {
+      wall: "#a8803e",
+      furniture: "M-92 0v-20h6q6-8 26-8l-24-20l2-2l32 24h10v12h-3V0h-3v-14h-43V0z"
+        + "M46 0v-6q-12-4-6-16q4-4 1-8q0-6 5-7v-18h3v18q5 1 5 7q-3 4 1 8q6 12-6 16v6z",
+      gilt: "M-48-96v20M-64-76q16 16 32 0M-56-76q8 10 16 0M-64-76v-4M-32-76v-4M-48-76v12"
+        + "M48-96v20M32-76q16 16 32 0M40-76q8 10 16 0M32-76v-4M64-76v-4M48-76v12M47.5-50v38M-88-17h44",
     }
   }
 }

@@ -22,6 +22,7 @@ pub fn paint_interior(pen: Pen, plan: Plan, place: Place) {
 
     fill(pen, look.furniture, shadow)
     stroke(pen, look.gilt, gold, 0.9)
+    if look.resident is some(costume) { paint_resident(pen, costume) }
   })
 }
 
@@ -43,6 +44,14 @@ fn paint_wall(pen: Pen, frame: Frame, color: Str) {
   wainscot = Frame { ..frame, y: frame.y + frame.height * 0.78, height: frame.height * 0.22 }
   block(pen, wainscot, "#00000030")
   block(pen, Frame { ..wainscot, height: 1.0 }, "#e0b06255")
+}
+
+fn paint_resident(pen: Pen, costume: Str) {
+  placed(pen, Point { x: 52.0, y: 0.0 }, 1.1, () => {
+    fill(pen, "M-10 0q1-18 6-26l-2-9q0-3 4-4a5.2 5.2 0 1 1 4 0q4 1 4 4l-2 9q5 8 6 26z", shadow)
+    fill(pen, costume, shadow)
+    stroke(pen, "M-4.5-44.5h6", gold, 1.6)
+  })
 }
 
 pub fn paint_window(pen: Pen, glass: Str) {

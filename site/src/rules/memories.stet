@@ -1,6 +1,9 @@
 // The true memories that a guest can carry out of the palace.
 
-pub table Memory | title: Str    | text: Str {
-  lullaby        | "The lullaby" | "Ilse was happy here. She set your mother’s lullaby into a music box, pin by pin."
-  diary          | "The diary"   | "Ilse was wretched here. She wrote “I want to go home” on forty pages running."
+pub table Memory | title: Str           | text: Str {
+  lullaby        | "The lullaby"        | "Ilse was happy here. She set your mother’s lullaby into a music box, pin by pin."
+  diary          | "The diary"          | "Ilse was wretched here. She wrote “I want to go home” on forty pages running."
+  red_dress      | "The red dress"      | "Ilse stayed to the end of the ball. She was still dancing at dawn."
+  midnight       | "The midnight coach" | "Ilse left the ball at midnight, and asked the way to the sea."
+  scar           | "The scar"           | "The Captain’s thumb has a scar that you gave your sister when you were six."
 }

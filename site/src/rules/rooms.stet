@@ -8,6 +8,12 @@ pub table Room | title: Str {
   cloakroom    | "Cloakroom"
   pantry       | "Pantry"
   hall         | "Gate Hall"
+  salon        | "Salon"
+  balcony      | "Balcony"
+  map_room     | "Map Room"
+  clock_room   | "Clock Room"
+  gallery      | "Gallery"
+  ballroom     | "Ballroom"
 }
 
 pub Room is Json

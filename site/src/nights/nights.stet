@@ -1,0 +1,6 @@
+// The nights, in the order of the story.
+import ./chapter { Chapter }
+import ./last_dance
+import ./two_keys
+
+pub const chapters: List<Chapter> = [two_keys.night, last_dance.night]

@@ -1,0 +1,92 @@
+// Every night has to pass these, so a new one needs only to be listed.
+import ../rules/night { Night }
+import ../rules/palace { Palace, Place, first_room }
+import ../rules/rooms { Room }
+import ../search/way_out { best_way_out }
+import ../story/chronicle { tell }
+import ../story/voices { Voice }
+
+fn placed(palace: Palace, room: Room) -> Place {
+  palace.place(room) else panic("{room.name} has no place")
+}
+
+test "every memory can be carried out on the least wax that the night names, and on no less" {
+  for chapter in chapters {
+    way = best_way_out(chapter.palace, Night(chapter.palace)) else panic("there's no way out")
+    night = tell(chapter, way.turns).night
+    expect (chapter.title, chapter.palace.wax - night.wax) == (chapter.title, chapter.least_wax)
+    expect chapter.flames_for(night) == 3 and night.wax >= 7
+  }
+}
+
+test "doors join neighbors, and a mirror opens to its left and right" {
+  for chapter in chapters {
+    palace = chapter.palace
+    expect Set.of(palace.places.map(place => (place.column, place.floor))).size
+      == palace.places.size
+    for door in palace.doors {
+      (outer, inner) = (placed(palace, door.outer), placed(palace, door.inner))
+      expect (outer.column - inner.column).abs() + (outer.floor - inner.floor).abs() == 1
+    }
+
+    for place in palace.places {
+      mirror = place.mirror else continue
+      (left, right) = (placed(palace, mirror.left), placed(palace, mirror.right))
+      expect (left.column, right.column) == (place.column - 1, place.column + 1)
+      expect left.floor == place.floor and right.floor == place.floor
+    }
+  }
+}
+
+test "a night teaches each memory in one place, and a room's deeds have different labels" {
+  for chapter in chapters {
+    palace = chapter.palace
+    expect Set.of(palace.memories()).size == palace.memories().size
+    expect Set.of(palace.deeds.map(deed => (deed.room, deed.label))).size == palace.deeds.size
+  }
+}
+
+// The rooms that can be walked to, by someone who has every key but knows no hidden door yet.
+fn within_reach(palace: Palace, start: Room) -> Set<Room> {
+  var rooms = Set.of([start])
+  for _ in palace.places {
+    for door in palace.doors {
+      if rooms.has(door.inner) { rooms.add(door.outer) }
+      if rooms.has(door.outer) and door.lock != :hidden { rooms.add(door.inner) }
+    }
+  }
+
+  rooms
+}
+
+// If a mirror could be reached again from beyond itself, this would run out of depth.
+fn most_selves(palace: Palace, start: Room) -> Int fails TooDeep {
+  max_depth 10
+
+  mirrors = within_reach(palace, start).keys().filter_map(room => palace.mirror_in(room))
+  mirrors.map(it => most_selves(palace, it.left) + most_selves(palace, it.right)).max() else 1
+}
+
+test "there's a name for every self that a night's mirrors can make" {
+  for chapter in chapters {
+    expect 2 <= most_selves(chapter.palace, first_room) <= Voice.all.size
+  }
+}
+
+fn most_memories_alone(palace: Palace, start: Room) -> Int fails TooDeep {
+  max_depth 10
+
+  rooms = within_reach(palace, start)
+  here = palace.deeds.count(
+    deed => rooms.has(deed.room) and deed.teaches is not none and deed.recalls.is_empty()
+  )
+  beyond =
+    rooms.keys().filter_map(room => palace.mirror_in(room)).flat_map(it => [it.left, it.right])
+  here + (beyond.map(room => most_memories_alone(palace, room)).max() else 0)
+}
+
+test "nobody can leave without having been two people" {
+  for chapter in chapters {
+    expect most_memories_alone(chapter.palace, first_room) < chapter.palace.memories_needed
+  }
+}
