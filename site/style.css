@@ -35,6 +35,8 @@ main {
 
 .tools { display: flex; }
 
+dialog { border-color: var(--edge); background: var(--panel); color: var(--ink); }
+
 button { font-family: var(--font-sans); }
 
 @media (prefers-reduced-motion: reduce) {

@@ -2,18 +2,19 @@ import icons { Icon }
 import ./game
 import ./views/columns { Columns }
 import ./views/ending { Ending }
+import ./views/night_list { NightChooser }
 import ./views/notice { Notice }
 import ./views/stage { Stage }
 
 view Page() {
   <main class="dark">
     <Masthead/>
-    <Stage/>
+    <Stage key={game.night_number}/>
     if game.told.night.is_over() {
       <Ending/>
     } else {
       <Notice/>
-      <Columns/>
+      <Columns key={game.night_number}/>
     }
   </main>
 }
@@ -21,6 +22,7 @@ view Page() {
 view Masthead() {
   <header class="masthead">
     <h1>"One Candle, Many Selves"</h1>
+    <NightChooser/>
     <p class="wax" role="status">
       <Icon name={icons.flame}/>
       <span><b>{game.told.night.wax}</b>" of {game.chapter.palace.wax} wax"</span>

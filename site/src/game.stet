@@ -1,34 +1,44 @@
 // The page's state. It keeps only the turns that were taken, and derives the rest.
-import ./nights/two_keys
+import storage
+import ./nights/nights { chapters }
 import ./rules/night { Turn }
+import ./save { Save }
 import ./story/chronicle { tell }
 import ./story/offers { quarrel }
 
-var turns: List<Turn> = []
+live saved = storage.slot("one-candle", Save {}, on.outside_change: { @refused = none })
 
 // This is the reunion that was just refused, until something else happens.
 pub var refused: Turn? = none
 
-pub live chapter = two_keys.night
-pub live told = tell(@chapter, @turns)
+pub live night_number = @saved.value.night_number.clamp(0, chapters.size - 1)
+pub live chapter = chapters[@night_number]
+pub live told = tell(@chapter, @saved.value.progress(@night_number).turns)
 pub live conflicts = @refused.map(turn => quarrel(@chapter.palace, @told, turn)) else []
 
+pub fn flames_earned(number: Int) -> Int { @saved.value.progress(number).flames }
+
+pub fn choose_night(number: Int) {
+  @saved.change(it => it.night_number = number)
+  @refused = none
+}
+
 pub fn play(turn: Turn) {
-  if @told.night.refusal_of(@chapter.palace, turn) is not none {
-    @refused = turn
-    return
+  match @told.night.refusal_of(@chapter.palace, turn) {
+    none => set_turns(@told.turns + [turn])
+    some(:conflicts(_)) => @refused = turn
+    // Any other refusal is written on the offer, which can't be pressed.
+    some(_) => {}
   }
-
-  set_turns(@told.turns + [turn])
 }
 
-pub fn turn_back() {
-  set_turns(@told.turns[..max(@told.turns.size - 1, 0)].list())
-}
+pub fn turn_back() { set_turns(@told.turns[..max(@told.turns.size - 1, 0)]) }
 
 pub fn relight() { set_turns([]) }
 
-fn set_turns(take taken: List<Turn>) {
-  @turns = taken
+fn set_turns(turns: [Turn]) {
+  number = @night_number
+  flames = @chapter.flames_for(tell(@chapter, turns).night)
+  @saved.change(it => it.record(number, turns, flames))
   @refused = none
 }

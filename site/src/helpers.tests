@@ -33,3 +33,8 @@ pub fn make_up(tab: BrowserTab) {
     "Rejoin Rose",
   ])
 }
+
+pub fn pick_night(tab: BrowserTab, row: Str) {
+  tab.click(css("#tonight"))
+  tab.click(css(".night", showing: row))
+}

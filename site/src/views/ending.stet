@@ -2,6 +2,7 @@
 import browser
 import icons { Icon }
 import ../game
+import ../nights/nights { chapters }
 import ../paint/brush { fit }
 import ../paint/strands { paint_braid }
 import ../story/braid { braid }
@@ -34,6 +35,11 @@ view Escaped() {
     <Braid/>
     <Honors/>
     <div class="row">
+      if game.night_number + 1 < chapters.size {
+        <button class="primary" on.click={game.choose_night(game.night_number + 1)}>
+          "The next night"
+        </button>
+      }
       <button on.click={game.relight()}>"Play this night again"</button>
     </div>
   </div>

@@ -15,5 +15,7 @@ pub view Notice() {
 
 fn goal() -> Text {
   needed = game.chapter.palace.memories_needed
-  "Leave by the gate as one person, with {needed} true memories. Every action burns wax."
+  hidden = game.chapter.palace.memories().size
+  share = if needed == hidden { "{needed}" } else { "at least {needed} of tonight’s {hidden}" }
+  "Leave by the gate as one person, with {share} true memories. Every action burns wax."
 }

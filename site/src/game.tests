@@ -1,0 +1,78 @@
+import test_tabs { css, open_blank_tab, open_tab, role }
+import ./helpers { act, pick_night, headings, make_up, meet_with_two_keys, pockets, wax }
+
+with test_tabs
+
+test "each night keeps its own place, through a reload too" {
+  tab = open_tab("/")
+  act(tab, "amber", ["Step both ways", "Borrow the brass key"])
+  pick_night(tab, "The Last Dance")
+  expect wax(tab) == "28 of 28 wax"
+  expect tab.has_text(css(".goal"), "with at least 2 of tonight’s 3 true memories")
+  tab.click("Step right")
+  tab.reload()
+  expect headings(tab) == ["You in the Map Room"] and wax(tab) == "27 of 28 wax"
+  pick_night(tab, "The Two Keys")
+  expect pockets(tab, "amber") == ["Brass key"] and wax(tab) == "17 of 20 wax"
+}
+
+test "flames outlast playing a night again" {
+  tab = open_tab("/")
+  meet_with_two_keys(tab)
+  make_up(tab)
+  tab.click("Leave the palace")
+  tab.click("The next night")
+  expect tab.texts(css("#tonight")) == ["Night 2: The Last Dance"]
+  tab.click(css("#tonight"))
+  tab.click("The Two Keys, 2 of 3 flames")
+  tab.click("Play this night again")
+  tab.click(css("#tonight"))
+  expect tab.is_visible("The Two Keys, 2 of 3 flames")
+    and tab.is_visible("The Last Dance, 0 of 3 flames")
+  expect tab.count(css(".flame.won")) == 2
+}
+
+test "undoing the wrong promise still gets you out, but without the third memory" {
+  tab = open_tab("/")
+  pick_night(tab, "The Last Dance")
+  act(tab, "amber", ["Step both ways", "Promise her the last dance", "Go to the Balcony"])
+  act(tab, "amber", ["Look through the telescope", "Go to the Salon", "Go to the Gallery"])
+  act(tab, "amber", ["Go to the Ballroom"])
+  act(tab, "rose", ["Promise her the last dance", "Go to the Clock Room", "Read the log"])
+  act(tab, "rose", ["Go to the Map Room", "Beg off the dance", "Go to the Cloakroom"])
+  act(tab, "rose", ["Go to the Ballroom", "Rejoin Amber"])
+  expect tab.texts(css(".offer small"))
+    == ["Only for one who promised the last dance to the Captain."]
+  act(tab, "amber", ["Go to the Cloakroom", "Go to the Gate Hall", "Leave the palace"])
+  expect tab.texts(css(".memories b")) == ["The red dress.", "The midnight coach."]
+  expect tab.has_text(css(".moral"), "still keeping 1 memory to itself")
+  expect tab.texts(css(".honors .won")) == ["Out whole, on 19 wax"]
+}
+
+test "two tabs play the same night, and one's turn clears the other's refusal" {
+  (tab, other) = (open_tab("/"), open_tab("/"))
+  meet_with_two_keys(tab)
+  act(other, "rose", ["Rejoin Amber"])
+  expect other.count(role(:alert)) == 1
+  tab.click("Relight")
+  expect other.count(role(:alert)) == 0 and wax(other) == "20 of 20 wax"
+}
+
+test "a damaged save is played as far as it makes sense" {
+  tab = open_blank_tab()
+  turns = `[{"who":0,"move":"step_both_ways"},{"who":7,"move":"leave"}]`
+  tab.store(:local, "one-candle", `{"night_number":-4,"nights":[[0,{"turns":` + turns + `}]]}`)
+  tab.visit("/")
+  act(tab, "rose", ["Go to the Pantry"])
+  expect wax(tab) == "17 of 20 wax"
+  tab.store(:local, "one-candle", "not a save")
+  tab.reload()
+  expect wax(tab) == "20 of 20 wax"
+}
+
+test "the game can be played when nothing can be saved" {
+  tab = open_tab("/")
+  tab.set_storage_full(true)
+  act(tab, "amber", ["Step both ways", "Borrow the brass key"])
+  expect wax(tab) == "17 of 20 wax"
+}

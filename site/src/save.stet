@@ -1,0 +1,25 @@
+// What the browser keeps between visits. A night is saved as its turns, and is played through
+// again when it's loaded, so even an edited save can't break a rule.
+import json { Json }
+import ./nights/chapter { Flames }
+import ./rules/night { Turn }
+
+// `flames` is the most that the night has ever earned.
+pub data Progress { turns: List<Turn> = [], flames: Flames = 0 }
+
+pub data Save { night_number: Int = 0, nights: Map<Int, Progress> = Map() }
+pub Save is Json
+
+pub fn Save.progress(self, night_number: Int) -> Progress {
+  @nights.get(night_number) else Progress {}
+}
+
+pub fn Save.record(edit self, night_number: Int, take turns: List<Turn>, flames: Flames) {
+  // Playing a night again never costs a flame, and never touches another night.
+  claim @progress(night_number).flames >= (old self).progress(night_number).flames
+  claim every other: Int {
+    other == night_number or @nights.get(other) == (old @nights).get(other)
+  }
+
+  @nights[night_number] = Progress { turns, flames: max(flames, @progress(night_number).flames) }
+}
