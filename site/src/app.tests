@@ -1,5 +1,5 @@
 import test_tabs { css, open_tab, role }
-import ./helpers { act, headings, make_up, meet_with_two_keys, offer, pockets, wax }
+import ./helpers { act, headings, make_up, meet_with_two_keys, offer, pick_night, pockets, wax }
 
 with test_tabs
 
@@ -57,4 +57,19 @@ test "a double click doesn't also take the offer that comes under the pointer" {
   _ = tab.bounding_box(offer("amber", "Borrow the brass key"))  // Only Chromium has a layout.
   tab.double_click(offer("amber", "Borrow the brass key"))
   expect wax(tab) == "17 of 20 wax"
+}
+
+test "a coin that's spent twice is made good by spending it the same way" {
+  tab = open_tab("/")
+  pick_night(tab, "One Coin, Spent Twice")
+  act(tab, "amber", ["Step both ways", "Pay the Sibyl"])
+  expect pockets(tab, "rose") == ["The coin at odds with Amber"]
+  act(tab, "amber", ["Ask for your coin back", "Go to the Orangery", "Go to the Jetty"])
+  act(tab, "rose", ["Go to the Cistern", "Pay the ferry", "Go to the Jetty", "Rejoin Amber"])
+  expect tab.texts(role(:alert)) == [
+    "Rose spent the coin on the ferry, but Amber still has the coin. One coin can’t be in two places.",
+  ]
+
+  act(tab, "amber", ["Pay the ferry", "Rejoin Rose"])
+  expect pockets(tab, "amber") == ["The cards", "Coin: spent on the ferry"]
 }

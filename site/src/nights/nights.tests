@@ -2,6 +2,7 @@
 import ../rules/night { Night }
 import ../rules/palace { Palace, Place, first_room }
 import ../rules/rooms { Room }
+import ../search/errands { Atlas }
 import ../search/way_out { best_way_out }
 import ../story/chronicle { tell }
 import ../story/voices { Voice }
@@ -73,20 +74,12 @@ test "there's a name for every self that a night's mirrors can make" {
   }
 }
 
-fn most_memories_alone(palace: Palace, start: Room) -> Int fails TooDeep {
-  max_depth 10
-
-  rooms = within_reach(palace, start)
-  here = palace.deeds.count(
-    deed => rooms.has(deed.room) and deed.teaches is not none and deed.recalls.is_empty()
-  )
-  beyond =
-    rooms.keys().filter_map(room => palace.mirror_in(room)).flat_map(it => [it.left, it.right])
-  here + (beyond.map(room => most_memories_alone(palace, room)).max() else 0)
-}
-
 test "nobody can leave without having been two people" {
   for chapter in chapters {
-    expect most_memories_alone(chapter.palace, first_room) < chapter.palace.memories_needed
+    var atlas = Atlas()
+    start = atlas.id_of(Night(chapter.palace).selves[0])
+    errands = atlas.errands(chapter.palace, start)
+    most = errands.map(errand => atlas.guest(errand.goal).memories.size).max() else 0
+    expect 1 <= most < chapter.palace.memories_needed
   }
 }

@@ -90,5 +90,44 @@ pub fn decor(room: Room) -> Decor {
       gilt: "M-48-96v20M-64-76q16 16 32 0M-56-76q8 10 16 0M-64-76v-4M-32-76v-4M-48-76v12"
         + "M48-96v20M32-76q16 16 32 0M40-76q8 10 16 0M32-76v-4M64-76v-4M48-76v12M47.5-50v38M-88-17h44",
     }
+    :parlor => Decor {
+      wall: "#64409a",
+      furniture: "M-84 0q4-14 2-24h40q-2 10 2 24zM-68-24l2-4a9 9 0 1 1 8 0l2 4z"
+        + "M-100-98h16q2 34-12 52q6 20 4 46h-8z",
+      gilt: "M-67-37a5 5 0 0 1 5-5M-82-19q5 5 10 0q5 5 10 0q5 5 10 0q5 5 10 0M-62-52v-5M-73-48l-4-4"
+        + "M-51-48l4-4",
+      resident: "M-7-46q-2-13 7-13t7 13zM-6-38q-9 12-9 24l15-8l15 8q0-12-9-24z",
+    }
+    :chapel => Decor {
+      wall: "#6a7090",
+      furniture: "M-90 0v-18h-3v-4h60v4h-3V0zM36 0v-26h3v14h16V0h-3v-8H39v8zM60 0v-26h3v14h14V0h-3v-8H63v8z",
+      gilt: "M-84-23v-10m7 10v-13m7 13v-16m7 16v-20m7 20v-16m7 16v-13m7 13v-10M-84-12h42"
+        + "M42-58a11 11 0 1 1 22 0a11 11 0 1 1-22 0M53-69v22M42-58h22M45-66l16 16M61-66L45-50",
+    }
+    :theater => Decor {
+      wall: "#9a4438",
+      furniture: "M-90 0v-62l26-10l26 10V0zM-83-56v28h38v-28z",
+      gilt: "M-83-56q10 12 19 0q9 12 19 0M-69-52v9M-59-52v9M-64-43a2 2 0 1 1 .1 0v7l-3 6m3-6l3 6"
+        + "M-69-42l5 3l5-3M-84-20h40M-84-8h40",
+      resident: "M-8-48h3v-11h10v11h3v2h-16zM-5-35l-12-10l1-2l13 8zM-24-48h14v1.5h-14z",
+    }
+    :cistern => Decor {
+      wall: "#2c6478",
+      furniture: "M-92-26q6 14 20 15h34q12-2 18-13q-2 20-20 22h-34q-18-4-18-24zM-100-4h200v4h-200z",
+      gilt: "M-76-8h38M-96-2q4-3 8 0M-16-2q4-3 8 0q4 3 8 0M20-2q4-3 8 0",
+      resident: "M-14-45l14-10l14 10zM-16-62h1.6l6 62h-1.6z",
+    }
+    :jetty => Decor {
+      wall: "#3a5c70",
+      furniture: "M-100-5h200v3h-200zM-72 0v-62h22v3h-19V0zM-60-44q0-12 7-13q7 1 7 13z"
+        + "M46 0v-20h-6v-16h16v16h-6V0zM66 0v-14h6V0zM-92 0v-14h6V0z",
+      gilt: "M-60-44h14M-53-44v4M44-30h8M-86-11q8 8 14-4",
+    }
+    :orangery => Decor {
+      wall: "#5c8448",
+      furniture: "M-76 0l-3-14h10v-16a17 17 0 1 1 3 0v16h10l-3 14zM44 0l-3-12h8v-14a14 14 0 1 1 3 0v14h8l-3 12z",
+      gilt: "M-76-50a2 2 0 1 1 .1 0M-62-54a2 2 0 1 1 .1 0M-66-38a2 2 0 1 1 .1 0M45-40a2 2 0 1 1 .1 0"
+        + "M56-34a2 2 0 1 1 .1 0M-77-10h19M43-8h15",
+    }
   }
 }

@@ -6,4 +6,7 @@ pub table Memory | title: Str           | text: Str {
   red_dress      | "The red dress"      | "Ilse stayed to the end of the ball. She was still dancing at dawn."
   midnight       | "The midnight coach" | "Ilse left the ball at midnight, and asked the way to the sea."
   scar           | "The scar"           | "The Captain’s thumb has a scar that you gave your sister when you were six."
+  cards          | "The cards"          | "Ilse was tricked. Nobody told her that the mirrors would keep what they were given."
+  puppets        | "The play"           | "Ilse knew just what she was doing. She stepped both ways six times, laughing."
+  stub           | "The stub"           | "Ilse had a candle like yours. It went out while there were seven of her."
 }

@@ -18,7 +18,7 @@ pub data Place { room: Room, column: Int, floor: Int, scene: Text, mirror: Mirro
 
 pub type Lock = open | hidden | needs(Tie)
 
-// A lock only stops someone who's going from `outer` to `inner`, so nobody is ever shut in.
+// A lock only stops someone who's going from `outer` to `inner`.
 pub data Door { outer: Room, inner: Room, lock: Lock = :open }
 
 // Something to do in a room, such as taking a key, striking a bargain or undoing one.

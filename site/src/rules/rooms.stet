@@ -14,6 +14,12 @@ pub table Room | title: Str {
   clock_room   | "Clock Room"
   gallery      | "Gallery"
   ballroom     | "Ballroom"
+  parlor       | "Parlor"
+  chapel       | "Chapel"
+  theater      | "Theater"
+  cistern      | "Cistern"
+  jetty        | "Jetty"
+  orangery     | "Orangery"
 }
 
 pub Room is Json

@@ -7,16 +7,23 @@ pub table Matter | reason: Str {
   keys           | "The palace lends a guest one key, and never two."
   dance          | "There is only one last dance."
   iron           | "Nobody can carry iron and keep that oath."
+  coin           | "One coin can’t be in two places."
+  face           | "You have only one face to cover."
 }
 
 // `account` follows a self's name in a sentence, as in "Amber holds the brass key".
-pub table Tie   | kind: Kind | matter: Matter | label: Str                | account: Str {
-  brass_key     | :belonging | :keys          | "Brass key"               | "holds the brass key"
-  silver_key    | :belonging | :keys          | "Silver key"              | "holds the silver key"
-  lady_dance    | :promise   | :dance         | "Last dance: the Lady"    | "promised the last dance to the Lady"
-  captain_dance | :promise   | :dance         | "Last dance: the Captain" | "promised the last dance to the Captain"
-  iron_key      | :belonging | :iron          | "Iron key"                | "holds the iron key"
-  no_iron       | :promise   | :iron          | "To carry no iron"        | "swore to carry no iron"
+pub table Tie    | kind: Kind | matter: Matter | label: Str                 | account: Str {
+  brass_key      | :belonging | :keys          | "Brass key"                | "holds the brass key"
+  silver_key     | :belonging | :keys          | "Silver key"               | "holds the silver key"
+  lady_dance     | :promise   | :dance         | "Last dance: the Lady"     | "promised the last dance to the Lady"
+  captain_dance  | :promise   | :dance         | "Last dance: the Captain"  | "promised the last dance to the Captain"
+  iron_key       | :belonging | :iron          | "Iron key"                 | "holds the iron key"
+  no_iron        | :promise   | :iron          | "To carry no iron"         | "swore to carry no iron"
+  coin           | :belonging | :coin          | "The coin"                 | "still has the coin"
+  paid_sibyl     | :belonging | :coin          | "Coin: with the Sibyl"     | "gave the coin to the Sibyl"
+  paid_puppeteer | :belonging | :coin          | "Coin: with the Puppeteer" | "gave the coin to the Puppeteer"
+  paid_ferry     | :belonging | :coin          | "Coin: spent on the ferry" | "spent the coin on the ferry"
+  veil           | :belonging | :face          | "Black veil"               | "wears the black veil"
 }
 
 pub fn contradicts(one: Tie, other: Tie) -> Bool { one != other and one.matter == other.matter }

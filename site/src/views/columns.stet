@@ -61,10 +61,21 @@ view TieChip(tie: Tie) {
   live rivals = objectors(game.told, tie)
 
   <li class="tie" class.disputed={not @rivals.is_empty()}>
-    <Icon name={if tie.kind == :promise { icons.handshake } else { icons.key_round }}/>
+    <TieIcon tie={tie}/>
     {tie.label}
     if not @rivals.is_empty() { <i>" at odds with {@rivals.join(" and ")}"</i> }
   </li>
+}
+
+view TieIcon(tie: Tie) {
+  <Icon
+    name={match (tie.kind, tie.matter) {
+      (:promise, _) => icons.handshake
+      (_, :coin) => icons.coins
+      (_, :face) => icons.venetian_mask
+      else => icons.key_round
+    }}
+  />
 }
 
 view OfferButton(offer: Offer) {
