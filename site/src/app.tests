@@ -73,3 +73,23 @@ test "a coin that's spent twice is made good by spending it the same way" {
   act(tab, "amber", ["Pay the ferry", "Rejoin Rose"])
   expect pockets(tab, "amber") == ["The cards", "Coin: spent on the ferry"]
 }
+
+test "two of three selves can rejoin, and a belonging can be at odds with a promise" {
+  tab = open_tab("/")
+  pick_night(tab, "Cold Iron")
+  act(tab, "amber", ["Step both ways", "Borrow the iron key", "Go to the Gallery"])
+  act(tab, "amber", ["Go to the Cloakroom", "Go to the Ballroom"])
+  act(tab, "rose", ["Go to the Dressing Room", "Step both ways", "Swear to carry no iron"])
+  act(tab, "rose", ["Go to the Ballroom", "Rejoin Amber"])
+  expect tab.has_text(role(:alert), "Rose swore to carry no iron, but Amber holds the iron key.")
+  act(tab, "jade", ["Swear silence, and listen", "Go to the Pantry", "Go to the Orangery"])
+  act(tab, "jade", ["Go to the Ballroom", "Rejoin Amber"])
+  expect headings(tab) == ["Amber in the Ballroom", "Rose in the Ballroom"]
+
+  // Neither could have done this alone.
+  act(tab, "amber", ["Wind up the orchestra"])
+  expect pockets(tab, "amber")
+    == ["The harp", "The last verse", "Iron key at odds with Rose", "To keep silence"]
+  expect pockets(tab, "rose") == ["To carry no iron at odds with Amber"]
+  expect wax(tab) == "23 of 40 wax"
+}

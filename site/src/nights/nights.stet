@@ -1,7 +1,13 @@
 // The nights, in the order of the story.
 import ./chapter { Chapter }
+import ./cold_iron
 import ./last_dance
 import ./one_coin
 import ./two_keys
 
-pub const chapters: List<Chapter> = [two_keys.night, last_dance.night, one_coin.night]
+pub const chapters: List<Chapter> = [
+  two_keys.night,
+  last_dance.night,
+  one_coin.night,
+  cold_iron.night,
+]

@@ -129,5 +129,31 @@ pub fn decor(room: Room) -> Decor {
       gilt: "M-76-50a2 2 0 1 1 .1 0M-62-54a2 2 0 1 1 .1 0M-66-38a2 2 0 1 1 .1 0M45-40a2 2 0 1 1 .1 0"
         + "M56-34a2 2 0 1 1 .1 0M-77-10h19M43-8h15",
     }
+    :armory => Decor {
+      wall: "#62707c",
+      furniture: "M-88 0v-56l-3-2l4-14l4 14l-3 2V0zM-72 0v-50q-9 0-9-9q9 1 9-4v-8h2V0zM-56 0v-56l-3-2l4-14"
+        + "l4 14l-3 2V0zM-94-22h48v3h-48zM42 0l3-26l-2-12l-9 6l-2-3l12-11h5q-5-14 3-14t3 14h6l4 20h-3"
+        + "l-4-12l-1 12l3 26h-7l-3-22l-3 22z",
+      gilt: "M48-53h7M46-27h12M52-43v13",
+    }
+    :aviary => Decor {
+      wall: "#3e8a74",
+      furniture: "M-88 0v-3h40v3zM-74-26q-2-8 5-9q1-5 5-4l4 1l-4 2q1 9-7 10l-9 4z"
+        + "M-42-62q6-5 9 1q5-6 10-2q-6 1-10 7q-3-5-9-6z",
+      gilt: "M-86-3v-40a18 18 0 0 1 36 0v40M-77-3v-42q2-14 9-16q7 2 9 16v42M-68-66v63M-86-24h36M-86-43h36",
+      resident: "M-5-35l-12-3v-2l13 1zM-19-40q-3-7 3-8l4 1l-3 2q1 5-4 5zM2-48q8-10 12-6q-6 1-10 8z",
+    }
+    :dressing_room => Decor {
+      wall: "#9a5c7c",
+      furniture: "M-92 0v-54l16-5l16 5l16-5V0l-16-2l-16 2l-16-2zM44 0v-2l7-2v-12h-10q2-12 7-16l-3-12l6-3v-4h3v4"
+        + "l6 3l-3 12q5 4 7 16h-10v12l7 2v2z",
+      gilt: "M-76-56v54M-60-52v48M-88-20q6-16 9-24M-72-18q6-14 8-24M48-32h9",
+    }
+    :music_room => Decor {
+      wall: "#7c5c9c",
+      furniture: "M-80 0v-64q10-8 20 2t24 8L-66 0zM-76-6h7l26-44q-12 0-20-8t-13-4zM-92 0v-3h36v3z",
+      gilt: "M-72-60v52M-67-59v47M-62-55v35M-57-52v24M-52-50v14",
+      resident: "M2-48q8 2 5 16q-1 8 3 12q-8-2-7-14z",
+    }
   }
 }

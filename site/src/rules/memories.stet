@@ -9,4 +9,8 @@ pub table Memory | title: Str           | text: Str {
   cards          | "The cards"          | "Ilse was tricked. Nobody told her that the mirrors would keep what they were given."
   puppets        | "The play"           | "Ilse knew just what she was doing. She stepped both ways six times, laughing."
   stub           | "The stub"           | "Ilse had a candle like yours. It went out while there were seven of her."
+  quarrel        | "The quarrel"        | "Ilse tried to rejoin. All seven met, and not one would give anything back."
+  harp           | "The harp"           | "Ilse never really tried. Each of her was waiting for someone to ask."
+  sleep_talk     | "The nightingale"    | "Awake, none of them knows you. Asleep, all seven say your name."
+  last_verse     | "The last verse"     | "It needn’t be her own candle. Any flame will do, if it is freely shared."
 }

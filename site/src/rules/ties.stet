@@ -9,6 +9,7 @@ pub table Matter | reason: Str {
   iron           | "Nobody can carry iron and keep that oath."
   coin           | "One coin can’t be in two places."
   face           | "You have only one face to cover."
+  noise          | "That bird has never been quiet in her life."
 }
 
 // `account` follows a self's name in a sentence, as in "Amber holds the brass key".
@@ -24,6 +25,8 @@ pub table Tie    | kind: Kind | matter: Matter | label: Str                 | ac
   paid_puppeteer | :belonging | :coin          | "Coin: with the Puppeteer" | "gave the coin to the Puppeteer"
   paid_ferry     | :belonging | :coin          | "Coin: spent on the ferry" | "spent the coin on the ferry"
   veil           | :belonging | :face          | "Black veil"               | "wears the black veil"
+  nightingale    | :belonging | :noise         | "Nightingale"              | "carries the nightingale"
+  silence        | :promise   | :noise         | "To keep silence"          | "swore to keep silence"
 }
 
 pub fn contradicts(one: Tie, other: Tie) -> Bool { one != other and one.matter == other.matter }

@@ -2,6 +2,7 @@
 import icons { Icon }
 import ../game
 import ../rules/guest { Guest }
+import ../rules/memories { Memory }
 import ../rules/night { Move }
 import ../rules/ties { Tie }
 import ../story/chronicle { Column, Line }
@@ -50,10 +51,10 @@ view Paragraph(line: Line) {
 
 view Pockets(guest: Guest) {
   <ul class="pockets" aria-label="Memories, belongings and promises">
-    for memory in guest.memories.keys() {
+    for memory in Memory.all.filter(memory => guest.memories.has(memory)) {
       <li class="known" title={memory.text}><Icon name={icons.sparkle}/>{memory.title}</li>
     }
-    for tie in guest.ties.keys() { <TieChip tie={tie}/> }
+    for tie in Tie.all.filter(tie => guest.ties.has(tie)) { <TieChip tie={tie}/> }
   </ul>
 }
 
@@ -73,6 +74,7 @@ view TieIcon(tie: Tie) {
       (:promise, _) => icons.handshake
       (_, :coin) => icons.coins
       (_, :face) => icons.venetian_mask
+      (_, :noise) => icons.bird
       else => icons.key_round
     }}
   />
