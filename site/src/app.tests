@@ -93,3 +93,37 @@ test "two of three selves can rejoin, and a belonging can be at odds with a prom
   expect pockets(tab, "rose") == ["To carry no iron at odds with Amber"]
   expect wax(tab) == "23 of 40 wax"
 }
+
+test "four selves become one, and the story ends" {
+  tab = open_tab("/")
+  pick_night(tab, "Ilse")
+  act(tab, "amber", [
+    "Step both ways",
+    "Put on the sun mask",
+    "Go to the Dressing Room",
+    "Step both ways",
+  ])
+  act(tab, "rose", ["Put on the moon mask", "Go to the Gallery", "Step both ways"])
+  expect headings(tab)
+    == ["Amber in the Parlor", "Jade in the Theater", "Rose in the Theater", "Iris in the Aviary"]
+  act(tab, "jade", ["Play the Sun"])
+  act(tab, "rose", ["Play the Moon", "Give back the moon mask", "Rejoin Jade"])
+  act(tab, "jade", ["Give back the sun mask", "Go to the Ballroom"])
+  act(tab, "amber", ["Promise to stay", "Go to the Music Room", "Sit with the Harpist"])
+  act(tab, "amber", ["Go to the Cloakroom", "Go to the Ballroom"])
+  act(tab, "iris", ["Promise to take her home", "Go to the Cistern", "Tell the Ferrywoman"])
+  act(tab, "iris", ["Go to the Gate Hall", "Go to the Ballroom", "Rejoin Amber"])
+  expect tab.texts(css(".refusal p")) == [
+    "Iris wears the moon mask, but Amber wears the sun mask. You have only one face to cover.",
+    "Iris promised to take her home, but Amber promised to stay forever. Morning can only come one way.",
+  ]
+
+  act(tab, "amber", ["Go to the Cloakroom", "Give back the sun mask", "Go to the Ballroom"])
+  act(tab, "amber", ["Say that you can’t stay", "Rejoin Iris", "Rejoin Jade"])
+  expect tab.texts(css(".offer small")) == ["Not for one who promised to take her home."]
+  act(tab, "amber", ["Say that you won’t make her go", "Offer her the candle"])
+  act(tab, "amber", ["Go to the Gate Hall", "Leave the palace"])
+  expect tab.has_text(css(".moral"), "She blows out the candle.")
+  expect tab.texts(css(".honors .won")) == ["Out whole, on 36 wax", "Every memory"]
+  expect tab.texts(css(".ending button")) == ["Play this night again"]
+}

@@ -1,6 +1,7 @@
 // The nights, in the order of the story.
 import ./chapter { Chapter }
 import ./cold_iron
+import ./ilse
 import ./last_dance
 import ./one_coin
 import ./two_keys
@@ -10,4 +11,5 @@ pub const chapters: List<Chapter> = [
   last_dance.night,
   one_coin.night,
   cold_iron.night,
+  ilse.night,
 ]

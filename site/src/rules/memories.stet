@@ -13,4 +13,9 @@ pub table Memory | title: Str           | text: Str {
   harp           | "The harp"           | "Ilse never really tried. Each of her was waiting for someone to ask."
   sleep_talk     | "The nightingale"    | "Awake, none of them knows you. Asleep, all seven say your name."
   last_verse     | "The last verse"     | "It needn’t be her own candle. Any flame will do, if it is freely shared."
+  staying        | "Staying"            | "Ilse wants to stay. Nobody here has asked her to be only one thing."
+  going          | "Going"              | "Ilse wants to come home. She has rowed toward the gate every night for a year."
+  forgiven       | "The Sun"            | "Ilse forgave you long ago for not coming with her to the ball."
+  unforgiven     | "The Moon"           | "Ilse has not forgiven you. She kept a chair for you all evening."
+  whole          | "Ilse"               | "All of it is true, and there is room for it in one person."
 }

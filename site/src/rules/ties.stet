@@ -10,6 +10,7 @@ pub table Matter | reason: Str {
   coin           | "One coin can’t be in two places."
   face           | "You have only one face to cover."
   noise          | "That bird has never been quiet in her life."
+  morning        | "Morning can only come one way."
 }
 
 // `account` follows a self's name in a sentence, as in "Amber holds the brass key".
@@ -27,6 +28,11 @@ pub table Tie    | kind: Kind | matter: Matter | label: Str                 | ac
   veil           | :belonging | :face          | "Black veil"               | "wears the black veil"
   nightingale    | :belonging | :noise         | "Nightingale"              | "carries the nightingale"
   silence        | :promise   | :noise         | "To keep silence"          | "swore to keep silence"
+  sun_mask       | :belonging | :face          | "Sun mask"                 | "wears the sun mask"
+  moon_mask      | :belonging | :face          | "Moon mask"                | "wears the moon mask"
+  stay           | :promise   | :morning       | "To stay forever"          | "promised to stay forever"
+  go_home        | :promise   | :morning       | "To take her home"         | "promised to take her home"
+  her_choice     | :promise   | :morning       | "To let her choose"        | "promised to let her choose"
 }
 
 pub fn contradicts(one: Tie, other: Tie) -> Bool { one != other and one.matter == other.matter }

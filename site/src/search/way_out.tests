@@ -1,41 +1,7 @@
+import random
+import ../nights/nights { chapters }
 import ../nights/two_keys
-
-// A finished night's memories, and the wax that it has left.
-type Score = (Int, Int)
-
-fn likeness(night: Night) -> Text {
-  selves = night.selves.map(guest => {
-    ties = guest.ties.map(tie => tie.name).sorted()
-    memories = guest.memories.map(memory => memory.name).sorted()
-    "{guest.room.name} {(ties + memories + guest.ways.map(room => room.name).sorted()).join(" ")}"
-  })
-
-  selves.sorted().join(", ")
-}
-
-// The plain search, which tries every turn of every self through the night's own rules.
-fn best_by_trying_everything(palace: Palace, start: Night) -> Score? {
-  var by_wax = List.filled(start.wax + 1, List<Night>()), seen = Set<Text>(), best: Score? = none
-  by_wax[start.wax].push(start)
-  for wax in reverse 1..=start.wax {
-    for night in replace(edit by_wax[wax], []) {
-      if not seen.add(likeness(night)) { continue }
-      for turn in open_turns(palace, night) {
-        next = night.after(palace, turn)
-        score: Score = (next.selves[0].memories.size, next.wax)
-        if next.has_left { best = max(best else score, score) } else { by_wax[next.wax].push(next) }
-      }
-    }
-  }
-
-  best
-}
-
-fn open_turns(palace: Palace, night: Night) -> List<Turn> {
-  var turns = List<Turn>()
-  for who in 0..night.selves.size { turns.append(turns_of(who, night.moves_to_try(palace, who))) }
-  turns.filter(turn => night.refusal_of(palace, turn) is none)
-}
+import ./plain { Score, best_by_trying_everything, needs_its_least_wax, open_turns }
 
 // Plays the way that the search found, so that the night's rules judge it.
 fn best_by_search(palace: Palace, start: Night) -> Score? {
@@ -46,8 +12,8 @@ fn best_by_search(palace: Palace, start: Night) -> Score? {
   (way.memories, night.wax)
 }
 
-fn after_wandering(palace: Palace, choices: [u8]) -> Night {
-  var night = Night(palace)
+fn after_wandering(palace: Palace, start: Night, choices: [u8]) -> Night {
+  var night = start
   for choice in choices {
     turns = open_turns(palace, night).filter(turn => turn.move != :leave)
     if turns.is_empty() { break }
@@ -66,6 +32,24 @@ test "the first night takes 13 wax, and can't be done on 12" {
 
 test "from anywhere in the first night, it finds what trying everything does" (choices: List<u8>) {
   palace = two_keys.night.palace
-  night = after_wandering(palace, [0] + choices.first_items(12))
+  night = after_wandering(palace, Night(palace), [0] + choices.first_items(12))
   expect best_by_search(palace, night) == best_by_trying_everything(palace, night)
+}
+
+// The other nights take a minute, and so are in slow/least_wax.sh.
+test "trying everything agrees about the least wax for the first three nights" {
+  expect needs_its_least_wax(each(0..3))
+}
+
+// This follows the best way for 18 turns, so that there's little enough left to try it all.
+test "after straying late in any night, it finds what trying everything does" {
+  set_time_limit(2m)
+  palace = chapters[each(1..chapters.size)].palace
+  way = best_way_out(palace, Night(palace)) else panic("there's no way out")
+  var start = Night(palace), dice = random.new(7)
+  for turn in way.turns.first_items(18) { start.act(palace, turn) }
+  for strays in 0..24 {
+    night = after_wandering(palace, start, List.filled_by(strays / 2, _ => u8(dice.below(256))))
+    expect best_by_search(palace, night) == best_by_trying_everything(palace, night)
+  }
 }
