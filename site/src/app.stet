@@ -28,6 +28,10 @@ view Masthead() {
       <span><b>{game.told.night.wax}</b>" of {game.chapter.palace.wax} wax"</span>
     </p>
     <div class="tools">
+      <button class="ghost" disabled={game.told.night.is_over()} on.click={game.ask_the_flame()}>
+        <Icon name={icons.sparkles}/>
+        <span>"Ask the flame"</span>
+      </button>
       <button class="ghost" disabled={game.told.turns.is_empty()} on.click={game.turn_back()}>
         <Icon name={icons.undo_2}/>
         <span>"Turn back"</span>

@@ -3,13 +3,15 @@ import storage
 import ./nights/nights { chapters }
 import ./rules/night { Turn }
 import ./save { Save }
+import ./search/advice { Advice, advise }
 import ./story/chronicle { tell }
 import ./story/offers { quarrel }
 
-live saved = storage.slot("one-candle", Save {}, on.outside_change: { @refused = none })
+live saved = storage.slot("one-candle", Save {}, on.outside_change: { clear_notice() })
 
-// This is the reunion that was just refused, until something else happens.
+// These are the reunion that was just refused and the flame's answer. Each lasts until the next turn.
 pub var refused: Turn? = none
+pub var hint: Advice? = none
 
 pub live night_number = @saved.value.night_number.clamp(0, chapters.size - 1)
 pub live chapter = chapters[@night_number]
@@ -20,25 +22,39 @@ pub fn flames_earned(number: Int) -> Int { @saved.value.progress(number).flames 
 
 pub fn choose_night(number: Int) {
   @saved.change(it => it.night_number = number)
-  @refused = none
+  clear_notice()
 }
 
 pub fn play(turn: Turn) {
   match @told.night.refusal_of(@chapter.palace, turn) {
     none => set_turns(@told.turns + [turn])
-    some(:conflicts(_)) => @refused = turn
+    some(:conflicts(_)) => {
+      clear_notice()
+      @refused = turn
+    }
     // Any other refusal is written on the offer, which can't be pressed.
     some(_) => {}
   }
 }
 
-pub fn turn_back() { set_turns(@told.turns[..max(@told.turns.size - 1, 0)]) }
+pub fn turn_back(count: Int = 1) { set_turns(@told.turns[..max(@told.turns.size - count, 0)]) }
 
 pub fn relight() { set_turns([]) }
+
+pub fn ask_the_flame() {
+  if @told.night.is_over() { return }
+  clear_notice()
+  @hint = advise(@chapter, @told.turns)
+}
+
+fn clear_notice() {
+  @refused = none
+  @hint = none
+}
 
 fn set_turns(turns: [Turn]) {
   number = @night_number
   flames = @chapter.flames_for(tell(@chapter, turns).night)
   @saved.change(it => it.record(number, turns, flames))
-  @refused = none
+  clear_notice()
 }

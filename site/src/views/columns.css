@@ -115,6 +115,7 @@ h2 small { color: var(--faint); font-size: 0.9rem; font-style: italic; font-weig
 .offer.momentous:enabled { border-color: var(--voice); background: var(--voice); color: #1a1020; font-weight: 600; }
 .offer.momentous:enabled:hover { filter: brightness(1.12); }
 .offer:disabled { border-style: dashed; color: var(--faint); opacity: 1; cursor: not-allowed; }
+.offer.advised { box-shadow: 0 0 0 2px var(--night), 0 0 0 4px var(--ink), 0 0 1.2rem var(--gold); }
 .offer small { display: block; font-size: 0.74rem; font-style: italic; }
 .cost { font-size: 0.75rem; opacity: 0.7; }
 

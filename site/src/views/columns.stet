@@ -86,6 +86,7 @@ view OfferButton(offer: Offer) {
   <button
     class="plain offer"
     class.momentous={@move is :step_both_ways | :rejoin(_) | :leave}
+    class.advised={game.hint is some(:next(turn, _)) and turn == offer.turn}
     aria-label={offer.label}
     aria-description={offer.obstacle else "Burns {@move.cost()} wax."}
     disabled={offer.obstacle is not none}

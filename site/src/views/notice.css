@@ -11,6 +11,8 @@ p { margin: 0; }
 
 .goal { color: var(--faint); font-style: italic; }
 
+.hint { color: var(--gold); }
+
 .refusal { color: var(--alarm); animation: shudder 0.4s; }
 
 @keyframes shudder {

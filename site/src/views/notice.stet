@@ -1,5 +1,7 @@
-// The line between the palace and the prose, which gives the night's goal or a refusal.
+// The line between the palace and the prose, which gives the night's goal, a refusal or a hint.
 import ../game
+import ../search/advice { Advice }
+import ../story/offers { label }
 
 pub view Notice() {
   <div class="notice" aria-live="polite">
@@ -7,10 +9,36 @@ pub view Notice() {
       <div class="refusal" role="alert">
         for sentence in game.conflicts { <p>{sentence}</p> }
       </div>
+    } else if game.hint is some(hint) {
+      <Hint advice={hint}/>
     } else {
       <p class="goal">{goal()}</p>
     }
   </div>
+}
+
+view Hint(advice: Advice) {
+  <p class="hint">
+    match advice {
+      :next(turn, out_of_reach) => {
+        if out_of_reach > 0 {
+          "{out_of_reach.with_noun("memory is", "memories are")} out of reach now, but the gate isn’t. "
+        }
+        "The flame leans toward “{label(game.chapter.palace, game.told, turn.move)}”"
+        if game.told.columns.size > 1 {
+          " for {game.told.columns[turn.who].voice.title}."
+        } else {
+          "."
+        }
+      }
+      :turn_back(turns) => {
+        "The flame gutters. There is no way out from here. "
+        <button class="link" on.click={game.turn_back(count: turns)}>
+          "Turn back {turns.with_noun("action", "actions")}"
+        </button>
+      }
+    }
+  </p>
 }
 
 fn goal() -> Text {

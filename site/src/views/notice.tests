@@ -1,0 +1,59 @@
+import test_tabs { css, open_tab }
+import ../helpers { act, headings, meet_with_two_keys, pick_night, wax }
+
+with test_tabs
+
+test "the flame names a self and its next action, and asking burns nothing" {
+  tab = open_tab("/")
+  meet_with_two_keys(tab)
+  tab.click("Ask the flame")
+  expect tab.texts(css(".hint")) == ["The flame leans toward “Go to the Cloakroom” for Amber."]
+  expect tab.count(css(".advised")) == 1 and wax(tab) == "10 of 20 wax"
+  tab.click(css("#self-amber .advised"))
+  expect tab.count(css(".hint")) == 0 and tab.count(css(".advised")) == 0
+}
+
+test "doing whatever the flame says earns all three flames" {
+  tab = open_tab("/")
+  pick_night(tab, "One Coin, Spent Twice")
+  while tab.is_enabled("Ask the flame") {
+    tab.click("Ask the flame")
+    tab.click(css(".advised"))
+  }
+
+  expect tab.count(css(".honors .won")) == 3
+}
+
+test "when the night is lost, the flame offers to turn back to the last hopeful moment" {
+  tab = open_tab("/")
+  meet_with_two_keys(tab)
+
+  // It takes 5 wax to finish from the hall, and 6 from the pantry.
+  act(tab, "rose", [
+    "Go to the Pantry",
+    "Go to the Gate Hall",
+    "Go to the Pantry",
+    "Go to the Gate Hall",
+  ])
+  act(tab, "rose", ["Go to the Pantry", "Go to the Gate Hall", "Go to the Pantry"])
+  tab.click("Ask the flame")
+  tab.click("Turn back 3 actions")
+  expect wax(tab) == "6 of 20 wax"
+  expect headings(tab) == ["Amber in the Gate Hall", "Rose in the Gate Hall"]
+}
+
+test "the flame says when a memory has been left behind for good" {
+  tab = open_tab("/")
+  pick_night(tab, "Cold Iron")
+  act(tab, "amber", ["Step both ways"])
+  act(tab, "rose", ["Go to the Dressing Room", "Step right"])
+  tab.click("Ask the flame")
+  expect tab.has_text(css(".hint"), "1 memory is out of reach now")
+}
+
+test "the flame answers at the start of the last night" {
+  tab = open_tab("/")
+  pick_night(tab, "Ilse")
+  tab.click("Ask the flame")
+  expect tab.texts(css(".hint")) == ["The flame leans toward “Step both ways”."]
+}
