@@ -1,5 +1,6 @@
 // The page's state. It keeps only the turns that were taken, and derives the rest.
 import storage
+import worker
 import ./nights/nights { chapters }
 import ./rules/night { Turn }
 import ./save { Save }
@@ -9,7 +10,8 @@ import ./story/offers { quarrel }
 
 live saved = storage.slot("one-candle", Save {}, on.outside_change: { clear_notice() })
 
-// These are the reunion that was just refused and the flame's answer. Each lasts until the next turn.
+// These are the reunion that was just refused and the flame's answer. Each lasts until the next
+// turn.
 pub var refused: Turn? = none
 pub var hint: Advice? = none
 
@@ -41,13 +43,19 @@ pub fn turn_back(count: Int = 1) { set_turns(@told.turns[..max(@told.turns.size 
 
 pub fn relight() { set_turns([]) }
 
-pub fn ask_the_flame() {
+// Early in the last night the search takes a couple of seconds, so it runs off the page's thread.
+pub action ask_the_flame() {
+  skip if running
+
   if @told.night.is_over() { return }
-  clear_notice()
-  @hint = advise(@chapter, @told.turns)
+  @refused = none
+  (number, turns) = (@night_number, @told.turns)
+  @hint = await worker.run(() => advise(chapters[number], turns))
 }
 
+// An answer that's still on its way would be about a night that has moved on.
 fn clear_notice() {
+  ask_the_flame.stop()
   @refused = none
   @hint = none
 }

@@ -17,7 +17,11 @@ pub fn advise(chapter: Chapter, turns: [Turn]) -> Advice {
   var hopeful = 0, lost = turns.size
   while lost - hopeful > 1 {
     middle = (hopeful + lost) / 2
-    if best_way_out(palace, tell(chapter, turns[..middle]).night) is none { lost = middle } else { hopeful = middle }
+    if best_way_out(palace, tell(chapter, turns[..middle]).night) is none {
+      lost = middle
+    } else {
+      hopeful = middle
+    }
   }
 
   :turn_back(turns.size - hopeful)

@@ -18,8 +18,10 @@ type Fingerprint = (Int, Int, Int, Int)
 pub type Atlas {
   guests: List<Guest> = [],
   ids: Map<Fingerprint, GuestId> = Map(),
-  known_errands: Map<GuestId, List<Errand>> = Map(),
-  known_reunions: Map<(GuestId, GuestId), List<Reunion>> = Map(),
+  known_errands: Map<GuestId, Frozen<List<Errand>>> = Map(),
+  known_reunions: Map<(GuestId, GuestId), Frozen<List<Reunion>>> = Map(),
+  known_moves: Map<GuestId, Frozen<List<(Move, GuestId)>>> = Map(),
+  known_merges: Map<(GuestId, GuestId), GuestId?> = Map(),
 }
 
 pub fn Atlas.new() -> Atlas { Atlas {} }
@@ -42,13 +44,12 @@ pub fn Atlas.id_of(edit self, guest: Guest) -> GuestId {
 }
 
 // Every errand that this self can run, cheapest first, beginning with staying where it is.
-pub fn Atlas.errands(edit self, palace: Palace, start: GuestId) -> List<Errand> {
+pub fn Atlas.errands(edit self, palace: Palace, start: GuestId) -> Frozen<List<Errand>> {
   if @known_errands.get(start) is some(known) { return known }
 
   var found: List<Errand> = [Errand { goal: start, moves: [] }], reached = Set.of([start]), next = 0
   while next < found.size {
-    for (move, guest) in moves_alone(palace, @guests[found[next].goal]) {
-      goal = @id_of(guest)
+    for (move, goal) in @moves(palace, found[next].goal) {
       if reached.add(goal) {
         found.push(Errand { goal, moves: found[next].moves + [move] })
       }
@@ -57,8 +58,13 @@ pub fn Atlas.errands(edit self, palace: Palace, start: GuestId) -> List<Errand> 
     next += 1
   }
 
-  @known_errands[start] = found
-  found
+  @known_errands.get_or_insert(start, Frozen.of(found))
+}
+
+fn Atlas.moves(edit self, palace: Palace, id: GuestId) -> Frozen<List<(Move, GuestId)>> {
+  if @known_moves.get(id) is some(known) { return known }
+  found = moves_alone(palace, @guests[id]).map(((move, guest)) => (move, @id_of(guest)))
+  @known_moves.get_or_insert(id, Frozen.of(found))
 }
 
 fn moves_alone(palace: Palace, guest: Guest) -> List<(Move, Guest)> {
@@ -84,11 +90,16 @@ pub fn Reunion.cost(self) -> Int { @first.size + @second.size + 1 }
 
 // The reunions that are worth trying. One is left out if it costs no more to merge sooner, and do
 // the rest as one person.
-pub fn Atlas.reunions(edit self, palace: Palace, one: GuestId, other: GuestId) -> List<Reunion> {
+pub fn Atlas.reunions(
+  edit self,
+  palace: Palace,
+  one: GuestId,
+  other: GuestId,
+) -> Frozen<List<Reunion>> {
   if @known_reunions.get((one, other)) is some(known) { return known }
 
   var kept = List<Reunion>(), cheapest = Map<GuestId, Int>()
-  for reunion in @all_reunions(palace, one, other).sorted_by(reunion => reunion.cost()) {
+  for reunion in @cheapest_reunions(palace, one, other).sorted_by(reunion => reunion.cost()) {
     if cheapest.get(reunion.goal) is some(cost) and cost <= reunion.cost() { continue }
     for errand in @errands(palace, reunion.goal) {
       total = reunion.cost() + errand.moves.size
@@ -98,20 +109,36 @@ pub fn Atlas.reunions(edit self, palace: Palace, one: GuestId, other: GuestId) -
     kept.push(reunion)
   }
 
-  @known_reunions[(one, other)] = kept
-  kept
+  @known_reunions.get_or_insert((one, other), Frozen.of(kept))
 }
 
-fn Atlas.all_reunions(edit self, palace: Palace, one: GuestId, other: GuestId) -> List<Reunion> {
+// The cheapest reunion for each self that the two could become.
+fn Atlas.cheapest_reunions(
+  edit self,
+  palace: Palace,
+  one: GuestId,
+  other: GuestId,
+) -> List<Reunion> {
   (firsts, seconds) = (@errands(palace, one), @errands(palace, other))
-  var found = List<Reunion>()
+  var found = Map<GuestId, Reunion>()
   for first in firsts {
     for second in seconds {
       if @guests[first.goal].room != @guests[second.goal].room { continue }
-      whole = merge(@guests[first.goal], @guests[second.goal]) catch _ { continue }
-      found.push(Reunion { goal: @id_of(whole), first: first.moves, second: second.moves })
+      goal = @merged(first.goal, second.goal) else continue
+      if found.get(goal) is some(rival)
+          and rival.cost() <= first.moves.size + second.moves.size + 1 {
+        continue
+      }
+
+      found[goal] = Reunion { goal, first: first.moves, second: second.moves }
     }
   }
 
-  found
+  found.values()
+}
+
+fn Atlas.merged(edit self, one: GuestId, other: GuestId) -> GuestId? {
+  if @known_merges.get((one, other)) is some(known) { return known }
+  whole = some(merge(@guests[one], @guests[other])) catch _ { none }
+  @known_merges.get_or_insert((one, other), whole.map(guest => @id_of(guest)))
 }

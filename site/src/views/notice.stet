@@ -9,6 +9,8 @@ pub view Notice() {
       <div class="refusal" role="alert">
         for sentence in game.conflicts { <p>{sentence}</p> }
       </div>
+    } else if game.ask_the_flame.running {
+      <p class="goal">"The flame wavers, thinking…"</p>
     } else if game.hint is some(hint) {
       <Hint advice={hint}/>
     } else {

@@ -1,12 +1,17 @@
-import test_tabs { css, open_tab }
+import test_tabs { BrowserTab, becomes_true, css, open_tab, wait }
 import ../helpers { act, headings, meet_with_two_keys, pick_night, wax }
 
 with test_tabs
 
+fn ask(tab: BrowserTab) {
+  tab.click("Ask the flame")
+  expect becomes_true(30s, () => tab.count(css(".hint")) == 1)
+}
+
 test "the flame names a self and its next action, and asking burns nothing" {
   tab = open_tab("/")
   meet_with_two_keys(tab)
-  tab.click("Ask the flame")
+  ask(tab)
   expect tab.texts(css(".hint")) == ["The flame leans toward “Go to the Cloakroom” for Amber."]
   expect tab.count(css(".advised")) == 1 and wax(tab) == "10 of 20 wax"
   tab.click(css("#self-amber .advised"))
@@ -14,10 +19,11 @@ test "the flame names a self and its next action, and asking burns nothing" {
 }
 
 test "doing whatever the flame says earns all three flames" {
+  set_time_limit(2m)
   tab = open_tab("/")
   pick_night(tab, "One Coin, Spent Twice")
   while tab.is_enabled("Ask the flame") {
-    tab.click("Ask the flame")
+    ask(tab)
     tab.click(css(".advised"))
   }
 
@@ -36,7 +42,7 @@ test "when the night is lost, the flame offers to turn back to the last hopeful 
     "Go to the Gate Hall",
   ])
   act(tab, "rose", ["Go to the Pantry", "Go to the Gate Hall", "Go to the Pantry"])
-  tab.click("Ask the flame")
+  ask(tab)
   tab.click("Turn back 3 actions")
   expect wax(tab) == "6 of 20 wax"
   expect headings(tab) == ["Amber in the Gate Hall", "Rose in the Gate Hall"]
@@ -47,13 +53,22 @@ test "the flame says when a memory has been left behind for good" {
   pick_night(tab, "Cold Iron")
   act(tab, "amber", ["Step both ways"])
   act(tab, "rose", ["Go to the Dressing Room", "Step right"])
-  tab.click("Ask the flame")
+  ask(tab)
   expect tab.has_text(css(".hint"), "1 memory is out of reach now")
 }
 
 test "the flame answers at the start of the last night" {
   tab = open_tab("/")
   pick_night(tab, "Ilse")
-  tab.click("Ask the flame")
+  ask(tab)
   expect tab.texts(css(".hint")) == ["The flame leans toward “Step both ways”."]
+}
+
+test "an answer that comes after the reader has moved on is dropped" {
+  tab = open_tab("/")
+  tab.click("Ask the flame")
+  expect tab.is_visible("The flame wavers, thinking…")
+  tab.click("Step both ways")
+  wait(1s)
+  expect tab.count(css(".hint")) == 0 and tab.count(css(".advised")) == 0
 }
