@@ -127,3 +127,33 @@ test "four selves become one, and the story ends" {
   expect tab.texts(css(".honors .won")) == ["Out whole, on 36 wax", "Every memory"]
   expect tab.texts(css(".ending button")) == ["Play this night again"]
 }
+
+test "a phone fits the page, and every offer of the most crowded column" {
+  tab = open_tab("/")
+  tab.resize(360, 700)
+  pick_night(tab, "Ilse")
+  act(tab, "amber", [
+    "Step both ways",
+    "Put on the sun mask",
+    "Go to the Dressing Room",
+    "Step both ways",
+  ])
+  act(tab, "rose", ["Put on the moon mask", "Go to the Gallery", "Step both ways"])
+  expect not tab.overflows_horizontally(css("html"))
+  column = tab.bounding_box(css("#self-rose"))
+  for button in tab.bounding_boxes(css("#self-rose .offer")) {
+    expect button.y + button.height <= column.y + column.height
+  }
+}
+
+test "each column shows its latest line, even after the reader has scrolled back" {
+  tab = open_tab("/")
+  meet_with_two_keys(tab)
+  tab.scroll_by(css("#prose-amber"), 0.0, -2000.0)
+  act(tab, "amber", ["Go to the Cloakroom"])
+  for voice in ["amber", "rose"] {
+    box = tab.bounding_box(css("#prose-{voice}"))
+    line = tab.bounding_box(css("#prose-{voice} p:last-child"))
+    expect box.y < line.y and line.y + line.height <= box.y + box.height
+  }
+}

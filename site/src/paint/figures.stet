@@ -11,7 +11,7 @@ const cloak =
 pub const sparkle = "M0-7Q1-1 7 0Q1 1 0 7Q-1 1-7 0Q-1-1 0-7z"
 
 // Figures are drawn larger than the furniture in a small room, so that they can still be seen.
-fn figure_scale(plan: Plan) -> F64 { plan.room_height() / 88.0 }
+fn figure_scale(plan: Plan) -> F64 { min(plan.room_height() / 88.0, plan.room_width() / 130.0) }
 
 fn feet(plan: Plan, spot: Point) -> Point {
   point = plan.pixels(spot)

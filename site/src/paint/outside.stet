@@ -29,9 +29,20 @@ fn paint_sky(pen: Pen, plan: Plan, seconds: F64) {
 }
 
 fn paint_moon(pen: Pen, plan: Plan) {
-  radius = min(plan.height * 0.065, plan.width * 0.03)
-  x = min((plan.building.right() + plan.width) / 2.0, plan.width - radius * 2.0)
-  y = min(plan.height * 0.24, plan.building.y * 0.9)
+  walls = plan.building
+  beside = plan.width - walls.right()
+
+  // With no sky beside the palace, the moon sits between its last two domes.
+  (x, y, radius) = if beside > 120.0 {
+    (walls.right() + min(beside / 2.0, 160.0), plan.height * 0.22, plan.height * 0.065)
+  } else {
+    (
+      walls.right() - plan.room_width(),
+      walls.y * 0.42,
+      min(walls.y * 0.2, plan.room_width() * 0.15),
+    )
+  }
+
   glow(pen, x, y, radius * 4.0, "#8fa2e8", 0.3)
   placed(pen, Point { x, y }, radius / 10.0, () => {
     fill(pen, "M1-10A10 10 0 1 1-8.6 5.2A9 9 0 0 0 1-10z", "#e9ecff")

@@ -50,7 +50,7 @@ pub fn Plan.new(palace: Palace, width: F64, height: F64) -> Plan {
       x: max(left / 2.0, left - 170.0) - candle_width / 2.0,
       y: height * 0.24,
       width: candle_width,
-      height: height * 0.64,
+      height: height * 0.73 - candle_width * 0.75,
     },
   }
 }

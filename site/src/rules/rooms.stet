@@ -27,3 +27,7 @@ pub table Room  | title: Str {
 }
 
 pub Room is Json
+
+pub fn Room.whereabouts(self) -> Text {
+  if self is :balcony | :jetty { "on the {@title}" } else { "in the {@title}" }
+}

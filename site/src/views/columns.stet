@@ -3,10 +3,10 @@ import icons { Icon }
 import ../game
 import ../rules/guest { Guest }
 import ../rules/memories { Memory }
-import ../rules/night { Move }
 import ../rules/ties { Tie }
 import ../story/chronicle { Column, Line }
-import ../story/offers { Offer, objectors, offers }
+import ../story/offers { objectors }
+import ./choices { Choices }
 
 pub view Columns() {
   <div class="selves">
@@ -21,17 +21,26 @@ view SelfColumn(who: Int, column: Column, guest: Guest) {
   live name = if game.told.columns.size == 1 { "You" } else { column.voice.title }
 
   <article id="self-{column.voice.name}" aria-label={@name} style.--voice={column.voice.color}>
-    <h2>{@name}<small>" in the {guest.room.title}"</small></h2>
-    <div class="prose" role="log" aria-label="Story" tabindex="0" follow={column.lines.size}>
+    <h2>{@name}<small>" {guest.room.whereabouts()}"</small></h2>
+    <Prose column={column}/>
+    <Pockets guest={guest}/>
+    <Choices who={who} room={guest.room}/>
+  </article>
+}
+
+// The box is laid out from the bottom up, so that it stays at its end when it changes size.
+view Prose(column: Column) {
+  task show_the_latest {
+    restart on column.lines.size
+
+    Window.scroll("prose-{column.voice.name}", 0, 0)
+  }
+
+  <div id="prose-{column.voice.name}" class="prose" role="log" aria-label="Story" tabindex="0">
+    <div>
       for line in column.lines { <Paragraph line={line}/> }
     </div>
-    <Pockets guest={guest}/>
-    <div class="offers" tabindex="-1">
-      for offer in offers(game.chapter.palace, game.told, who) key offer.label {
-        <OfferButton offer={offer}/>
-      }
-    </div>
-  </article>
+  </div>
 }
 
 view Paragraph(line: Line) {
@@ -63,8 +72,10 @@ view TieChip(tie: Tie) {
 
   <li class="tie" class.disputed={not @rivals.is_empty()}>
     <TieIcon tie={tie}/>
-    {tie.label}
-    if not @rivals.is_empty() { <i>" at odds with {@rivals.join(" and ")}"</i> }
+    <span>
+      {tie.label}
+      if not @rivals.is_empty() { <i>" at odds with {@rivals.join(" and ")}"</i> }
+    </span>
   </li>
 }
 
@@ -76,41 +87,6 @@ view TieIcon(tie: Tie) {
       (_, :face) => icons.venetian_mask
       (_, :noise) => icons.bird
       else => icons.key_round
-    }}
-  />
-}
-
-view OfferButton(offer: Offer) {
-  live move = offer.turn.move
-
-  <button
-    class="plain offer"
-    class.momentous={@move is :step_both_ways | :rejoin(_) | :leave}
-    class.advised={game.hint is some(:next(turn, _)) and turn == offer.turn}
-    aria-label={offer.label}
-    aria-description={offer.obstacle else "Burns {@move.cost()} wax."}
-    disabled={offer.obstacle is not none}
-    on.click={game.play(offer.turn)}
-  >
-    <MoveIcon move={@move}/>
-    <span>
-      {offer.label}
-      if offer.obstacle is some(why) { <small>{why}</small> }
-    </span>
-    <span class="cost">"−{@move.cost()}"</span>
-  </button>
-}
-
-view MoveIcon(move: Move) {
-  <Icon
-    name={match move {
-      :walk(_) => icons.footprints
-      :step(:left) => icons.corner_up_left
-      :step(:right) => icons.corner_up_right
-      :step_both_ways => icons.split
-      :perform(_) => icons.hand
-      :rejoin(_) => icons.merge
-      :leave => icons.door_open
     }}
   />
 }

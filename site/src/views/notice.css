@@ -1,7 +1,7 @@
 .notice {
   display: grid;
   place-items: center;
-  min-height: 3rem;
+  min-height: 2.6rem;
   padding: 0.25rem 1rem;
   text-align: center;
   line-height: 1.25;

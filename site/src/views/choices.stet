@@ -1,0 +1,62 @@
+// The buttons for what one self can do next.
+import icons { Icon }
+import ../game
+import ../rules/night { Move }
+import ../rules/rooms { Room }
+import ../story/offers { Offer, offers }
+
+pub view Choices(who: Int, room: Room) {
+  <div class="offers" tabindex="-1">
+    for offer in offers(game.chapter.palace, game.told, who) key offer.label {
+      <OfferButton offer={offer} room={room}/>
+    }
+  </div>
+}
+
+view OfferButton(offer: Offer, room: Room) {
+  live move = offer.turn.move
+
+  <button
+    class="plain offer"
+    class.momentous={@move is :step_both_ways | :rejoin(_) | :leave}
+    class.brief={@move is :walk(_) | :step(_) | :rejoin(_) and offer.obstacle is none}
+    class.advised={game.hint is some(:next(turn, _)) and turn == offer.turn}
+    aria-label={offer.label}
+    aria-description={offer.obstacle else "Burns {@move.cost()} wax."}
+    disabled={offer.obstacle is not none}
+    on.click={game.play(offer.turn)}
+  >
+    <MoveIcon move={@move} from={room}/>
+    <span>
+      if @move is :walk(to) { {to.title} } else { {offer.label} }
+      if offer.obstacle is some(why) { <small>{why}</small> }
+    </span>
+    <span class="cost">"−{@move.cost()}"</span>
+  </button>
+}
+
+view MoveIcon(move: Move, from: Room) {
+  <Icon
+    name={match move {
+      :walk(to) => match heading(from, to) {
+        (-1, _) => icons.arrow_left
+        (1, _) => icons.arrow_right
+        (_, -1) => icons.arrow_up
+        else => icons.arrow_down
+      }
+      :step(:left) => icons.chevrons_left
+      :step(:right) => icons.chevrons_right
+      :step_both_ways => icons.split
+      :perform(_) => icons.hand
+      :rejoin(_) => icons.merge
+      :leave => icons.door_open
+    }}
+  />
+}
+
+// How many rooms to the right and down a walk goes.
+fn heading(from: Room, to: Room) -> (Int, Int) {
+  palace = game.chapter.palace
+  (some(start), some(end)) = (palace.place(from), palace.place(to)) else return (0, 0)
+  (end.column - start.column, end.floor - start.floor)
+}
