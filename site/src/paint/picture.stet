@@ -2,7 +2,9 @@
 import browser
 import ../rules/night { Turn }
 import ../rules/palace { Palace }
+import ../rules/rooms { Room }
 import ../story/chronicle { Chronicle }
+import ../story/voices { Voice }
 import ./brush { Pen }
 import ./building { paint_building }
 import ./candle { flame_point, paint_candle }
@@ -31,6 +33,14 @@ pub fn paint_refusal(pen: Pen, plan: Plan, palace: Palace, told: Chronicle, refu
   :rejoin(other) = refused.move else return
   (one, two) = (standing_spot(palace, told, refused.who), standing_spot(palace, told, other))
   paint_crack(pen, plan, Point { ..one, x: (one.x + two.x) / 2.0 })
+}
+
+// Outlines the room under the pointer, in the color of the self who would act.
+pub fn paint_invitation(pen: Pen, plan: Plan, palace: Palace, room: Room, voice: Voice) {
+  frame = plan.frame(palace.place(room) else return)
+  pen.stroke_style = voice.color
+  pen.line_width = 2
+  pen.stroke_rect(frame.x, frame.y, frame.width, frame.height)
 }
 
 // A room's unfound memories hang one below another, toward its top right.

@@ -1,5 +1,6 @@
 // Where the palace and the candle go on a canvas of any size. Lengths are in CSS pixels.
 import ../rules/palace { Palace, Place }
+import ../rules/rooms { Room }
 
 pub data Point { x: F64, y: F64 }
 
@@ -8,6 +9,10 @@ pub data Frame { x: F64, y: F64, width: F64, height: F64 }
 pub fn Frame.right(self) -> F64 { @x + @width }
 pub fn Frame.bottom(self) -> F64 { @y + @height }
 pub fn Frame.middle(self) -> F64 { @x + @width / 2.0 }
+
+pub fn Frame.holds(self, point: Point) -> Bool {
+  @x <= point.x < @right() and @y <= point.y < @bottom()
+}
 
 // How far across its room a staircase stands, from 0 to 1.
 pub const stair_position = 0.89
@@ -72,3 +77,8 @@ pub fn Plan.frame(self, place: Place) -> Frame { @cell(place.column, place.floor
 
 // Things in a room are drawn as if it were 200 by 100. This is the size of one of those units.
 pub fn Plan.unit(self) -> F64 { min(@room_width() / 200.0, @room_height() / 100.0) }
+
+pub fn Plan.room_at(self, palace: Palace, point: Point) -> Room? {
+  place = try palace.places.first_where(place => @frame(place).holds(point))
+  place.room
+}

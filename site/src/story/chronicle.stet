@@ -18,6 +18,7 @@ pub type Chronicle {
   pub readonly night: Night,
   pub readonly turns: List<Turn> = [],
   pub readonly columns: List<Column>,
+  pub readonly last_to_act: Int = 0,
   line_count: Int = 0,
 }
 
@@ -41,6 +42,7 @@ fn Chronicle.add(edit self, palace: Palace, turn: Turn) {
   @turns.push(turn)
 
   who = turn.who
+  @last_to_act = if turn.move is :rejoin(other) { min(who, other) } else { who }
   match turn.move {
     :walk(to) => {
       if @night.selves[who].ways.size > before.selves[who].ways.size {

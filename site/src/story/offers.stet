@@ -2,6 +2,7 @@
 import ../rules/night { Move, Turn }
 import ../rules/palace { Palace }
 import ../rules/refusal { Refusal }
+import ../rules/rooms { Room }
 import ../rules/ties { Conflict, Tie, contradicts }
 import ./chronicle { Chronicle }
 
@@ -71,4 +72,17 @@ pub fn objectors(told: Chronicle, tie: Tie) -> List<Text> {
   }
 
   names
+}
+
+// What a click on a room means: a walk there, or else stepping both ways at its mirror. If several
+// selves could do it, it falls to the one who acted last.
+pub fn turn_for_room(palace: Palace, told: Chronicle, room: Room) -> Turn? {
+  var possible = List<Turn>()
+  for who in 0..told.night.selves.size { possible.push(Turn { who, move: :walk(room) }) }
+  for who, guest in told.night.selves {
+    if guest.room == room { possible.push(Turn { who, move: :step_both_ways }) }
+  }
+
+  possible.retain(turn => told.night.refusal_of(palace, turn) is none)
+  possible.min_by(turn => turn.who != told.last_to_act)
 }

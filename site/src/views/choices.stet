@@ -15,12 +15,14 @@ pub view Choices(who: Int, room: Room) {
 
 view OfferButton(offer: Offer, room: Room) {
   live move = offer.turn.move
+  live is_advised = game.hint is some(:next(turn, _)) and turn == offer.turn
 
   <button
     class="plain offer"
     class.momentous={@move is :step_both_ways | :rejoin(_) | :leave}
     class.brief={@move is :walk(_) | :step(_) | :rejoin(_) and offer.obstacle is none}
-    class.advised={game.hint is some(:next(turn, _)) and turn == offer.turn}
+    class.advised={@is_advised}
+    autofocus={@is_advised}
     aria-label={offer.label}
     aria-description={offer.obstacle else "Burns {@move.cost()} wax."}
     disabled={offer.obstacle is not none}

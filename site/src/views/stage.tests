@@ -1,7 +1,7 @@
 // These read the picture back. In a window of 1280 by 800, the first night's rooms are 287 by 130
 // pixels, starting at (210, 81), and the candle stands at x = 105, from y = 84 down to 310.
 import test_tabs { BrowserTab, TestColor, css, open_blank_tab, wait }
-import ../helpers { act, make_up, meet_with_two_keys }
+import ../helpers { act, headings, make_up, meet_with_two_keys, wax }
 
 with test_tabs
 
@@ -65,4 +65,37 @@ test "the glass cracks between two selves who are refused, until they move" {
   expect color(tab, 634.0, 306.0).r > before + 50
   make_up(tab)
   expect color(tab, 640.0, 325.0) == amber
+}
+
+fn click_at(tab: BrowserTab, x: F64, y: F64) {
+  wait(1s)
+  tab.point_at(css("#palace"), x, y)
+  tab.pointer_down()
+  tab.pointer_up()
+}
+
+test "a click on the mirror divides, and one on a room walks there if anyone can" {
+  tab = open_still()
+  click_at(tab, 640.0, 150.0)
+  click_at(tab, 640.0, 280.0)
+  click_at(tab, 50.0, 280.0)
+  expect wax(tab) == "18 of 20 wax"
+  click_at(tab, 353.0, 280.0)
+  click_at(tab, 927.0, 280.0)
+  expect headings(tab) == ["Amber in the Cloakroom", "Rose in the Pantry"]
+
+  // Both could walk to the hall, and Rose acted last.
+  tab.point_at(css("#palace"), 640.0, 280.0)
+  expect color(tab, 560.0, 341.0) == rose
+  click_at(tab, 640.0, 280.0)
+  expect headings(tab) == ["Amber in the Cloakroom", "Rose in the Gate Hall"]
+}
+
+test "a double click on a room moves one self, and not two" {
+  tab = open_still()
+  act(tab, "amber", ["Step both ways", "Go to the Cloakroom"])
+  act(tab, "rose", ["Go to the Pantry"])
+  tab.point_at(css("#palace"), 640.0, 280.0)
+  tab.double_click(css("#palace"))
+  expect wax(tab) == "15 of 20 wax"
 }
