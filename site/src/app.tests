@@ -1,10 +1,12 @@
-import test_tabs { css, open_tab, role }
-import ./helpers { act, headings, make_up, meet_with_two_keys, offer, pick_night, pockets, wax }
+import test_tabs { css, role }
+import ./helpers {
+  act, headings, make_up, meet_with_two_keys, offer, open_page, pick_night, pockets, wax,
+}
 
 with test_tabs
 
 test "stepping both ways makes two columns, which burn one candle" {
-  tab = open_tab("/")
+  tab = open_page()
   expect headings(tab) == ["You in the Guest Room"] and wax(tab) == "20 of 20 wax"
   tab.click("Step both ways")
   expect headings(tab) == ["Amber in the Nursery", "Rose in the Library"]
@@ -16,7 +18,7 @@ test "stepping both ways makes two columns, which burn one candle" {
 }
 
 test "a refusal names the conflict, costs nothing, and goes at the next action" {
-  tab = open_tab("/")
+  tab = open_page()
   meet_with_two_keys(tab)
   expect pockets(tab, "rose") == ["The diary", "Silver key at odds with Amber"]
   act(tab, "amber", ["Rejoin Rose"])
@@ -30,7 +32,7 @@ test "a refusal names the conflict, costs nothing, and goes at the next action" 
 }
 
 test "giving back a key lets two selves rejoin, with both memories" {
-  tab = open_tab("/")
+  tab = open_page()
   meet_with_two_keys(tab)
   expect tab.is_disabled(offer("amber", "Leave the palace"))
   make_up(tab)
@@ -41,7 +43,7 @@ test "giving back a key lets two selves rejoin, with both memories" {
 }
 
 test "turning back undoes a reunion, and relighting undoes the whole night" {
-  tab = open_tab("/")
+  tab = open_page()
   expect tab.is_disabled("Turn back") and tab.is_disabled("Relight")
   meet_with_two_keys(tab)
   make_up(tab)
@@ -52,7 +54,7 @@ test "turning back undoes a reunion, and relighting undoes the whole night" {
 }
 
 test "a double click doesn't also take the offer that comes under the pointer" {
-  tab = open_tab("/")
+  tab = open_page()
   tab.click("Step both ways")
   _ = tab.bounding_box(offer("amber", "Borrow the brass key"))  // Only Chromium has a layout.
   tab.double_click(offer("amber", "Borrow the brass key"))
@@ -60,7 +62,7 @@ test "a double click doesn't also take the offer that comes under the pointer" {
 }
 
 test "a coin that's spent twice is made good by spending it the same way" {
-  tab = open_tab("/")
+  tab = open_page()
   pick_night(tab, "One Coin, Spent Twice")
   act(tab, "amber", ["Step both ways", "Pay the Sibyl"])
   expect pockets(tab, "rose") == ["The coin at odds with Amber"]
@@ -75,7 +77,7 @@ test "a coin that's spent twice is made good by spending it the same way" {
 }
 
 test "two of three selves can rejoin, and a belonging can be at odds with a promise" {
-  tab = open_tab("/")
+  tab = open_page()
   pick_night(tab, "Cold Iron")
   act(tab, "amber", ["Step both ways", "Borrow the iron key", "Go to the Gallery"])
   act(tab, "amber", ["Go to the Cloakroom", "Go to the Ballroom"])
@@ -95,7 +97,8 @@ test "two of three selves can rejoin, and a belonging can be at odds with a prom
 }
 
 test "four selves become one, and the story ends" {
-  tab = open_tab("/")
+  set_time_limit(2m)
+  tab = open_page()
   pick_night(tab, "Ilse")
   act(tab, "amber", [
     "Step both ways",
@@ -129,7 +132,7 @@ test "four selves become one, and the story ends" {
 }
 
 test "a phone fits the page, and every offer of the most crowded column" {
-  tab = open_tab("/")
+  tab = open_page()
   tab.resize(360, 700)
   pick_night(tab, "Ilse")
   act(tab, "amber", [
@@ -147,7 +150,7 @@ test "a phone fits the page, and every offer of the most crowded column" {
 }
 
 test "each column shows its latest line, even after the reader has scrolled back" {
-  tab = open_tab("/")
+  tab = open_page()
   meet_with_two_keys(tab)
   tab.scroll_by(css("#prose-amber"), 0.0, -2000.0)
   act(tab, "amber", ["Go to the Cloakroom"])

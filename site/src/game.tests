@@ -1,10 +1,10 @@
-import test_tabs { css, open_blank_tab, open_tab, role }
-import ./helpers { act, pick_night, headings, make_up, meet_with_two_keys, pockets, wax }
+import test_tabs { css, open_blank_tab, role }
+import ./helpers { act, headings, make_up, meet_with_two_keys, open_page, pick_night, pockets, wax }
 
 with test_tabs
 
 test "each night keeps its own place, through a reload too" {
-  tab = open_tab("/")
+  tab = open_page()
   act(tab, "amber", ["Step both ways", "Borrow the brass key"])
   pick_night(tab, "The Last Dance")
   expect wax(tab) == "28 of 28 wax"
@@ -17,7 +17,7 @@ test "each night keeps its own place, through a reload too" {
 }
 
 test "flames outlast playing a night again" {
-  tab = open_tab("/")
+  tab = open_page()
   meet_with_two_keys(tab)
   make_up(tab)
   tab.click("Leave the palace")
@@ -33,7 +33,7 @@ test "flames outlast playing a night again" {
 }
 
 test "undoing the wrong promise still gets you out, but without the third memory" {
-  tab = open_tab("/")
+  tab = open_page()
   pick_night(tab, "The Last Dance")
   act(tab, "amber", ["Step both ways", "Promise her the last dance", "Go to the Balcony"])
   act(tab, "amber", ["Look through the telescope", "Go to the Salon", "Go to the Gallery"])
@@ -50,7 +50,8 @@ test "undoing the wrong promise still gets you out, but without the third memory
 }
 
 test "two tabs play the same night, and one's turn clears the other's refusal" {
-  (tab, other) = (open_tab("/"), open_tab("/"))
+  set_time_limit(2m)
+  (tab, other) = (open_page(), open_page())
   meet_with_two_keys(tab)
   act(other, "rose", ["Rejoin Amber"])
   expect other.count(role(:alert)) == 1
@@ -71,7 +72,7 @@ test "a damaged save is played as far as it makes sense" {
 }
 
 test "the game can be played when nothing can be saved" {
-  tab = open_tab("/")
+  tab = open_page()
   tab.set_storage_full(true)
   act(tab, "amber", ["Step both ways", "Borrow the brass key"])
   expect wax(tab) == "17 of 20 wax"

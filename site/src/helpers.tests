@@ -1,5 +1,13 @@
 // Steps and readings that the page's tests share.
-import test_tabs { BrowserTab, css }
+import test_tabs { BrowserTab, css, open_blank_tab }
+
+// Painting is most of a test's time, so this tab has few frames.
+pub fn open_page() -> BrowserTab {
+  tab = open_blank_tab()
+  tab.set_frame_rate(4)
+  tab.visit("/")
+  tab
+}
 
 pub fn offer(voice: Str, label: Str) -> Text { css("#self-{voice} button[aria-label=\"{label}\"]") }
 

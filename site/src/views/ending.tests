@@ -1,10 +1,10 @@
-import test_tabs { TestColor, css, open_tab }
-import ../helpers { act, headings, make_up, meet_with_two_keys, wax }
+import test_tabs { TestColor, css }
+import ../helpers { act, headings, make_up, meet_with_two_keys, open_page, wax }
 
 with test_tabs
 
 test "leaving shows the memories, and what's still to do" {
-  tab = open_tab("/")
+  tab = open_page()
   meet_with_two_keys(tab)
   make_up(tab)
   tab.click("Leave the palace")
@@ -22,7 +22,7 @@ test "leaving shows the memories, and what's still to do" {
 }
 
 test "giving the key back on the way down wastes nothing" {
-  tab = open_tab("/")
+  tab = open_page()
   act(tab, "amber", ["Step both ways", "Borrow the brass key", "Wind the music box"])
   act(tab, "amber", ["Go to the Cloakroom", "Give back the brass key", "Go to the Gate Hall"])
   act(tab, "rose", ["Borrow the silver key", "Unlock the diary", "Go to the Pantry"])
@@ -33,7 +33,7 @@ test "giving the key back on the way down wastes nothing" {
 }
 
 test "when the wax is gone nobody can act, but the last turn can be taken back" {
-  tab = open_tab("/")
+  tab = open_page()
   meet_with_two_keys(tab)
   for _ in 0..5 {
     act(tab, "rose", ["Go to the Pantry", "Go to the Gate Hall"])

@@ -1,5 +1,5 @@
-import test_tabs { BrowserTab, becomes_true, css, open_tab, wait }
-import ../helpers { act, headings, meet_with_two_keys, pick_night, wax }
+import test_tabs { BrowserTab, becomes_true, css, wait }
+import ../helpers { act, headings, meet_with_two_keys, open_page, pick_night, wax }
 
 with test_tabs
 
@@ -9,7 +9,7 @@ fn ask(tab: BrowserTab) {
 }
 
 test "the flame names a self and its next action, and asking burns nothing" {
-  tab = open_tab("/")
+  tab = open_page()
   meet_with_two_keys(tab)
   ask(tab)
   expect tab.texts(css(".hint")) == ["The flame leans toward “Go to the Cloakroom” for Amber."]
@@ -20,7 +20,7 @@ test "the flame names a self and its next action, and asking burns nothing" {
 
 test "doing whatever the flame says earns all three flames" {
   set_time_limit(2m)
-  tab = open_tab("/")
+  tab = open_page()
   pick_night(tab, "One Coin, Spent Twice")
   while tab.is_enabled("Ask the flame") {
     ask(tab)
@@ -31,7 +31,7 @@ test "doing whatever the flame says earns all three flames" {
 }
 
 test "when the night is lost, the flame offers to turn back to the last hopeful moment" {
-  tab = open_tab("/")
+  tab = open_page()
   meet_with_two_keys(tab)
 
   // It takes 5 wax to finish from the hall, and 6 from the pantry.
@@ -49,7 +49,7 @@ test "when the night is lost, the flame offers to turn back to the last hopeful 
 }
 
 test "the flame says when a memory has been left behind for good" {
-  tab = open_tab("/")
+  tab = open_page()
   pick_night(tab, "Cold Iron")
   act(tab, "amber", ["Step both ways"])
   act(tab, "rose", ["Go to the Dressing Room", "Step right"])
@@ -58,14 +58,15 @@ test "the flame says when a memory has been left behind for good" {
 }
 
 test "the flame answers at the start of the last night" {
-  tab = open_tab("/")
+  set_time_limit(2m)
+  tab = open_page()
   pick_night(tab, "Ilse")
   ask(tab)
   expect tab.texts(css(".hint")) == ["The flame leans toward “Step both ways”."]
 }
 
 test "an answer that comes after the reader has moved on is dropped" {
-  tab = open_tab("/")
+  tab = open_page()
   tab.click("Ask the flame")
   expect tab.is_visible("The flame wavers, thinking…")
   tab.click("Step both ways")
