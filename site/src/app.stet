@@ -1,13 +1,21 @@
-import icons { Icon }
+import widgets/dialog { ConfirmDialog }
+import widgets/shortcuts
 import ./game
 import ./views/columns { Columns }
 import ./views/ending { Ending }
-import ./views/night_list { NightChooser }
+import ./views/help { Help }
+import ./views/masthead { Masthead }
 import ./views/notice { Notice }
 import ./views/stage { Stage }
+import ./views/tools
 
 view Page() {
-  <main class="dark">
+  var listener = shortcuts.Listener()
+
+  <main
+    class="dark"
+    on.keydown={if @listener.press(event, tools.commands) is some(tool) { tools.use_tool(tool) }}
+  >
     <Masthead/>
     <Stage key={game.night_number}/>
     if game.told.night.is_over() {
@@ -16,30 +24,7 @@ view Page() {
       <Notice/>
       <Columns key={game.night_number}/>
     }
+    if tools.is_help_open { <Help on.close={tools.close_help()}/> }
+    <ConfirmDialog/>
   </main>
-}
-
-view Masthead() {
-  <header class="masthead">
-    <h1>"One Candle, Many Selves"</h1>
-    <NightChooser/>
-    <p class="wax" role="status">
-      <Icon name={icons.flame}/>
-      <span><b>{game.told.night.wax}</b>" of {game.chapter.palace.wax} wax"</span>
-    </p>
-    <div class="tools">
-      <button class="ghost" disabled={game.told.night.is_over()} on.click={game.ask_the_flame()}>
-        <Icon name={icons.sparkles}/>
-        <span>"Ask the flame"</span>
-      </button>
-      <button class="ghost" disabled={game.told.turns.is_empty()} on.click={game.turn_back()}>
-        <Icon name={icons.undo_2}/>
-        <span>"Turn back"</span>
-      </button>
-      <button class="ghost" disabled={game.told.turns.is_empty()} on.click={game.relight()}>
-        <Icon name={icons.rotate_ccw}/>
-        <span>"Relight"</span>
-      </button>
-    </div>
-  </header>
 }

@@ -50,6 +50,7 @@ test "turning back undoes a reunion, and relighting undoes the whole night" {
   tab.click("Turn back")
   expect pockets(tab, "amber") == ["The lullaby"] and wax(tab) == "7 of 20 wax"
   tab.click("Relight")
+  tab.click("Start again")
   expect headings(tab) == ["You in the Guest Room"] and wax(tab) == "20 of 20 wax"
 }
 

@@ -56,6 +56,7 @@ test "two tabs play the same night, and one's turn clears the other's refusal" {
   act(other, "rose", ["Rejoin Amber"])
   expect other.count(role(:alert)) == 1
   tab.click("Relight")
+  tab.click("Start again")
   expect other.count(role(:alert)) == 0 and wax(other) == "20 of 20 wax"
 }
 

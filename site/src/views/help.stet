@@ -1,0 +1,30 @@
+// How to play.
+import widgets/dialog { Dialog }
+import widgets/shortcuts
+import ./tools { commands }
+
+pub view Help(on.close) {
+  <Dialog aria-label="How to play" on.close={on.close()}>
+    <h2 tabindex="-1" autofocus>"How to play"</h2>
+    <p>
+      <b>"Step both ways at a mirror, "</b>
+      "and there are two of you, each with a copy of everything you had. There’s no stepping back."
+    </p>
+    <p>
+      <b>"You all burn one candle. "</b>
+      "Any action by any self uses one wax, and stepping both ways uses two. Reading is free."
+    </p>
+    <p>
+      <b>"Rejoin in the same room, "</b>
+      "and you know all that you both knew. But belongings and promises mustn’t contradict, so "
+      "give things back, undo bargains, or strike the same bargain twice. Memories always stay."
+    </p>
+    <p>
+      <b>"In the palace, "</b>
+      "a star is a memory that nobody has found. A blue stair is hidden, and only a self who has "
+      "come down it can go back up. Click on a room to walk there."
+    </p>
+    <shortcuts.Sheet commands={commands}/>
+    <footer><button class="primary" on.click={on.close()}>"Close"</button></footer>
+  </Dialog>
+}

@@ -1,0 +1,39 @@
+import test_tabs { becomes_true, css, role }
+import ../helpers { act, headings, open_page, wax }
+
+with test_tabs
+
+test "the night can be played from the keyboard" {
+  tab = open_page()
+  tab.press("z")
+  tab.press("a")
+  expect becomes_true(10s, () => tab.is_focused("Step both ways"))
+  tab.press("enter")
+  expect headings(tab).size == 2
+  tab.press("z")
+  expect wax(tab) == "20 of 20 wax"
+}
+
+test "a relight that's thought better of changes nothing" {
+  tab = open_page()
+  act(tab, "amber", ["Step both ways"])
+  tab.press("r")
+  expect tab.has_text(css("dialog"), "Start this night again?")
+  tab.press("escape")
+  expect wax(tab) == "18 of 20 wax"
+}
+
+test "keys do nothing to the night while the help is open" {
+  tab = open_page()
+  act(tab, "amber", ["Step both ways"])
+  tab.click("How to play")
+  tab.press("z")
+  expect tab.has_text(role(:dialog), "You all burn one candle.")
+  tab.click("Close")
+  expect tab.count(role(:dialog)) == 0 and wax(tab) == "18 of 20 wax"
+}
+
+test "nothing that's pressed at random breaks the page" {
+  set_time_limit(2m)
+  open_page().run_random_steps(80)
+}
