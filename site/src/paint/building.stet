@@ -1,7 +1,8 @@
 // The palace with its front wall taken off, and the ways between its rooms.
 import browser
-import ../rules/palace { Door, Palace, Place }
+import ../rules/palace { Door, Palace }
 import ./brush { Pen, block, disc, faded, fill, placed, serif, stroke }
+import ./cast { Cast }
 import ./interior { on_floor, paint_interior, paint_mirror, paint_window }
 import ./outside { stone }
 import ./plan { Frame, Plan, Point, stair_position }
@@ -9,12 +10,18 @@ import ./plan { Frame, Plan, Point, stair_position }
 const dark = "#0a0818"
 const glass = "#b5d5f5"
 
-// `light` says how bright a room is, from 0 to 1.
-pub fn paint_building(pen: Pen, plan: Plan, palace: Palace, seconds: F64, light: fn(Place) -> F64) {
+pub fn paint_building(
+  pen: Pen,
+  plan: Plan,
+  palace: Palace,
+  cast: Cast,
+  has_residents: Bool,
+  seconds: F64,
+) {
   paint_facade(pen, plan)
   for place in palace.places {
-    paint_interior(pen, plan, place)
-    paint_darkness(pen, plan.frame(place), light(place))
+    paint_interior(pen, plan, place, has_residents)
+    paint_darkness(pen, plan.frame(place), cast.light_in(place.room))
   }
 
   paint_walls(pen, plan)
@@ -25,7 +32,7 @@ pub fn paint_building(pen: Pen, plan: Plan, palace: Palace, seconds: F64, light:
       paint_mirror_ways(pen, plan, plan.frame(place))
     }
 
-    paint_name(pen, plan.frame(place), place.room.title, light(place))
+    paint_name(pen, plan.frame(place), place.room.title, cast.light_in(place.room))
   }
 }
 
@@ -43,7 +50,7 @@ fn paint_facade(pen: Pen, plan: Plan) {
   }
 }
 
-// The corners of a room are always darker than its middle.
+// `light` is from 0 to 1, and the corners of a room are always darker than its middle.
 fn paint_darkness(pen: Pen, frame: Frame, light: F64) {
   (x, y) = (frame.middle(), frame.y + frame.height * 0.62)
   gloom = pen.create_radial_gradient(x, y, 0, x, y, frame.width * 0.62)
@@ -97,12 +104,25 @@ fn paint_stairs(pen: Pen, lower: Frame, color: Str) -> Point {
   x = lower.x + lower.width * stair_position
   var treads = "M{x} {lower.bottom() - 2.0}V{lower.y - lower.height * 0.16}"
   for step in 1..=13 {
-    reach = (F64(step) * 0.72).sin() * lower.width * 0.055
-    treads.add("M{x} {lower.bottom() - F64(step) * lower.height / 12.0}h{reach}")
+    tip = tread_tip(lower, x, F64(step))
+    treads.add("M{x} {tip.y}H{tip.x}")
   }
 
+  stroke(pen, rail(lower, x), faded(color, 0.55), max(lower.height / 110.0, 0.6))
   stroke(pen, treads, color, max(lower.height / 60.0, 1.0))
   Point { x, y: lower.y }
+}
+
+fn tread_tip(lower: Frame, post: F64, step: F64) -> Point {
+  Point {
+    x: post + (step * 0.72).sin() * lower.width * 0.055,
+    y: lower.bottom() - step * lower.height / 12.0,
+  }
+}
+
+fn rail(lower: Frame, post: F64) -> Text {
+  tips = List.filled_by(40, i => tread_tip(lower, post, F64(i) / 3.0))
+  "M" + tips.map(tip => "{tip.x.to_fixed(1)} {tip.y.to_fixed(1)}").join("L")
 }
 
 fn paint_padlock(pen: Pen, at: Point, scale: F64) {

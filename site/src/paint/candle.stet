@@ -15,7 +15,7 @@ pub fn flame_point(plan: Plan, wax: F64, full: Int) -> Point {
   Point { x: plan.candle.middle(), y: stub(plan, wax, full).y - plan.candle.width * 0.5 }
 }
 
-pub fn paint_candle(pen: Pen, plan: Plan, wax: F64, full: Int, seconds: F64) {
+pub fn paint_candle(pen: Pen, plan: Plan, wax: F64, full: Int, is_lit: Bool, seconds: F64) {
   left = stub(plan, wax, full)
   scale = left.width / 40.0
   block(pen, plan.candle, "#ffffff08")
@@ -29,7 +29,7 @@ pub fn paint_candle(pen: Pen, plan: Plan, wax: F64, full: Int, seconds: F64) {
   placed(pen, Point { x: left.middle(), y: left.bottom() }, scale, () => paint_holder(pen))
   placed(pen, Point { x: left.middle(), y: left.y }, scale, () => {
     stroke(pen, "M0 0q-1-5 1-9", "#3a2418", 2.0)
-    if wax > 0.2 { paint_flame(pen, seconds) } else { paint_smoke(pen, seconds) }
+    if is_lit { paint_flame(pen, seconds) } else { paint_smoke(pen, seconds) }
   })
 }
 

@@ -7,7 +7,13 @@ import ../story/voices { Voice }
 import ./plan { Point, stair_position }
 
 // A spot is measured in rooms, and is where the figure's feet are.
-pub data Figure { voice: Voice, spot: Point, presence: F64 = 0.0, memories: Int = 0 }
+pub data Figure {
+  voice: Voice,
+  spot: Point,
+  presence: F64 = 0.0,
+  memories: Int = 0,
+  faces_left: Bool = false,
+}
 
 // A ring of light, which spreads as `age` goes from 0 to 1.
 pub data Ripple { spot: Point, voice: Voice, age: F64 = 0.0 }
@@ -17,6 +23,8 @@ pub data Cast {
   ripples: List<Ripple> = [],
   lights: Map<Room, F64> = Map(),
   wax: F64,
+  // This goes from 0 to 1 once the guest is out.
+  dawn: F64 = 0.0,
 }
 
 const rooms_a_second = 2.6
@@ -33,6 +41,7 @@ pub fn Cast.advance(edit self, palace: Palace, told: Chronicle, seconds: F64) {
   for edit ripple in @ripples { ripple.age += seconds / 1.2 }
   @ripples.retain(ripple => ripple.age < 1.0)
   @wax = eased(@wax, F64(told.night.wax), seconds)
+  @dawn = eased(@dawn, if told.night.has_left { 1.0 } else { 0.0 }, seconds * 0.3)
   for place in palace.places {
     @lights[place.room] = eased(@light_in(place.room), wanted_light(told, place.room), seconds)
   }
@@ -71,7 +80,16 @@ fn Cast.follow(edit self, palace: Palace, told: Chronicle, who: Int, seconds: F6
   }
 
   edit figure = @figures.first_where(figure => figure.voice == voice) else return
+  setting_out = figure.spot.x
   figure.walk_toward(goal, seconds)
+
+  // A figure looks where it's going, and at rest it looks toward the middle of the room.
+  figure.faces_left = if figure.spot == goal {
+    goal.x - goal.x.floor() > 0.55
+  } else {
+    figure.spot.x < setting_out
+  }
+
   figure.presence = eased(figure.presence, if told.night.has_left { 0.0 } else { 1.0 }, seconds)
   memories = told.night.selves[who].memories.size
   if memories > figure.memories { @ripples.push(Ripple { spot: figure.spot, voice }) }

@@ -20,19 +20,37 @@ fn feet(plan: Plan, spot: Point) -> Point {
 
 pub fn paint_figure(pen: Pen, plan: Plan, figure: Figure, is_lit: Bool, seconds: F64) {
   placed(pen, feet(plan, figure.spot), figure_scale(plan), () => {
+    if figure.faces_left { pen.scale(-1, 1) }
     pen.global_alpha = figure.presence * (if is_lit { 1.0 } else { 0.45 })
     if is_lit {
       glow(pen, 14.0, -38.0, 62.0, "#ffae52", 0.34 + (seconds * 9.0).sin() * 0.02)
     }
 
-    stroke(pen, cloak, "#1a1020", 2.2)
-    disc(pen, 0.0, -41.0, 6.1, "#1a1020")
-    fill(pen, cloak, figure.voice.color)
-    disc(pen, 0.0, -41.0, 5.0, figure.voice.color)
+    paint_body(pen, figure.voice.color)
     stroke(pen, "M17-31v-6", "#fff5d9", 2.0)
     if is_lit { fill(pen, "M17-39q-3.4-2 0-7.5q3.4 5.5 0 7.5z", "#fffbe6") }
     paint_halo(pen, figure.memories, seconds)
   })
+}
+
+// Once Ilse is whole, she keeps beside the guest.
+pub fn paint_ilse(pen: Pen, plan: Plan, beside: Figure) {
+  placed(
+    pen,
+    feet(plan, Point { ..beside.spot, x: beside.spot.x - 0.13 }),
+    figure_scale(plan),
+    () => {
+      pen.global_alpha = beside.presence
+      paint_body(pen, "#e8505b")
+    },
+  )
+}
+
+fn paint_body(pen: Pen, color: Str) {
+  stroke(pen, cloak, "#1a1020", 2.2)
+  disc(pen, 0.0, -41.0, 6.1, "#1a1020")
+  fill(pen, cloak, color)
+  disc(pen, 0.0, -41.0, 5.0, color)
 }
 
 // A mote circles a self's head for each memory that it has.
@@ -46,7 +64,8 @@ fn paint_halo(pen: Pen, memories: Int, seconds: F64) {
 
 pub fn paint_thread(pen: Pen, plan: Plan, flame: Point, figure: Figure, seconds: F64) {
   foot = feet(plan, figure.spot)
-  hand = Point { x: foot.x + 17.0 * figure_scale(plan), y: foot.y - 42.0 * figure_scale(plan) }
+  reach = if figure.faces_left { -17.0 } else { 17.0 }
+  hand = Point { x: foot.x + reach * figure_scale(plan), y: foot.y - 42.0 * figure_scale(plan) }
   bend = min(flame.y, hand.y) - plan.height * 0.12
   pen.save()
   pen.set_line_dash([0.5, 7.0])

@@ -9,7 +9,7 @@ const shadow = "#1a1020"
 const gold = "#e0b062"
 const arch = "M-17-22v-38a17 17 0 0 1 34 0v38z"
 
-pub fn paint_interior(pen: Pen, plan: Plan, place: Place) {
+pub fn paint_interior(pen: Pen, plan: Plan, place: Place, has_residents: Bool) {
   frame = plan.frame(place)
   look = decor(place.room)
   paint_wall(pen, frame, look.wall)
@@ -22,7 +22,7 @@ pub fn paint_interior(pen: Pen, plan: Plan, place: Place) {
 
     fill(pen, look.furniture, shadow)
     stroke(pen, look.gilt, gold, 0.9)
-    if look.resident is some(costume) { paint_resident(pen, costume) }
+    if has_residents and look.resident is some(costume) { paint_resident(pen, costume) }
   })
 }
 

@@ -6,8 +6,9 @@ import ./plan { Frame, Plan, Point }
 pub const stone = "#1b1730"
 const trim = "#4a4170"
 
-pub fn paint_outside(pen: Pen, plan: Plan, seconds: F64) {
+pub fn paint_outside(pen: Pen, plan: Plan, dawn: F64, seconds: F64) {
   paint_sky(pen, plan, seconds)
+  paint_dawn(pen, plan, dawn)
   paint_moon(pen, plan)
   paint_garden(pen, plan)
   paint_roof(pen, plan)
@@ -26,6 +27,16 @@ fn paint_sky(pen: Pen, plan: Plan, seconds: F64) {
     (x, y) = (scatter(star) * plan.width, scatter(star + 300) * plan.height * 0.7)
     disc(pen, x, y, 0.4 + scatter(star + 600) * 0.8, faded("#dfe6ff", twinkle))
   }
+}
+
+fn paint_dawn(pen: Pen, plan: Plan, dawn: F64) {
+  sky = pen.create_linear_gradient(0, 0, 0, plan.height)
+  sky.add_color_stop(0, faded("#0b0914", dawn))
+  sky.add_color_stop(0.2, faded("#3b3a78", dawn))
+  sky.add_color_stop(0.6, faded("#b8648a", dawn))
+  sky.add_color_stop(1, faded("#ffc58a", dawn))
+  pen.fill_style = sky
+  pen.fill_rect(0, 0, plan.width, plan.height)
 }
 
 fn paint_moon(pen: Pen, plan: Plan) {

@@ -9,24 +9,29 @@ import ./brush { Pen }
 import ./building { paint_building }
 import ./candle { flame_point, paint_candle }
 import ./cast { Cast, standing_spot }
-import ./figures { paint_crack, paint_figure, paint_glimmer, paint_ripple, paint_thread }
+import ./figures {
+  paint_crack, paint_figure, paint_glimmer, paint_ilse, paint_ripple, paint_thread,
+}
 import ./outside { paint_outside }
 import ./plan { Plan, Point }
 
 pub fn paint(pen: Pen, plan: Plan, palace: Palace, told: Chronicle, cast: Cast, seconds: F64) {
-  paint_outside(pen, plan, seconds)
-  paint_building(pen, plan, palace, seconds, place => cast.light_in(place.room))
+  is_ilse_whole = told.night.is_known(:whole)
+  paint_outside(pen, plan, cast.dawn, seconds)
+  paint_building(pen, plan, palace, cast, not is_ilse_whole, seconds)
   for spot in unfound_spots(palace, told) { paint_glimmer(pen, plan, spot, seconds) }
 
-  is_lit = told.night.wax > 0
+  // The story ends with Ilse blowing out the candle.
+  is_lit = told.night.wax > 0 and not (is_ilse_whole and told.night.has_left)
   flame = flame_point(plan, cast.wax, palace.wax)
   for figure in cast.figures {
     if is_lit { paint_thread(pen, plan, flame, figure, seconds) }
+    if is_ilse_whole and figure.voice == :amber { paint_ilse(pen, plan, figure) }
     paint_figure(pen, plan, figure, is_lit, seconds)
   }
 
   for ripple in cast.ripples { paint_ripple(pen, plan, ripple) }
-  paint_candle(pen, plan, cast.wax, palace.wax, seconds)
+  paint_candle(pen, plan, cast.wax, palace.wax, is_lit, seconds)
 }
 
 pub fn paint_refusal(pen: Pen, plan: Plan, palace: Palace, told: Chronicle, refused: Turn) {

@@ -71,7 +71,7 @@ view BurnedOut() {
     <h2 tabindex="-1" autofocus>"The candle goes out"</h2>
     <p class="moral">
       if @selves == 1 {
-        "You are all in one piece, and you will never find the gate in this dark."
+        "You are all in one piece, but the gate needs a light to count you by."
       } else {
         "There are {@selves} of you in the dark, each quite sure of being the real one."
       }

@@ -67,6 +67,17 @@ test "the glass cracks between two selves who are refused, until they move" {
   expect color(tab, 640.0, 325.0) == amber
 }
 
+test "dawn comes when the guest leaves, and goes if that's taken back" {
+  tab = open_still()
+  meet_with_two_keys(tab)
+  make_up(tab)
+  night_sky = color(tab, 1250.0, 200.0)
+  tab.click("Leave the palace")
+  expect color(tab, 1250.0, 200.0).r > night_sky.r + 100
+  tab.click("Turn back")
+  expect color(tab, 1250.0, 200.0) == night_sky
+}
+
 fn click_at(tab: BrowserTab, x: F64, y: F64) {
   wait(1s)
   tab.point_at(css("#palace"), x, y)
