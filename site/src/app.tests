@@ -1,4 +1,4 @@
-import test_tabs { css, role }
+import test_tabs { TestColor, css, role, wait }
 import ./helpers {
   act, headings, make_up, meet_with_two_keys, offer, open_page, pick_night, pockets, wax,
 }
@@ -126,6 +126,10 @@ test "four selves become one, and the story ends" {
   act(tab, "amber", ["Say that you can’t stay", "Rejoin Iris", "Rejoin Jade"])
   expect tab.texts(css(".offer small")) == ["Not for one who promised to take her home."]
   act(tab, "amber", ["Say that you won’t make her go", "Offer her the candle"])
+  wait(2s)
+
+  // Ilse is there, in red.
+  expect tab.color_at(css("#palace"), 664.0, 330.0) is TestColor { r: 200..=255, g: 0..=139, .. }
   act(tab, "amber", ["Go to the Gate Hall", "Leave the palace"])
   expect tab.has_text(css(".moral"), "She blows out the candle.")
   expect tab.texts(css(".honors .won")) == ["Out whole, on 36 wax", "Every memory"]

@@ -27,6 +27,7 @@ pub data Cast {
   dawn: F64 = 0.0,
 }
 
+pub const elbow_room = 0.22
 const rooms_a_second = 2.6
 const unseen_light = 0.2
 const remembered_light = 0.45
@@ -64,7 +65,7 @@ pub fn standing_spot(palace: Palace, told: Chronicle, who: Int) -> Point {
   rank = F64(selves[..who].count(guest => guest.room == room))
   crowd = F64(selves.count(guest => guest.room == room))
   Point {
-    x: F64(place.column) + 0.5 + (rank - (crowd - 1.0) / 2.0) * 0.22,
+    x: F64(place.column) + 0.5 + (rank - (crowd - 1.0) / 2.0) * elbow_room,
     y: F64(place.floor + 1),
   }
 }

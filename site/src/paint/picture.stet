@@ -8,7 +8,7 @@ import ../story/voices { Voice }
 import ./brush { Pen }
 import ./building { paint_building }
 import ./candle { flame_point, paint_candle }
-import ./cast { Cast, standing_spot }
+import ./cast { Cast, elbow_room, standing_spot }
 import ./figures {
   paint_crack, paint_figure, paint_glimmer, paint_ilse, paint_ripple, paint_thread,
 }
@@ -37,7 +37,10 @@ pub fn paint(pen: Pen, plan: Plan, palace: Palace, told: Chronicle, cast: Cast, 
 pub fn paint_refusal(pen: Pen, plan: Plan, palace: Palace, told: Chronicle, refused: Turn) {
   :rejoin(other) = refused.move else return
   (one, two) = (standing_spot(palace, told, refused.who), standing_spot(palace, told, other))
-  paint_crack(pen, plan, Point { ..one, x: (one.x + two.x) / 2.0 })
+
+  // A third self may be standing between them, so the crack goes beside the one who asked.
+  beside = if two.x > one.x { elbow_room / 2.0 } else { -elbow_room / 2.0 }
+  paint_crack(pen, plan, Point { ..one, x: one.x + beside })
 }
 
 // Outlines the room under the pointer, in the color of the self who would act.

@@ -54,6 +54,17 @@ pub fn Palace.place(self, room: Room) -> read Place? {
 
 pub fn Palace.mirror_in(self, room: Room) -> Mirror? { try @place(room)?.mirror }
 
+pub type Heading = left | right | up | down
+
+pub fn Palace.heading(self, from: Room, to: Room) -> Heading {
+  (some(start), some(end)) = (@place(from), @place(to)) else panic("a door leads out of the palace")
+  if end.floor != start.floor {
+    return if end.floor < start.floor { :up } else { :down }
+  }
+
+  if end.column < start.column { :left } else { :right }
+}
+
 pub fn Mirror.beyond(self, side: Side) -> Room {
   match side {
     :left => @left

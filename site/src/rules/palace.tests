@@ -1,3 +1,5 @@
+import ../nights/two_keys
+
 const cottage = Palace {
   places: [],
   doors: [
@@ -47,4 +49,10 @@ test "a deed says what's missing" {
   expect Deed { ..lesson, needs: [:iron_key] }.done_by(guest) fails Refusal.lacks(:iron_key)
   expect Deed { ..lesson, loses: :iron_key }.done_by(guest) fails Refusal.lacks(:iron_key)
   expect Deed { ..lesson, recalls: [:lullaby] }.done_by(guest) fails Refusal.does_not_know(:lullaby)
+}
+
+test "a walk's arrow points the way that the picture shows" {
+  palace = two_keys.night.palace
+  expect palace.heading(:hall, :cloakroom) == :left and palace.heading(:hall, :pantry) == :right
+  expect palace.heading(:pantry, :library) == :up and palace.heading(:library, :pantry) == :down
 }

@@ -40,11 +40,11 @@ view OfferButton(offer: Offer, room: Room) {
 view MoveIcon(move: Move, from: Room) {
   <Icon
     name={match move {
-      :walk(to) => match heading(from, to) {
-        (-1, _) => icons.arrow_left
-        (1, _) => icons.arrow_right
-        (_, -1) => icons.arrow_up
-        else => icons.arrow_down
+      :walk(to) => match game.chapter.palace.heading(from, to) {
+        :left => icons.arrow_left
+        :right => icons.arrow_right
+        :up => icons.arrow_up
+        :down => icons.arrow_down
       }
       :step(:left) => icons.chevrons_left
       :step(:right) => icons.chevrons_right
@@ -54,11 +54,4 @@ view MoveIcon(move: Move, from: Room) {
       :leave => icons.door_open
     }}
   />
-}
-
-// How many rooms to the right and down a walk goes.
-fn heading(from: Room, to: Room) -> (Int, Int) {
-  palace = game.chapter.palace
-  (some(start), some(end)) = (palace.place(from), palace.place(to)) else return (0, 0)
-  (end.column - start.column, end.floor - start.floor)
 }

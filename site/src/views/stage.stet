@@ -8,6 +8,9 @@ import ../paint/plan { Plan, Point }
 import ../rules/rooms { Room }
 import ../story/offers { label, turn_for_room }
 
+// Any narrower, and the candle would leave no room for a palace.
+const narrowest_canvas = 100.0
+
 var pointed_room: Room? = none
 
 live pointed_turn =
@@ -69,6 +72,7 @@ fn animate(canvas: HTMLCanvasElement) {
     last_frame = now
 
     (width, height) = fit(canvas, pen)
+    if width < narrowest_canvas { continue }
     palace = game.chapter.palace
     plan = Plan(palace, width, height)
     cast.advance(palace, game.told, elapsed)
