@@ -8,6 +8,7 @@ with test_tabs
 test "stepping both ways makes two columns, which burn one candle" {
   tab = open_page()
   expect headings(tab) == ["You in the Guest Room"] and wax(tab) == "20 of 20 wax"
+  expect tab.texts(css(".offer")) == ["Step both ways −2", "Step left −1", "Step right −1"]
   tab.click("Step both ways")
   expect headings(tab) == ["Amber in the Nursery", "Rose in the Library"]
   expect wax(tab) == "18 of 20 wax"

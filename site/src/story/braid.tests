@@ -21,3 +21,10 @@ test "a strand forks at the mirror, runs on while the other self acts, and close
   expect stretches[4..6] == ["amber -0.5 to -0.5 at 4: nothing", "rose 0.5 to 0.5 at 4: memory"]
   expect stretches[14..] == ["amber -0.5 to 0 at 9: nothing", "rose 0.5 to 0 at 9: action"]
 }
+
+test "the strands of selves who only watch move over, and don't cross" {
+  expect [0, 1, 2].map(who => heirs(Turn { who: 1, move: :step_both_ways }, who))
+    == [[0], [1, 2], [3]]
+  expect [0, 1, 2, 3].map(who => heirs(Turn { who: 2, move: :rejoin(1) }, who))
+    == [[0], [1], [1], [2]]
+}
