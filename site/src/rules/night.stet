@@ -189,11 +189,14 @@ pub proof fn any_mirror_divides(night: Night, palace: Palace, who: Int) {
   }
 }
 
-// A self who walks, steps one way or does a deed changes no other self.
+// A self who walks, steps or does a deed changes no other self.
 pub proof fn selves_are_separate(night: Night, palace: Palace, turn: Turn) {
-  require turn.move is :walk(_) | :step(_) | :perform(_)
+  require turn.move is not :rejoin(_)
+
+  spec added = if turn.move == :step_both_ways { 1 } else { 0 }
   claim if night.after(palace, turn) returns next {
-    next.selves.size == night.selves.size
-      and every i in 0..night.selves.size { i == turn.who or next.selves[i] == night.selves[i] }
+    next.selves.size == night.selves.size + added and every i in 0..night.selves.size {
+      i == turn.who or next.selves[if i < turn.who { i } else { i + added }] == night.selves[i]
+    }
   }
 }
