@@ -30,6 +30,8 @@ pub fn Guest.give_up(edit self, tie: Tie) { @ties.swap_remove(tie) }
 pub fn Guest.take_on(edit self, tie: Tie) {
   claim fails == any held in old @ties { contradicts(held, tie) }
   claim if fails { identical(self, old self) } else { @ties.has(tie) }
+  claim every other: Tie { other == tie or @ties.has(other) == (old @ties).has(other) }
+  claim @room == old @room and @memories == old @memories and @ways == old @ways
 
   for held in @ties {
     if contradicts(held, tie) {

@@ -52,7 +52,16 @@ pub fn Palace.place(self, room: Room) -> read Place? {
   @places.first_where(place => place.room == room)
 }
 
-pub fn Palace.mirror_in(self, room: Room) -> Mirror? { try @place(room)?.mirror }
+pub fn Palace.mirror_in(self, room: Room) -> Mirror? {
+  // The claims about mirrors rely on this, and would all hold if it never found one.
+  claim if every place in @places { place.room != room } {
+    result is none
+  } else {
+    any place in @places { place.room == room and place.mirror == result }
+  }
+
+  try @place(room)?.mirror
+}
 
 pub type Heading = left | right | up | down
 
