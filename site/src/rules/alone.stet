@@ -2,14 +2,10 @@
 // of it is said of the whole night, so that it covers the code between a turn and the palace too.
 import ./guest { Guest }
 import ./memories { Memory }
-import ./night { Night, Turn }
+import ./night { Night, Turn, can_act }
 import ./palace { Deed, Door, Palace, Side }
 import ./rooms { Room }
 import ./ties { Tie, contradicts }
-
-spec fn can_act(night: Night, who: Int) -> Bool {
-  not night.has_left and night.wax >= 1 and 0 <= who < night.selves.size
-}
 
 // Any self can step one way at any mirror. It comes out on that side with all that it had, and
 // nothing more.

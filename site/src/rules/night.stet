@@ -5,7 +5,7 @@ import ./memories { Memory }
 import ./palace { Palace, Side, first_room, gate_room }
 import ./refusal { Refusal }
 import ./rooms { Room }
-import ./ties { contradicts }
+import ./ties { Conflict, Tie, contradicts }
 
 // A deed is named by its position in the palace's list, and a self by its position in the night's.
 pub type Move =
@@ -34,6 +34,13 @@ pub type Night {
   claim if @has_left { @selves.size == 1 and @selves[0].memories.size >= 2 }
 
 pub fn Night.new(palace: Palace) -> Night {
+  // A night begins with a whole candle, and one self who knows nothing and has only what it
+  // brought.
+  claim result.wax == palace.wax and not result.has_left and result.selves.size == 1
+  claim result.selves[0].room == first_room
+  claim result.selves[0].memories.is_empty() and result.selves[0].ways.is_empty()
+  claim every tie: Tie { result.selves[0].ties.has(tie) == (palace.brought == tie) }
+
   var guest = Guest(first_room)
   if palace.brought is some(tie) {
     guest.take_on(tie) catch _ { panic("an empty pocket contradicts nothing") }
@@ -43,6 +50,11 @@ pub fn Night.new(palace: Palace) -> Night {
 }
 
 pub fn Night.is_over(self) -> Bool { @has_left or @wax == 0 }
+
+// The claims ask this in place of `is_over`, or they would all hold of a night that ended too soon.
+pub spec fn can_act(night: Night, who: Int) -> Bool {
+  not night.has_left and night.wax >= 1 and 0 <= who < night.selves.size
+}
 
 pub fn Night.is_known(self, memory: Memory) -> Bool {
   claim result == any guest in @selves { guest.memories.has(memory) }
@@ -54,8 +66,16 @@ pub fn Night.is_known(self, memory: Memory) -> Bool {
 pub fn Night.act(edit self, palace: Palace, turn: Turn) {
   // Every action by any self uses wax from the one supply, and a refusal changes nothing.
   claim if succeeds { @wax == old @wax - turn.move.cost() and @wax < old @wax }
+  claim if succeeds {
+    old @wax - @wax == if turn.move == :step_both_ways { 2 } else { 1 }
+  }
+
   claim if fails { identical(self, old self) }
   claim if old @is_over() { fails }
+  claim if succeeds { @has_left == (turn.move == :leave) }
+
+  // Every turn is either taken or refused, even one from a damaged save.
+  claim never panics
 
   // Whatever anyone does, nothing that some self has learned is lost.
   claim every memory: Memory {
@@ -141,14 +161,14 @@ fn selves_after(selves: [Guest], palace: Palace, turn: Turn) -> List<Guest> {
 // Two selves who meet are merged if they agree, and only then. The merged self takes the place of
 // the earlier one, knows exactly what the two knew, and leaves the others as they were.
 pub proof fn selves_merge_when_they_agree(night: Night, palace: Palace, who: Int, other: Int) {
-  require not night.is_over() and who != other
-  require 0 <= who < night.selves.size and 0 <= other < night.selves.size
+  require can_act(night, who) and can_act(night, other) and who != other
 
   spec (one, two) = (night.selves[who], night.selves[other])
   spec turn = Turn { who, move: :rejoin(other) }
   claim (night.after(palace, turn) succeeds) == (one.room == two.room and agree(one, two))
   claim if night.after(palace, turn) returns next {
     next.selves.size == night.selves.size - 1
+      and next.selves[min(who, other)].room == one.room
       and is_union(next.selves[min(who, other)], one, two)
       and every i in 0..night.selves.size {
         i == who
@@ -158,11 +178,10 @@ pub proof fn selves_merge_when_they_agree(night: Night, palace: Palace, who: Int
   }
 }
 
-// If two selves meet and are refused, the refusal names a conflict, and each one that it names is
-// real.
+// If two selves meet and are refused, the refusal names a conflict. Each one that it names is real,
+// and it leaves none out.
 pub proof fn a_refusal_names_the_conflict(night: Night, palace: Palace, who: Int, other: Int) {
-  require not night.is_over() and who != other
-  require 0 <= who < night.selves.size and 0 <= other < night.selves.size
+  require can_act(night, who) and can_act(night, other) and who != other
   require night.selves[who].room == night.selves[other].room
   claim if night.refusal_of(palace, Turn { who, move: :rejoin(other) }) is some(refusal) {
     refusal is :conflicts(found) and found.size > 0 and every conflict in found {
@@ -171,6 +190,20 @@ pub proof fn a_refusal_names_the_conflict(night: Night, palace: Palace, who: Int
         and contradicts(conflict.mine, conflict.theirs)
     }
   }
+
+  claim if night.refusal_of(palace, Turn { who, move: :rejoin(other) }) is some(:conflicts(found)) {
+    every mine in night.selves[who].ties {
+      every theirs in night.selves[other].ties {
+        if contradicts(mine, theirs) { found.has(Conflict { mine, theirs }) }
+      }
+    }
+  }
+}
+
+// What the page is told beforehand about a turn is what taking it would do.
+pub proof fn a_refusal_is_foreseen(night: Night, palace: Palace, turn: Turn) {
+  claim (night.refusal_of(palace, turn) is none) == (night.after(palace, turn) succeeds)
+  claim if night.after(palace, turn) fails refusal { night.refusal_of(palace, turn) == refusal }
 }
 
 // Any self can step both ways at any mirror while there's wax for it, and each half has all that
@@ -198,5 +231,32 @@ pub proof fn selves_are_separate(night: Night, palace: Palace, turn: Turn) {
     next.selves.size == night.selves.size + added and every i in 0..night.selves.size {
       i == turn.who or next.selves[if i < turn.who { i } else { i + added }] == night.selves[i]
     }
+  }
+}
+
+// Only a self who stands at a mirror can divide.
+pub proof fn only_a_mirror_divides(night: Night, palace: Palace, who: Int) {
+  claim if night.after(palace, Turn { who, move: :step_both_ways }) succeeds {
+    palace.mirror_in(night.selves[who].room) is not none
+  }
+}
+
+// A whole guest at the gate can leave if it remembers enough, and takes out just what it had.
+pub proof fn the_gate_opens_for_one(night: Night, palace: Palace) {
+  require can_act(night, 0)
+
+  spec (guest, turn) = (night.selves[0], Turn { who: 0, move: :leave })
+  claim (night.after(palace, turn) succeeds)
+    == (night.selves.size == 1
+      and guest.room == gate_room
+      and guest.memories.size >= palace.memories_needed)
+  claim if night.after(palace, turn) returns next { next.selves == night.selves }
+}
+
+// Nobody acts after the night's end, or for a self that isn't there, and no self rejoins itself.
+pub proof fn only_real_selves_act(night: Night, palace: Palace, turn: Turn) {
+  claim if night.after(palace, turn) succeeds {
+    can_act(night, turn.who)
+      and if turn.move is :rejoin(other) { other != turn.who and can_act(night, other) }
   }
 }

@@ -1,5 +1,4 @@
 import ../nights/two_keys
-import ./ties { Conflict }
 
 fn played(turns: [(Int, Move)], wax: Size = 20) -> Night {
   palace = Palace { ..two_keys.night.palace, wax }
