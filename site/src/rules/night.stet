@@ -106,9 +106,19 @@ pub fn Night.refusal_of(self, palace: Palace, turn: Turn) -> Refusal? {
 
 // The moves that make sense where this self stands, though some of them may be refused.
 pub fn Night.moves_to_try(self, palace: Palace, who: Int) -> List<Move> {
+  // The offers and the plain search start from this list, so it has every move that's allowed, and
+  // every reunion that's refused for a conflict.
+  claim every move: Move {
+    if @refusal_of(palace, Turn { who, move }) is none | some(:conflicts(_)) { result.has(move) }
+  }
+
   guest = @selves[who]
   var moves = List<Move>()
   for other, partner in @selves {
+    invariant every i in 0..other {
+      i == who or @selves[i].room != guest.room or moves.has(:rejoin(i))
+    }
+
     if other != who and partner.room == guest.room { moves.push(:rejoin(other)) }
   }
 
@@ -116,12 +126,24 @@ pub fn Night.moves_to_try(self, palace: Palace, who: Int) -> List<Move> {
     moves.extend([:step_both_ways, :step(:left), :step(:right)])
   }
 
+  spec before_deeds = moves
   for number, deed in palace.deeds {
+    invariant every move in before_deeds { moves.has(move) }
+    invariant every i in 0..number {
+      not palace.deeds[i].concerns(guest) or moves.has(:perform(i))
+    }
+
     if deed.concerns(guest) { moves.push(:perform(number)) }
   }
 
   if guest.room == gate_room { moves.push(:leave) }
-  for door in palace.doors {
+  spec before_doors = moves
+  for at, door in palace.doors {
+    invariant every move in before_doors { moves.has(move) }
+    invariant every done in palace.doors[..at] {
+      if done.other_side(guest.room) is some(room) { moves.has(:walk(room)) }
+    }
+
     if door.other_side(guest.room) is some(room) { moves.push(:walk(room)) }
   }
 

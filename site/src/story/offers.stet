@@ -9,11 +9,38 @@ import ./chronicle { Chronicle }
 // An offer that has an `obstacle` is shown so that the reader knows what to look for.
 pub data Offer { turn: Turn, label: Text, obstacle: Text? }
 
+spec fn is_worth_pressing(palace: Palace, told: Chronicle, turn: Turn) -> Bool {
+  told.night.refusal_of(palace, turn) is none | some(:conflicts(_))
+}
+
+spec fn is_open(offered: [Offer], turn: Turn) -> Bool {
+  any offer in offered { offer.turn == turn and offer.obstacle is none }
+}
+
 pub fn offers(palace: Palace, told: Chronicle, who: Int) -> List<Offer> {
+  // Every move that the rules allow this self is offered, with nothing in its way. So is a reunion
+  // that they'd refuse for a conflict, or the reader would never hear it named.
+  claim every move: Move {
+    if is_worth_pressing(palace, told, Turn { who, move }) { is_open(result, Turn { who, move }) }
+  }
+
+  // Every offer is this self's, and any other has an obstacle.
+  claim every offer in result {
+    offer.turn.who == who
+      and (offer.obstacle is none) == is_worth_pressing(palace, told, offer.turn)
+  }
+
   if told.night.is_over() { return [] }
 
   var found = List<Offer>()
-  for move in told.night.moves_to_try(palace, who) {
+  moves = told.night.moves_to_try(palace, who)
+  for at, move in moves {
+    invariant every done in moves[..at] {
+      if is_worth_pressing(palace, told, Turn { who, move: done }) {
+        is_open(found, Turn { who, move: done })
+      }
+    }
+
     turn = Turn { who, move }
     obstacle: Text? = match told.night.refusal_of(palace, turn) {
       some(:door_is_hidden) => continue

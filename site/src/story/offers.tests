@@ -1,5 +1,8 @@
+import random
+import ../nights/nights { chapters }
 import ../nights/two_keys
 import ./chronicle { tell }
+import ./crowd { crowded, every_move, four_meet, wander }
 
 const first_palace = two_keys.night.palace
 
@@ -45,4 +48,40 @@ test "two selves with a key each may try to rejoin, and each hears the conflict 
       + "The palace lends a guest one key, and never two.",
   ]
   expect objectors(met, :brass_key) == ["Rose"]
+}
+
+test "each of four selves is offered each of the others, by the right name" {
+  met = tell(crowded, four_meet)
+  reunions = List.filled_by(4, who => {
+    offers(crowded.palace, met, who).filter_map(offer => {
+      if offer.turn.move is :rejoin(other) { some("{other} {offer.label}") } else { none }
+    })
+  })
+
+  expect reunions == [
+    ["1 Rejoin Jade", "2 Rejoin Rose", "3 Rejoin Iris"],
+    ["0 Rejoin Amber", "2 Rejoin Rose", "3 Rejoin Iris"],
+    ["0 Rejoin Amber", "1 Rejoin Jade", "3 Rejoin Iris"],
+    ["0 Rejoin Amber", "1 Rejoin Jade", "2 Rejoin Rose"],
+  ]
+}
+
+// The claims say nothing of a call that panics, and the page tells its buttons apart by their
+// labels.
+test "wherever a night goes, every allowed move is offered under a label of its own" (seed: u16) {
+  var dice = random.new(seed)
+  for chapter in chapters + [crowded] {
+    palace = chapter.palace
+    chronicle =
+      tell(chapter, wander(palace, List.filled_by(dice.below(40), _ => u8(dice.below(256)))))
+    for who in 0..chronicle.night.selves.size {
+      found = offers(palace, chronicle, who)
+      expect Set.of(found.map(offer => offer.label)).size == found.size
+      for move in every_move(palace, chronicle.night) {
+        if chronicle.night.refusal_of(palace, Turn { who, move }) is none {
+          expect found.any(offer => offer.turn.move == move and offer.obstacle is none)
+        }
+      }
+    }
+  }
 }

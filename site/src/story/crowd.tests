@@ -1,0 +1,66 @@
+// A small palace in which four selves soon meet, and a way to play any night at random.
+import ../nights/chapter { Chapter }
+import ../rules/night { Move, Night, Turn }
+import ../rules/palace { Deed, Mirror, Palace, Place }
+import ../rules/rooms { Room }
+
+fn place(room: Room, mirror: Mirror? = none) -> Place {
+  Place { room, column: 0, floor: 0, scene: room.title, mirror }
+}
+
+fn deed(label: Str) -> Deed { Deed { room: :hall, label, story: label } }
+
+pub const crowded = Chapter {
+  title: "A Crowd",
+  opening: "",
+  ending: "",
+  least_wax: 0,
+  palace: Palace {
+    places: [
+      place(:guest_room, mirror: Mirror { left: :salon, right: :gallery }),
+      place(:salon, mirror: Mirror { left: :hall, right: :hall }),
+      place(:gallery, mirror: Mirror { left: :hall, right: :hall }),
+      place(:hall),
+    ],
+    doors: [],
+    deeds: [
+      Deed { ..deed("Take brass"), gains: :brass_key, teaches: :lullaby },
+      Deed { ..deed("Take silver"), gains: :silver_key, teaches: :diary },
+      Deed { ..deed("Drop brass"), loses: :brass_key },
+      Deed { ..deed("Drop silver"), loses: :silver_key },
+    ],
+    wax: 40,
+    memories_needed: 2,
+  },
+}
+
+// This brings Amber, Jade, Rose and Iris to the hall, in that order.
+pub const four_meet: List<Turn> = [0, 0, 2].map(who => Turn { who, move: :step_both_ways })
+
+// Every move that can be spelled tonight. It doesn't ask `moves_to_try`, so it can check that.
+pub fn every_move(palace: Palace, night: Night) -> List<Move> {
+  var moves: List<Move> = [:step_both_ways, :step(:left), :step(:right), :leave]
+  for room in Room.all { moves.push(:walk(room)) }
+  for number in 0..palace.deeds.size { moves.push(:perform(number)) }
+  for other in 0..night.selves.size { moves.push(:rejoin(other)) }
+  moves
+}
+
+// Takes a turn for each choice. It never steps just one way, so that there are selves to mix up.
+pub fn wander(palace: Palace, choices: [u8]) -> List<Turn> {
+  var night = Night(palace), turns = List<Turn>()
+  for choice in choices {
+    var open = List<Turn>()
+    for who in 0..night.selves.size {
+      for move in every_move(palace, night) { open.push(Turn { who, move }) }
+    }
+
+    open.retain(turn => turn.move is not :step(_) and night.refusal_of(palace, turn) is none)
+    if open.is_empty() { break }
+    turn = open[Int(choice) % open.size]
+    night.act(palace, turn)
+    turns.push(turn)
+  }
+
+  turns
+}
