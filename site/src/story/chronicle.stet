@@ -4,6 +4,7 @@ import ../nights/chapter { Chapter }
 import ../rules/memories { Memory }
 import ../rules/night { Night, Turn }
 import ../rules/palace { Palace, Side, first_room }
+import ../rules/refusal { Refusal }
 import ../rules/rooms { Room }
 import ./voices { Voice }
 
@@ -13,7 +14,6 @@ pub data Line { key id: Int, voice: Voice, topic: Topic, text: Text }
 
 pub data Column { key voice: Voice, lines: List<Line> = [] }
 
-// `columns` is in the same order as the night's selves.
 pub type Chronicle {
   pub readonly night: Night,
   pub readonly turns: List<Turn> = [],
@@ -21,13 +21,33 @@ pub type Chronicle {
   pub readonly last_to_act: Int = 0,
   line_count: Int = 0,
 }
+  // Each self has the column at its own position, and a name that no other has.
+  claim @columns.size == @night.selves.size
+  claim every later in 0..@columns.size {
+    every earlier in 0..later { @columns[earlier].voice != @columns[later].voice }
+  }
+
+// The night that the rules alone give for these turns.
+pub spec fn played(palace: Palace, turns: [Turn]) -> Night fails Refusal {
+  last = turns.last() else return Night(palace)
+  played(palace, turns[..turns.size - 1]).after(palace, last)
+}
 
 // Stops at a turn that's refused, which only a damaged save would have.
 pub fn tell(chapter: Chapter, turns: [Turn]) -> Chronicle {
+  claim result.turns.size <= turns.size and result.turns == turns[..result.turns.size]
+  claim identical(result.night, played(chapter.palace, result.turns))
+  claim if turns.get(result.turns.size) is some(turn) {
+    result.night.after(chapter.palace, turn) fails _
+  }
+
   var told = Chronicle { night: Night(chapter.palace), columns: [Column { voice: :amber }] }
   told.write(0, :prose, chapter.opening)
   told.arrive(chapter.palace, 0, first_room)
-  for turn in turns {
+  for at, turn in turns {
+    invariant told.turns == turns[..at]
+      and identical(told.night, played(chapter.palace, told.turns))
+
     told.add(chapter.palace, turn) catch _ { break }
   }
 
@@ -37,11 +57,25 @@ pub fn tell(chapter: Chapter, turns: [Turn]) -> Chronicle {
 pub fn Column.has_seen(self, room: Room) -> Bool { @lines.any(line => line.topic == :scene(room)) }
 
 fn Chronicle.add(edit self, palace: Palace, turn: Turn) {
+  claim succeeds == ((old @night).after(palace, turn) succeeds)
+  claim if fails { identical(self, old self) }
+  claim if succeeds {
+    identical(@night, (old @night).after(palace, turn)) and @turns == old @turns + [turn]
+  }
+
   before = copy @night
+  voices = @columns.map(column => column.voice)
   @night.act(palace, turn)
   @turns.push(turn)
 
+  // The columns catch up with the selves before anything is written in them.
   who = turn.who
+  match turn.move {
+    :step_both_ways => divide(edit @columns, who)
+    :rejoin(other) => join(edit @columns, min(who, other), max(who, other))
+    else => {}
+  }
+
   @last_to_act = if turn.move is :rejoin(other) { min(who, other) } else { who }
   match turn.move {
     :walk(to) => {
@@ -55,7 +89,10 @@ fn Chronicle.add(edit self, palace: Palace, turn: Turn) {
       @write(who, :mirror, "You step {side.name}. Behind you, the other way goes dark for good.")
       @arrive(palace, who, @night.selves[who].room)
     }
-    :step_both_ways => @divide(palace, who)
+    :step_both_ways => {
+      @step_apart(palace, who, :left)
+      @step_apart(palace, who + 1, :right)
+    }
     :perform(number) => {
       deed = palace.deeds[number]
       @write(who, :prose, deed.story)
@@ -63,7 +100,12 @@ fn Chronicle.add(edit self, palace: Palace, turn: Turn) {
         @write(who, :memory(memory), memory.text)
       }
     }
-    :rejoin(other) => @join(min(who, other), max(who, other))
+    :rejoin(other) => {
+      (kept, joined) = (voices[min(who, other)], voices[max(who, other)])
+      text = "{kept.title} and {joined.title} reach for the same candle, and it is one "
+        + "hand that closes on it. You remember coming here by both ways."
+      @write(min(who, other), :mirror, text)
+    }
     :leave => @write(who, :mirror, "The gate counts you, makes it one, and opens.")
   }
 }
@@ -79,15 +121,6 @@ fn Chronicle.arrive(edit self, palace: Palace, who: Int, room: Room) {
   @write(who, :scene(room), place.scene)
 }
 
-// Both halves keep the story so far.
-fn Chronicle.divide(edit self, palace: Palace, who: Int) {
-  voice = Voice.all.first_where(voice => not @columns.any(column => column.voice == voice))
-    else panic("the palace has more selves than there are names")
-  @columns.insert(who + 1, Column { ..@columns[who], voice })
-  @step_apart(palace, who, :left)
-  @step_apart(palace, who + 1, :right)
-}
-
 fn Chronicle.step_apart(edit self, palace: Palace, who: Int, side: Side) {
   text = match side {
     :left => "You step left, and see your own back go right."
@@ -98,13 +131,17 @@ fn Chronicle.step_apart(edit self, palace: Palace, who: Int, side: Side) {
   @arrive(palace, who, @night.selves[who].room)
 }
 
+// Both halves keep the story so far.
+fn divide(edit columns: List<Column>, who: Int) {
+  voice = Voice.all.first_where(voice => not columns.any(column => column.voice == voice))
+    else panic("the palace has more selves than there are names")
+  columns.insert(who + 1, Column { ..columns[who], voice })
+}
+
 // The merged self's story has every line of both, and their shared past only once.
-fn Chronicle.join(edit self, kept: Int, joined: Int) {
-  other = @columns.remove(joined)
-  edit column = @columns[kept]
+fn join(edit columns: List<Column>, kept: Int, joined: Int) {
+  other = columns.remove(joined)
+  edit column = columns[kept]
   unshared = other.lines.filter(line => not column.lines.any(mine => mine.id == line.id))
   column.lines.append(unshared)
-  text = "{column.voice.title} and {other.voice.title} reach for the same candle, and it is one "
-    + "hand that closes on it. You remember coming here by both ways."
-  @write(kept, :mirror, text)
 }

@@ -27,6 +27,7 @@ test "a merged column has both stories, and the shared beginning once" {
   expect columns.map(column => column.voice) == [:amber]
   expect scenes(columns[0])
     == [:guest_room, :nursery, :cloakroom, :hall, :pantry, :library, :pantry]
+  expect (columns[0].lines.last()?.text else "").starts_with("Amber and Rose reach for the same")
 }
 
 test "a room is described once" {
