@@ -23,6 +23,7 @@ pub type Chronicle {
 }
   // Each self has the column at its own position, and a name that no other has.
   claim @columns.size == @night.selves.size
+  claim @columns.map(column => column.voice) == names_after(@turns)
   claim every later in 0..@columns.size {
     every earlier in 0..later { @columns[earlier].voice != @columns[later].voice }
   }
@@ -31,6 +32,23 @@ pub type Chronicle {
 pub spec fn played(palace: Palace, turns: [Turn]) -> Night fails Refusal {
   last = turns.last() else return Night(palace)
   played(palace, turns[..turns.size - 1]).after(palace, last)
+}
+
+// The selves' names, in order. At a mirror the right half takes the first name that's free, and a
+// merged self keeps the name of the earlier of the two.
+pub spec fn names_after(turns: [Turn]) -> [Voice] {
+  last = turns.last() else return [:amber]
+  names = names_after(turns[..turns.size - 1])
+  match last.move {
+    :step_both_ways if 0 <= last.who < names.size => {
+      free = Voice.all.first_where(voice => not names.has(voice)) else return names
+      names[..last.who + 1] + [free] + names[last.who + 1..]
+    }
+    :rejoin(other) if 0 <= max(last.who, other) < names.size => {
+      names[..max(last.who, other)] + names[max(last.who, other) + 1..]
+    }
+    else => names
+  }
 }
 
 // Stops at a turn that's refused, which only a damaged save would have.
@@ -56,11 +74,28 @@ pub fn tell(chapter: Chapter, turns: [Turn]) -> Chronicle {
 
 pub fn Column.has_seen(self, room: Room) -> Bool { @lines.any(line => line.topic == :scene(room)) }
 
+spec fn position_after(turn: Turn, who: Int) -> Int {
+  match turn.move {
+    :step_both_ways if who > turn.who => who + 1
+    :rejoin(other) if who > max(turn.who, other) => who - 1
+    else => who
+  }
+}
+
 fn Chronicle.add(edit self, palace: Palace, turn: Turn) {
   claim succeeds == ((old @night).after(palace, turn) succeeds)
   claim if fails { identical(self, old self) }
   claim if succeeds {
     identical(@night, (old @night).after(palace, turn)) and @turns == old @turns + [turn]
+  }
+
+  // A name never passes from one self to another. Whoever has no part in the turn is just as it
+  // was, and still has its own column.
+  claim every who in 0..(old @columns).size {
+    if succeeds and who != turn.who and turn.move != :rejoin(who) {
+      @night.selves[position_after(turn, who)] == (old @night).selves[who]
+        and @columns[position_after(turn, who)] == (old @columns)[who]
+    }
   }
 
   before = copy @night

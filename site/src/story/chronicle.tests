@@ -1,5 +1,8 @@
+import random
+import ../nights/nights { chapters }
 import ../nights/two_keys
 import ../rules/night { Move }
+import ./crowd { crowded, four_meet, wander }
 
 fn told(turns: [(Int, Move)]) -> Chronicle {
   tell(two_keys.night, turns.map(((who, move)) => Turn { who, move }))
@@ -39,4 +42,31 @@ test "a room is described once" {
 test "the telling stops at a turn that couldn't have happened" {
   chronicle = told([(0, :step(:left)), (0, :leave), (0, :walk(:cloakroom))])
   expect chronicle.turns.size == 1 and chronicle.night.wax == 19
+}
+
+fn names(turns: [Turn]) -> List<Voice> { tell(crowded, turns).columns.map(column => column.voice) }
+
+test "a merged self keeps the earlier name, and the other is given out again" {
+  expect names(four_meet) == [:amber, :jade, :rose, :iris]
+  expect names(four_meet + [Turn { who: 3, move: :rejoin(0) }]) == [:amber, :jade, :rose]
+  expect names(four_meet + [Turn { who: 1, move: :rejoin(2) }]) == [:amber, :jade, :iris]
+  again = [Turn { who: 1, move: :rejoin(0) }, Turn { who: 1, move: :step_both_ways }]
+  expect names(four_meet[..2] + again) == [:amber, :rose, :jade]
+}
+
+test "wherever a night goes, a column tells of its own self's room and memories" (seed: u16) {
+  var dice = random.new(seed)
+  for chapter in chapters + [crowded] {
+    chronicle = tell(chapter, wander(chapter.palace, edit dice))
+    for who, guest in chronicle.night.selves {
+      column = chronicle.columns[who]
+      expect column.has_seen(guest.room)
+      for memory in Memory.all {
+        expect column.lines.any(line => line.topic == :memory(memory)) == guest.memories.has(memory)
+      }
+
+      // The page tells a column's lines apart by these.
+      expect Set.of(column.lines.map(line => line.id)).size == column.lines.size
+    }
+  }
 }

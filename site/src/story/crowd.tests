@@ -1,4 +1,5 @@
 // A small palace in which four selves soon meet, and a way to play any night at random.
+import random
 import ../nights/chapter { Chapter }
 import ../rules/night { Move, Night, Turn }
 import ../rules/palace { Deed, Mirror, Palace, Place }
@@ -46,10 +47,10 @@ pub fn every_move(palace: Palace, night: Night) -> List<Move> {
   moves
 }
 
-// Takes a turn for each choice. It never steps just one way, so that there are selves to mix up.
-pub fn wander(palace: Palace, choices: [u8]) -> List<Turn> {
+// Takes up to 40 turns. It never steps just one way, so that there are selves to mix up.
+pub fn wander(palace: Palace, edit dice: random.Rng) -> List<Turn> {
   var night = Night(palace), turns = List<Turn>()
-  for choice in choices {
+  for _ in 0..dice.below(41) {
     var open = List<Turn>()
     for who in 0..night.selves.size {
       for move in every_move(palace, night) { open.push(Turn { who, move }) }
@@ -57,7 +58,7 @@ pub fn wander(palace: Palace, choices: [u8]) -> List<Turn> {
 
     open.retain(turn => turn.move is not :step(_) and night.refusal_of(palace, turn) is none)
     if open.is_empty() { break }
-    turn = open[Int(choice) % open.size]
+    turn = open[dice.below(open.size)]
     night.act(palace, turn)
     turns.push(turn)
   }

@@ -72,8 +72,7 @@ test "wherever a night goes, every allowed move is offered under a label of its 
   var dice = random.new(seed)
   for chapter in chapters + [crowded] {
     palace = chapter.palace
-    chronicle =
-      tell(chapter, wander(palace, List.filled_by(dice.below(40), _ => u8(dice.below(256)))))
+    chronicle = tell(chapter, wander(palace, edit dice))
     for who in 0..chronicle.night.selves.size {
       found = offers(palace, chronicle, who)
       expect Set.of(found.map(offer => offer.label)).size == found.size
