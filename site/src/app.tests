@@ -1,4 +1,4 @@
-import test_tabs { TestColor, css, role, wait }
+import test_tabs { BrowserTab, TestColor, css, role, wait }
 import ./helpers {
   act, headings, make_up, meet_with_two_keys, offer, open_page, pick_night, pockets, wax,
 }
@@ -98,10 +98,8 @@ test "two of three selves can rejoin, and a belonging can be at odds with a prom
   expect wax(tab) == "23 of 40 wax"
 }
 
-test "four selves become one, and the story ends" {
-  set_time_limit(2m)
-  tab = open_page()
-  pick_night(tab, "Ilse")
+// On the last night, this takes ten wax.
+fn divide_in_four(tab: BrowserTab) {
   act(tab, "amber", [
     "Step both ways",
     "Put on the sun mask",
@@ -109,6 +107,13 @@ test "four selves become one, and the story ends" {
     "Step both ways",
   ])
   act(tab, "rose", ["Put on the moon mask", "Go to the Gallery", "Step both ways"])
+}
+
+test "four selves become one, and the story ends" {
+  set_time_limit(2m)
+  tab = open_page()
+  pick_night(tab, "Ilse")
+  divide_in_four(tab)
   expect headings(tab)
     == ["Amber in the Parlor", "Jade in the Theater", "Rose in the Theater", "Iris in the Aviary"]
   act(tab, "jade", ["Play the Sun"])
@@ -137,17 +142,27 @@ test "four selves become one, and the story ends" {
   expect tab.texts(css(".ending button")) == ["Play this night again"]
 }
 
+test "the first and the fourth of four selves are refused by name, and then rejoin" {
+  set_time_limit(2m)
+  tab = open_page()
+  pick_night(tab, "Ilse")
+  divide_in_four(tab)
+  act(tab, "amber", ["Go to the Music Room", "Go to the Cloakroom"])
+  act(tab, "iris", ["Go to the Cistern", "Go to the Gate Hall", "Go to the Ballroom"])
+  act(tab, "iris", ["Go to the Cloakroom", "Rejoin Amber"])
+  expect tab.texts(css(".refusal p"))
+    == ["Iris wears the moon mask, but Amber wears the sun mask. You have only one face to cover."]
+  expect pockets(tab, "iris") == ["Moon mask at odds with Amber and Jade"]
+  act(tab, "amber", ["Give back the sun mask", "Rejoin Iris"])
+  expect headings(tab) == ["Amber in the Cloakroom", "Jade in the Theater", "Rose in the Theater"]
+  expect pockets(tab, "amber") == ["Moon mask at odds with Jade"] and wax(tab) == "24 of 42 wax"
+}
+
 test "a phone fits the page, and every offer of the most crowded column" {
   tab = open_page()
   tab.resize(360, 700)
   pick_night(tab, "Ilse")
-  act(tab, "amber", [
-    "Step both ways",
-    "Put on the sun mask",
-    "Go to the Dressing Room",
-    "Step both ways",
-  ])
-  act(tab, "rose", ["Put on the moon mask", "Go to the Gallery", "Step both ways"])
+  divide_in_four(tab)
   expect not tab.overflows_horizontally(css("html"))
   column = tab.bounding_box(css("#self-rose"))
   for button in tab.bounding_boxes(css("#self-rose .offer")) {

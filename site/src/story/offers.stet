@@ -1,5 +1,5 @@
 // What each self is offered, and the words in which a move is refused.
-import ../rules/night { Move, Turn }
+import ../rules/night { Move, Night, Turn, can_act }
 import ../rules/palace { Palace }
 import ../rules/refusal { Refusal }
 import ../rules/rooms { Room }
@@ -78,8 +78,48 @@ fn explain(palace: Palace, refusal: Refusal) -> Text {
   }
 }
 
+spec fn are_together(night: Night, who: Int, other: Int) -> Bool {
+  can_act(night, who)
+    and can_act(night, other)
+    and who != other
+    and night.selves[who].room == night.selves[other].room
+}
+
+// Whether the sentence sets a tie of one self against a tie of the other, each under its own name.
+spec fn names_both(
+  sentence: Str,
+  told: Chronicle,
+  who: Int,
+  other: Int,
+  mine: Tie,
+  theirs: Tie,
+) -> Bool {
+  (me, them) = (told.columns[who].voice.title, told.columns[other].voice.title)
+  sentence == "{me} {mine.account}, but {them} {theirs.account}. {mine.matter.reason}"
+}
+
 // A sentence for each thing that stops this turn's two selves from rejoining.
 pub fn quarrel(palace: Palace, told: Chronicle, turn: Turn) -> List<Text> {
+  // Nothing is laid at a self's door unless it's true of that self.
+  claim every sentence in result {
+    turn.move is :rejoin(other) and any mine in told.night.selves[turn.who].ties {
+      any theirs in told.night.selves[other].ties {
+        contradicts(mine, theirs) and names_both(sentence, told, turn.who, other, mine, theirs)
+      }
+    }
+  }
+
+  // Two selves who meet hear of everything that's between them.
+  claim if turn.move is :rejoin(other) and are_together(told.night, turn.who, other) {
+    every mine in told.night.selves[turn.who].ties {
+      every theirs in told.night.selves[other].ties {
+        if contradicts(mine, theirs) {
+          any sentence in result { names_both(sentence, told, turn.who, other, mine, theirs) }
+        }
+      }
+    }
+  }
+
   :rejoin(other) = turn.move else return []
   some(:conflicts(found)) = told.night.refusal_of(palace, turn) else return []
   found.map(conflict => {
@@ -93,6 +133,10 @@ fn name_conflict(me: Str, them: Str, conflict: Conflict) -> Text {
 
 // The names of the selves who have something that contradicts this tie.
 pub fn objectors(told: Chronicle, tie: Tie) -> List<Text> {
+  claim every who, guest in told.night.selves {
+    result.has(told.columns[who].voice.title) == any held in guest.ties { contradicts(held, tie) }
+  }
+
   var names = List<Text>()
   for who, guest in told.night.selves {
     if guest.ties.any(held => contradicts(held, tie)) { names.push(told.columns[who].voice.title) }
