@@ -1,5 +1,6 @@
 import test_tabs { css, open_blank_tab, role }
 import ./helpers { act, headings, make_up, meet_with_two_keys, open_page, pick_night, pockets, wax }
+import ./save { every_night_won }
 
 with test_tabs
 
@@ -58,6 +59,16 @@ test "two tabs play the same night, and one's turn clears the other's refusal" {
   tab.click("Relight")
   tab.click("Start again")
   expect other.count(role(:alert)) == 0 and wax(other) == "20 of 20 wax"
+}
+
+test "the page finds an old save, and shows the night that it was left on" {
+  tab = open_blank_tab()
+  tab.store(:local, "one-candle", every_night_won)
+  tab.visit("/")
+  expect tab.texts(css("#tonight")) == ["Night 5: Ilse"] and wax(tab) == "9 of 42 wax"
+  expect tab.count(css(".honors .won")) == 3
+  tab.click(css("#tonight"))
+  expect tab.count(css(".flame.won")) == 15
 }
 
 test "a damaged save is played as far as it makes sense" {

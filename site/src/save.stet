@@ -1,5 +1,6 @@
 // What the browser keeps between visits. A night is saved as its turns, and is played through
-// again when it's loaded, so even an edited save can't break a rule.
+// again when it's loaded, so even an edited save can't break a rule. Nights and deeds are named by
+// their positions, which save.tests holds in place.
 import json { Json }
 import ./nights/chapter { Flames }
 import ./rules/night { Turn }
@@ -15,6 +16,12 @@ pub fn Save.progress(self, night_number: Int) -> Progress {
 }
 
 pub fn Save.record(edit self, night_number: Int, take turns: List<Turn>, flames: Flames) {
+  // The night keeps these turns, and the better of its two counts of flames.
+  claim @nights.get(night_number) is some(kept)
+    and kept.turns == old turns
+    and kept.flames == max(flames, (old @nights).get(night_number)?.flames else 0)
+  claim @night_number == old @night_number
+
   // Playing a night again never costs a flame, and never touches another night.
   claim @progress(night_number).flames >= (old self).progress(night_number).flames
   claim every other: Int {
