@@ -1,6 +1,6 @@
 // Every night has to pass these, so a new one needs only to be listed.
 import ../rules/night { Night }
-import ../rules/palace { Palace, Place, first_room }
+import ../rules/palace { Palace, Place, first_room, gate_room }
 import ../rules/rooms { Room }
 import ../search/errands { Atlas }
 import ../search/way_out { best_way_out }
@@ -39,6 +39,27 @@ test "doors join neighbors, and a mirror opens to its left and right" {
   }
 }
 
+// The claims about mirrors and locks take this for granted, and so does `tell`, which would panic.
+test "each room is in the palace once, and two rooms share at most one door" {
+  for chapter in chapters {
+    palace = chapter.palace
+    rooms = Set.of(palace.places.map(place => place.room))
+    expect rooms.size == palace.places.size and rooms.has(first_room) and rooms.has(gate_room)
+    expect palace.deeds.all(deed => rooms.has(deed.room))
+    doorways = palace.doors.map(door => [door.outer.name, door.inner.name].sorted().join(" "))
+    expect Set.of(doorways).size == doorways.size
+  }
+}
+
+test "the third flame is for the least wax, and not a drop more" {
+  chapter = chapters[0]
+  way = best_way_out(chapter.palace, Night(chapter.palace)) else panic("there's no way out")
+  expect chapter.flames_for(tell(chapter, way.turns[..way.turns.size - 1]).night) == 0
+  night = tell(chapter, way.turns).night
+  expect Chapter { ..chapter, least_wax: 13 }.flames_for(night) == 3
+  expect Chapter { ..chapter, least_wax: 12 }.flames_for(night) == 2
+}
+
 test "a night teaches each memory in one place, and a room's deeds have different labels" {
   for chapter in chapters {
     palace = chapter.palace
@@ -47,13 +68,14 @@ test "a night teaches each memory in one place, and a room's deeds have differen
   }
 }
 
-// The rooms that can be walked to, by someone who has every key but knows no hidden door yet.
+// The rooms that can be walked to, past any lock. A self may have learned a hidden stair before it
+// stepped through a mirror, so those count too.
 fn within_reach(palace: Palace, start: Room) -> Set<Room> {
   var rooms = Set.of([start])
   for _ in palace.places {
     for door in palace.doors {
       if rooms.has(door.inner) { rooms.add(door.outer) }
-      if rooms.has(door.outer) and door.lock != :hidden { rooms.add(door.inner) }
+      if rooms.has(door.outer) { rooms.add(door.inner) }
     }
   }
 

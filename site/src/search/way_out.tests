@@ -1,6 +1,7 @@
 import random
 import ../nights/nights { chapters }
 import ../nights/two_keys
+import ../story/crowd { crowded, four_meet }
 import ./plain { Score, best_by_trying_everything, needs_its_least_wax, open_turns }
 
 // Plays the way that the search found, so that the night's rules judge it.
@@ -52,4 +53,18 @@ test "after straying late in any night, it finds what trying everything does" {
     night = after_wandering(palace, start, List.filled_by(strays / 2, _ => u8(dice.below(256))))
     expect best_by_search(palace, night) == best_by_trying_everything(palace, night)
   }
+}
+
+// Each self takes either key or none, and the wax runs from too little to enough.
+test "from any meeting of four selves, it finds what trying everything does" {
+  palace = Palace { ..crowded.palace, wax: each(13..=16) }
+  var night = Night(palace)
+  for turn in four_meet { night.act(palace, turn) }
+  for who in 0..4 {
+    if each(none, some(0), some(1)) is some(key) {
+      night.act(palace, Turn { who, move: :perform(key) })
+    }
+  }
+
+  expect best_by_search(palace, night) == best_by_trying_everything(palace, night)
 }
