@@ -36,3 +36,9 @@ test "the flame's advice gives nothing up, and it turns back no further than it 
   // spare.
   expect turned_back > 0 and (fell_short > 0) == (chapter.title != "The Two Keys")
 }
+
+test "a night that was lost by its first turn is turned back to its start" {
+  turns = [Turn { who: 0, move: :step(:left) }, Turn { who: 0, move: :walk(:cloakroom) }]
+  expect advise(chapters[0], turns[..1]) == :turn_back(1)
+  expect advise(chapters[0], turns) == :turn_back(2)
+}

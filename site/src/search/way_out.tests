@@ -1,7 +1,8 @@
 import random
 import ../nights/nights { chapters }
 import ../nights/two_keys
-import ../story/crowd { crowded, four_meet }
+import ../rules/palace { Deed }
+import ../story/crowd { crowded, deed, four_meet }
 import ./plain { Score, best_by_trying_everything, needs_its_least_wax, open_turns }
 
 // Plays the way that the search found, so that the night's rules judge it.
@@ -67,4 +68,29 @@ test "from any meeting of four selves, it finds what trying everything does" {
   }
 
   expect best_by_search(palace, night) == best_by_trying_everything(palace, night)
+}
+
+// Each self trades its key for a claim on the coin. Only the two with the same claim can rejoin,
+// and only with both of their memories can any claim be given up.
+const rival_claims: List<Deed> = [
+  Deed { ..deed(""), loses: :brass_key, gains: :coin, teaches: :lullaby },
+  Deed { ..deed(""), loses: :brass_key, gains: :coin, teaches: :diary },
+  Deed { ..deed(""), loses: :brass_key, gains: :paid_sibyl },
+  Deed { ..deed(""), loses: :brass_key, gains: :paid_ferry },
+  Deed { ..deed(""), recalls: [:lullaby, :diary], loses: :coin },
+  Deed { ..deed(""), recalls: [:lullaby, :diary], loses: :paid_sibyl },
+]
+
+test "when only one pair of four selves can rejoin first, it finds that pair" {
+  palace = Palace { ..crowded.palace, deeds: rival_claims, brought: :brass_key }
+  other = each(1..4)
+  one = each(0..other)
+  var night = Night(palace)
+  for turn in four_meet { night.act(palace, turn) }
+  for number, who in [one, other] + [0, 1, 2, 3].filter(who => who != one and who != other) {
+    night.act(palace, Turn { who, move: :perform(number) })
+  }
+
+  // Ten wax is gone, and it takes three reunions, two deeds and the gate.
+  expect best_by_search(palace, night) == some((2, 24))
 }

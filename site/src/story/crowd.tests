@@ -9,7 +9,7 @@ fn place(room: Room, mirror: Mirror? = none) -> Place {
   Place { room, column: 0, floor: 0, scene: room.title, mirror }
 }
 
-fn deed(label: Str) -> Deed { Deed { room: :hall, label, story: label } }
+pub fn deed(label: Str) -> Deed { Deed { room: :hall, label, story: label } }
 
 pub const crowded = Chapter {
   title: "A Crowd",
