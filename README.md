@@ -35,33 +35,70 @@ Where the brief was silent, the page decides as follows.
 
 **These are proved,** for any palace and any turn, by the claims in site/src/rules/.
 
-- Every action by any self lowers the one supply of wax, which is a whole number and never goes below
-  zero. Nobody acts once it's gone, and a refused action changes nothing.
-- Any self can step both ways at any mirror while there are two wax left, and each half has all that
-  the whole had.
+- A night begins with a whole candle and one self, who knows nothing and has only what it brought.
+- Every action by any self takes one wax from the one supply, or two for stepping both ways. The supply
+  is a whole number and never goes below zero. Nobody acts once it's gone or the guest has left, and a
+  refused action changes nothing. No turn can crash the rules.
+- Any self can step both ways at any mirror while there are two wax left, and nowhere else. Each half
+  has just what the whole had.
+- Any self can step one way at any mirror. It comes out on that side with all that it had, and nothing
+  more.
+- A walk needs a door, and changes no belonging, promise or memory. Where one door joins two rooms,
+  anyone may go out by it and its lock says who may go in, and the only stair that the walk teaches is
+  a hidden one that it comes down.
+- A deed changes just the belongings, promises and memory that it names. A self can do it if it's in
+  the room, has what the deed asks for, wouldn't contradict itself and hasn't done it already, and only
+  then.
 - While the night lasts, two selves merge if they're in the same room and nothing that one holds or
   has promised contradicts anything of the other's, and only then.
-- If two selves in one room are refused, the refusal has at least one conflict, and each is real.
-- A merged self has exactly the memories, hidden stairs, belongings and promises that the two had
-  between them, and the other selves are unchanged.
+- If two selves in one room are refused, the refusal has every conflict between them, and each is real.
+- A merged self is in the same room, with exactly the memories, hidden stairs, belongings and promises
+  that the two had between them, and the other selves are unchanged.
 - What one self does alone changes no other, and no self ever contradicts itself.
-- No action loses a memory. Only a single self leaves, by the gate, with as many memories as the night
-  asks for, which is at least two.
+- No action loses a memory. A single self at the gate can leave with as many memories as the night asks
+  for, which is at least two, and nobody else can.
 
-It's also proved that recording a night's progress never lowers its flames.
+**So are these,** about what the page is given to show, by the claims in site/src/story/ and save.stet.
 
-The proofs take the table of what contradicts what (rules/ties.stet) as given.
+- The night that's told is the one that the rules give for its turns. The telling stops early only at a
+  turn that the rules refuse.
+- There's one column for each self, under a name that no other has. A self who has no part in a turn
+  keeps its name and its column. The left half at a mirror keeps its name, and so does the earlier of
+  two who merge.
+- Every move that the rules allow a self is offered to it, and so is a reunion that they'd refuse for a
+  conflict. Any other offer has an obstacle.
+- A refused reunion gets a sentence for every conflict, with the right name beside each belonging or
+  promise, and no other sentence. "At odds with" names just the selves who are.
+- The plain search, which the flame's is tested against, starts from a list that has every allowed move.
+- Recording a night's progress keeps its turns and its better count of flames, and changes no other
+  night.
+
+**Where the proofs stop.**
+
+- They take the table of what contradicts what, and its wording (rules/ties.stet), as given. A test
+  lists every pair that contradicts.
+- The second list is about calls that return. `tell` panics in a palace that can make a fifth self, or
+  that leads to a room it doesn't have. Tests check that none of the five nights does either, and that
+  none has a room twice or two doors between the same rooms.
+- They end at game.stet. That it hands these functions the right night and turns, and that the views
+  draw what comes back, is only tested.
 
 **These are only tested.**
 
-- The sentence that words a conflict, and all else that the page says and draws. Page tests read back
-  the columns, the figures and some of the canvas's pixels, on a desktop's screen and in part a phone's.
+- The prose in each column, the offers' labels, and all that the page draws. Nights are played at
+  random to check that a column tells of its own self's room and memories. Page tests read back the
+  columns, the figures and some of the canvas's pixels, on a desktop's screen and in part a phone's.
 - Each night can be finished with every memory on the least wax that it names and on no less, and can't
   be finished without dividing.
+- How many flames a night earns.
 - The flame's advice is the best there is. Its search is compared with one that tries every turn, from
-  the start of each night and from a sample of later positions. For the start of the last two nights
-  that takes over a minute, so it's in slow/least_wax.sh, which is run by hand.
+  the start of each night, from a sample of later positions, and from meetings of four selves. For the
+  start of the last two nights that takes over a minute, so it's in slow/least_wax.sh, which is run by
+  hand. The advice itself, and how far it turns back, is compared on the first three nights.
 - Saving, two tabs at once, and damaged saves.
+- An old save still means the same. A save names a night and a deed by its position, so
+  site/src/save.tests lists what's at each one, and replays an old save of every night. Add a new night
+  or deed at the end of its list, and to that test.
 
 To check it all, run `stet prove --thorough` and `stet test --thorough --scripts`.
 
