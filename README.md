@@ -57,6 +57,7 @@ Where the brief was silent, the page decides as follows.
 - What one self does alone changes no other, and no self ever contradicts itself.
 - No action loses a memory. A single self at the gate can leave with as many memories as the night asks
   for, which is at least two, and nobody else can.
+- The list of moves to try, from which the offers and the plain search start, has every allowed move.
 
 **So are these,** about what the page is given to show, by the claims in site/src/story/ and save.stet.
 
@@ -69,7 +70,6 @@ Where the brief was silent, the page decides as follows.
   conflict. Any other offer has an obstacle.
 - A refused reunion gets a sentence for every conflict, with the right name beside each belonging or
   promise, and no other sentence. "At odds with" names just the selves who are.
-- The plain search, which the flame's is tested against, starts from a list that has every allowed move.
 - Recording a night's progress keeps its turns and its better count of flames, and changes no other
   night.
 
