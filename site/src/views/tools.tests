@@ -1,5 +1,5 @@
 import test_tabs { becomes_true, css, role }
-import ../helpers { act, headings, open_page, wax }
+import ../helpers { act, headings, open_page, pick_night, wax }
 
 with test_tabs
 
@@ -21,6 +21,18 @@ test "a relight that's thought better of changes nothing" {
   expect tab.has_text(css("dialog"), "Start this night again?")
   tab.press("escape")
   expect wax(tab) == "18 of 20 wax"
+}
+
+test "a yes to relighting one night doesn't erase another" {
+  (tab, other) = (open_page(), open_page())
+  pick_night(tab, "The Last Dance")
+  tab.click("Step right")
+  pick_night(tab, "The Two Keys")
+  tab.click("Step both ways")
+  tab.click("Relight")
+  pick_night(other, "The Last Dance")
+  if tab.is_visible("Start again") { tab.click("Start again") }
+  expect wax(other) == "27 of 28 wax"
 }
 
 test "keys do nothing to the night while the help is open" {
