@@ -35,6 +35,23 @@ test "a yes to relighting one night doesn't erase another" {
   expect wax(other) == "27 of 28 wax"
 }
 
+type Meanwhile = nothing | another_night | a_turn | a_turn_back
+
+test "the question about relighting lasts only while the night is as it was when it was asked" {
+  meanwhile: Meanwhile = each(:nothing, :another_night, :a_turn, :a_turn_back)
+  (tab, other) = (open_page(), open_page())
+  act(tab, "amber", ["Step both ways", "Borrow the brass key"])
+  tab.click("Relight")
+  match meanwhile {
+    :nothing => {}
+    :another_night => pick_night(other, "The Last Dance")
+    :a_turn => act(other, "rose", ["Go to the Pantry"])
+    :a_turn_back => other.click("Turn back")
+  }
+
+  expect tab.is_visible("Start again") == (meanwhile == :nothing)
+}
+
 test "keys do nothing to the night while the help is open" {
   tab = open_page()
   act(tab, "amber", ["Step both ways"])
