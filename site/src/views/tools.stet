@@ -43,3 +43,11 @@ action relight_if_sure() {
     game.relight()
   }
 }
+
+// Another tab can change the night while the question is open, and a yes would then erase something
+// that the reader was never asked about.
+task withdraw_the_question {
+  restart on game.night_number, game.told.turns
+
+  relight_if_sure.stop()
+}
