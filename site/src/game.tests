@@ -61,6 +61,15 @@ test "two tabs play the same night, and one's turn clears the other's refusal" {
   expect other.count(role(:alert)) == 0 and wax(other) == "20 of 20 wax"
 }
 
+test "a tab that slept through a night's ending doesn't put the night back as it was" {
+  tab = open_page()
+  tab.click("Step both ways")
+  tab.store(:local, "one-candle", every_night_won, is_heard: false)
+  act(tab, "amber", ["Borrow the brass key"])
+  pick_night(tab, "The Two Keys")
+  expect wax(tab) == "7 of 20 wax"
+}
+
 test "the page finds an old save, and shows the night that it was left on" {
   tab = open_blank_tab()
   tab.store(:local, "one-candle", every_night_won)
