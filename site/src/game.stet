@@ -62,7 +62,8 @@ fn clear_notice() {
 
 fn set_turns(turns: [Turn]) {
   number = @night_number
+  seen = @saved.value.progress(number).turns
   flames = @chapter.flames_for(tell(@chapter, turns).night)
-  @saved.change(it => it.record(number, turns, flames))
+  @saved.change(it => it.record(number, seen, turns, flames))
   clear_notice()
 }

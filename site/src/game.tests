@@ -1,3 +1,4 @@
+import json
 import test_tabs { css, open_blank_tab, role }
 import ./helpers { act, headings, make_up, meet_with_two_keys, open_page, pick_night, pockets, wax }
 import ./save { every_night_won }
@@ -68,6 +69,17 @@ test "a tab that slept through a night's ending doesn't put the night back as it
   act(tab, "amber", ["Borrow the brass key"])
   pick_night(tab, "The Two Keys")
   expect wax(tab) == "7 of 20 wax"
+}
+
+test "whatever is pressed in a tab that slept, it keeps the newer save and catches up with it" {
+  tab = open_page()
+  act(tab, "amber", ["Step both ways", "Borrow the brass key"])
+  tab.store(:local, "one-candle", every_night_won, is_heard: false)
+  presses: List<Text> = each(["Wind the music box"], ["Turn back"], ["Relight", "Start again"])
+  for label in presses { tab.click(label) }
+  expect json.decode<Save>(tab.stored(:local, "one-candle") else "")
+    == json.decode<Save>(every_night_won)
+  expect wax(tab) == "9 of 42 wax"
 }
 
 test "the page finds an old save, and shows the night that it was left on" {

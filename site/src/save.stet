@@ -12,14 +12,33 @@ pub data Save { night_number: Int = 0, nights: Map<Int, Progress> = Map() }
 pub Save is Json
 
 pub fn Save.progress(self, night_number: Int) -> Progress {
+  claim if @nights.get(night_number) is some(kept) {
+    result == kept
+  } else {
+    result.turns.is_empty() and result.flames == 0
+  }
+
   @nights.get(night_number) else Progress {}
 }
 
-pub fn Save.record(edit self, night_number: Int, take turns: List<Turn>, flames: Flames) {
-  // The night keeps these turns, and the better of its two counts of flames.
-  claim @nights.get(night_number) is some(kept)
-    and kept.turns == old turns
-    and kept.flames == max(flames, (old @nights).get(night_number)?.flames else 0)
+// `seen` is the night's turns as this tab last read them, which another may have changed since.
+pub fn Save.record(
+  edit self,
+  night_number: Int,
+  seen: [Turn],
+  take turns: List<Turn>,
+  flames: Flames,
+) {
+  // Turns that the reader hasn't seen are never replaced.
+  claim if (old self).progress(night_number).turns != seen { identical(self, old self) }
+
+  // Otherwise the night keeps these turns, and the better of its two counts of flames.
+  claim if (old self).progress(night_number).turns == seen {
+    @nights.get(night_number) is some(kept)
+      and kept.turns == old turns
+      and kept.flames == max(flames, (old @nights).get(night_number)?.flames else 0)
+  }
+
   claim @night_number == old @night_number
 
   // Playing a night again never costs a flame, and never touches another night.
