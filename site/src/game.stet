@@ -60,6 +60,7 @@ fn clear_notice() {
   @hint = none
 }
 
+// If this tab has missed another's turns tonight, it only catches up with them.
 fn set_turns(turns: [Turn]) {
   number = @night_number
   seen = @saved.value.progress(number).turns

@@ -47,5 +47,7 @@ pub fn Save.record(
     other == night_number or @nights.get(other) == (old @nights).get(other)
   }
 
-  @nights[night_number] = Progress { turns, flames: max(flames, @progress(night_number).flames) }
+  so_far = @progress(night_number)
+  if so_far.turns != seen { return }
+  @nights[night_number] = Progress { turns, flames: max(flames, so_far.flames) }
 }
