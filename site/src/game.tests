@@ -104,6 +104,17 @@ test "a damaged save is played as far as it makes sense" {
   expect wax(tab) == "20 of 20 wax"
 }
 
+test "a room that the page doesn't know, in one night, costs no flame and no other night" {
+  tab = open_blank_tab()
+  tab.store(:local, "one-candle", every_night_won.replace("jetty", "boathouse"))
+  tab.visit("/")
+  pick_night(tab, "The Two Keys")
+  tab.reload()
+  expect wax(tab) == "7 of 20 wax"
+  tab.click(css("#tonight"))
+  expect tab.count(css(".flame.won")) == 15
+}
+
 test "the game can be played when nothing can be saved" {
   tab = open_page()
   tab.set_storage_full(true)
