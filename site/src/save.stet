@@ -11,6 +11,8 @@ pub data Progress { turns: List<Turn> = [], flames: Flames = 0 }
 pub data Save { night_number: Int = 0, nights: Map<Int, Progress> = Map() }
 pub Save is Json
 
+pub fn read_save(text: Str) -> Save? { json.try_decode<Save>(text) }
+
 pub fn Save.progress(self, night_number: Int) -> Progress {
   claim if @nights.get(night_number) is some(kept) {
     result == kept

@@ -115,3 +115,55 @@ test "an old save of each night still plays to the same end" {
   expect endings
     == [(true, 2, 7, 3), (true, 3, 8, 3), (true, 3, 8, 3), (true, 4, 9, 3), (true, 5, 9, 3)]
 }
+
+// None of these is a turn, a night, or a count of flames.
+const unreadable: List<Text> = [
+  "null",
+  "4.5",
+  `"three"`,
+  "[]",
+  "[7]",
+  `{"who":0}`,
+  `{"who":0,"move":"fly"}`,
+  `{"who":0,"move":{"walk":"boathouse"}}`,
+]
+
+// This marks the turn to damage, since nothing else in the old save is written like it.
+const marked_turn = Turn { who: 99, move: :leave }
+
+fn damaged(save: Save, part: Str, by: Str) -> Text {
+  text = json.encode(save)
+  expect text.contains(part)
+  text.replace(part, by)
+}
+
+test "a turn that can't be read costs only itself and the rest of that night's turns" {
+  var save = json.decode<Save>(every_night_won)
+  number = each(0..5)
+  at = each(0..save.nights[number].turns.size)
+  save.nights[number].turns[at] = marked_turn
+  text = damaged(save, json.encode(marked_turn), unreadable[each(0..unreadable.size)])
+  save.nights[number].turns.truncate(at)
+  expect read_save(text) == save
+}
+
+test "any other part that can't be read costs only itself" {
+  var save = json.decode<Save>(every_night_won)
+  (number, odd) = (each(0..5), unreadable[each(0..unreadable.size)])
+  expect read_save(damaged(save, `"night_number":4`, `"night_number":` + odd))
+    == Save { ..save, night_number: 0 }
+
+  save.nights[number].flames = 0
+  for flames in [odd, "4", "-1"] {
+    expect read_save(damaged(save, `"flames":0`, `"flames":` + flames)) == save
+  }
+
+  save.nights[number] = Progress {}
+  text = damaged(save, "[{number}," + `{"turns":[],"flames":0}]`, odd)
+  save.nights.retain((other, _) => other != number)
+  expect read_save(text) == save
+}
+
+test "whatever is saved is read back as it was" (save: Save) {
+  expect read_save(json.encode(save)) == save
+}
