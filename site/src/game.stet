@@ -8,7 +8,8 @@ import ./search/advice { Advice, advise }
 import ./story/chronicle { tell }
 import ./story/offers { quarrel }
 
-live saved = storage.slot("one-candle", Save {}, from_text: read_save, on.outside_change: { clear_notice() })
+live saved =
+  storage.slot("one-candle", Save {}, from_text: read_save, on.outside_change: { clear_notice() })
 
 // These are the reunion that was just refused and the flame's answer. Each lasts until the next
 // turn.

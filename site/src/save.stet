@@ -11,7 +11,31 @@ pub data Progress { turns: List<Turn> = [], flames: Flames = 0 }
 pub data Save { night_number: Int = 0, nights: Map<Int, Progress> = Map() }
 pub Save is Json
 
-pub fn read_save(text: Str) -> Save? { json.try_decode<Save>(text) }
+// A save may be damaged, or come from a later version of the page that has other rooms. Whatever
+// can be read of it is kept.
+pub fn read_save(text: Str) -> Save? {
+  if json.try_decode<Save>(text) is some(whole) { return whole }
+
+  doc = json.parse(text) catch _ { return none }
+  var save = Save { night_number: doc.at("night_number").as_int() else 0 }
+  for entry in try doc.at("nights").as_list() {
+    (some(number), some(_)) = (entry.item(0).as_int(), entry.item(1).as_object()) else continue
+    save.nights[number] = readable_progress(entry.item(1))
+  }
+
+  save
+}
+
+// The turns after one that can't be read would be played from the wrong position.
+fn readable_progress(saved: json.Node) -> Progress {
+  var progress = Progress { flames: Flames.of(saved.at("flames").as_int() else 0) else 0 }
+  turns = saved.at("turns").as_list() else return progress
+  for turn in turns {
+    progress.turns.push(turn.decode<Turn>() catch _ { break })
+  }
+
+  progress
+}
 
 pub fn Save.progress(self, night_number: Int) -> Progress {
   claim if @nights.get(night_number) is some(kept) {
