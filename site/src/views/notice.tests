@@ -73,3 +73,24 @@ test "an answer that comes after the reader has moved on is dropped" {
   wait(1s)
   expect tab.count(css(".hint")) == 0 and tab.count(css(".advised")) == 0
 }
+
+// This is a phone on its side, under the browser's own bars. The page is twice as tall.
+const short_window = 290
+
+fn scroll_to_the_bottom(tab: BrowserTab) {
+  for _ in 0..2 { tab.scroll_by(css("#self-amber .offers"), 0.0, 1000.0) }
+}
+
+fn is_on_screen(tab: BrowserTab, target: Str) -> Bool {
+  box = tab.bounding_box(target)
+  0.0 <= box.y and box.y + box.height <= F64(short_window)
+}
+
+test "a refusal can be seen in a short window that's scrolled down to the offers" {
+  tab = open_page()
+  tab.resize(740, short_window)
+  meet_with_two_keys(tab)
+  scroll_to_the_bottom(tab)
+  act(tab, "amber", ["Rejoin Rose"])
+  expect is_on_screen(tab, css(".refusal"))
+}
