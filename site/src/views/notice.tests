@@ -77,20 +77,44 @@ test "an answer that comes after the reader has moved on is dropped" {
 // This is a phone on its side, under the browser's own bars. The page is twice as tall.
 const short_window = 290
 
-fn scroll_to_the_bottom(tab: BrowserTab) {
-  for _ in 0..2 { tab.scroll_by(css("#self-amber .offers"), 0.0, 1000.0) }
+// The columns scroll first, and then the page.
+fn scroll(tab: BrowserTab, down_by: F64) {
+  for _ in 0..2 { tab.scroll_by(css("#self-amber .offers"), 0.0, down_by) }
 }
 
 fn is_on_screen(tab: BrowserTab, target: Str) -> Bool {
-  box = tab.bounding_box(target)
-  0.0 <= box.y and box.y + box.height <= F64(short_window)
+  (box, page) = (tab.bounding_box(target), tab.bounding_box(css("html")))
+  (0.0 <= box.x.round() and (box.x + box.width).round() <= page.width)
+    and (0.0 <= box.y.round() and (box.y + box.height).round() <= F64(short_window))
 }
 
 test "a refusal can be seen in a short window that's scrolled down to the offers" {
   tab = open_page()
   tab.resize(740, short_window)
   meet_with_two_keys(tab)
-  scroll_to_the_bottom(tab)
+  scroll(tab, 1000.0)
   act(tab, "amber", ["Rejoin Rose"])
   expect is_on_screen(tab, css(".refusal"))
+}
+
+type Answer = refusal | next_action | no_way_out
+
+test "every answer comes into view each time, wherever the page is scrolled to" {
+  set_time_limit(2m)
+  answer: Answer = each(:refusal, :next_action, :no_way_out)
+  tab = open_page()
+  tab.resize(320, short_window)
+  if answer == :no_way_out { tab.click("Step left") } else { meet_with_two_keys(tab) }
+  shown = match answer {
+    :refusal => css(".refusal")
+    :next_action => css(".advised")
+    :no_way_out => css(".hint")
+  }
+
+  for down_by in [1000.0, -1000.0, 1000.0] {
+    scroll(tab, down_by)
+    if answer == :refusal { act(tab, "amber", ["Rejoin Rose"]) } else { tab.press("a") }
+    expect becomes_true(5s, () => not tab.has_text(css(".notice"), "thinking"))
+    expect is_on_screen(tab, shown)
+  }
 }
