@@ -50,6 +50,7 @@ pub action ask_the_flame() {
 
   if @told.night.is_over() { return }
   @refused = none
+  @hint = none
   (number, turns) = (@night_number, @told.turns)
   @hint = await worker.run(() => advise(chapters[number], turns))
 }

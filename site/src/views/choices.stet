@@ -4,6 +4,7 @@ import ../game
 import ../rules/night { Move }
 import ../rules/rooms { Room }
 import ../story/offers { Offer, offers }
+import ./notice { show_notice }
 
 pub view Choices(who: Int, room: Room) {
   <div class="offers" tabindex="-1">
@@ -17,7 +18,13 @@ view OfferButton(offer: Offer, room: Room) {
   live move = offer.turn.move
   live is_advised = game.hint is some(:next(turn, _)) and turn == offer.turn
 
+  fn press() {
+    game.play(offer.turn)
+    if game.refused is not none { show_notice() }
+  }
+
   <button
+    id={if @is_advised { some("advised") } else { none }}
     class="plain offer"
     class.momentous={@move is :step_both_ways | :rejoin(_) | :leave}
     class.brief={@move is :walk(_) | :step(_) | :rejoin(_) and offer.obstacle is none}
@@ -26,7 +33,7 @@ view OfferButton(offer: Offer, room: Room) {
     aria-label={offer.label}
     aria-description={offer.obstacle else "Burns {@move.cost()} wax."}
     disabled={offer.obstacle is not none}
-    on.click={game.play(offer.turn)}
+    on.click={press()}
   >
     <MoveIcon move={@move} from={room}/>
     <span>

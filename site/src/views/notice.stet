@@ -4,7 +4,7 @@ import ../search/advice { Advice }
 import ../story/offers { label }
 
 pub view Notice() {
-  <div class="notice" aria-live="polite">
+  <div id="notice" class="notice" aria-live="polite">
     if not game.conflicts.is_empty() {
       <div class="refusal" role="alert">
         for sentence in game.conflicts { <p>{sentence}</p> }
@@ -19,8 +19,16 @@ pub view Notice() {
   </div>
 }
 
+// In a short window, the page may have been scrolled past the notice.
+pub fn show_notice() { Window.scroll_into_view("notice") }
+
 view Hint(advice: Advice) {
-  <p class="hint">
+  // The advised offer takes the focus, but that doesn't scroll to one that's partly in the window.
+  fn come_into_view() {
+    if advice is :next(_, _) { Window.scroll_into_view("advised") } else { show_notice() }
+  }
+
+  <p class="hint" on.mount={come_into_view()}>
     match advice {
       :next(turn, out_of_reach) => {
         if out_of_reach > 0 {
