@@ -1,6 +1,7 @@
 import widgets/dialog { ConfirmDialog }
 import widgets/shortcuts
 import ./game
+import ./search/searcher { InWorker, Searcher }
 import ./views/columns { Columns }
 import ./views/ending { Ending }
 import ./views/help { Help }
@@ -8,6 +9,8 @@ import ./views/masthead { Masthead }
 import ./views/notice { Notice }
 import ./views/stage { Stage }
 import ./views/tools
+
+with Searcher = InWorker {}
 
 view Page() {
   var listener = shortcuts.Listener()

@@ -1,10 +1,10 @@
 // The page's state. It keeps only the turns that were taken, and derives the rest.
 import storage
-import worker
 import ./nights/nights { chapters }
 import ./rules/night { Turn }
 import ./save { Save, read_save }
-import ./search/advice { Advice, advise }
+import ./search/advice { Advice }
+import ./search/searcher { Searcher }
 import ./story/chronicle { tell }
 import ./story/offers { quarrel }
 
@@ -44,15 +44,13 @@ pub fn turn_back(count: Int = 1) { set_turns(@told.turns[..max(@told.turns.size 
 
 pub fn relight() { set_turns([]) }
 
-// Early in the last night the search takes a couple of seconds, so it runs off the page's thread.
 pub action ask_the_flame() {
   skip if running
 
   if @told.night.is_over() { return }
   @refused = none
   @hint = none
-  (number, turns) = (@night_number, @told.turns)
-  @hint = await worker.run(() => advise(chapters[number], turns))
+  if await Searcher.search(@night_number, @told.turns) is :found(advice) { @hint = advice }
 }
 
 // An answer that's still on its way would be about a night that has moved on.

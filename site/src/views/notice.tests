@@ -1,5 +1,7 @@
 import test_tabs { BrowserTab, becomes_true, css, wait }
 import ../helpers { act, headings, meet_with_two_keys, open_page, pick_night, wax }
+import ../rules/night { Turn }
+import ../search/searcher { Searcher }
 
 with test_tabs
 
@@ -72,6 +74,18 @@ test "an answer that comes after the reader has moved on is dropped" {
   tab.click("Step both ways")
   wait(1s)
   expect tab.count(css(".hint")) == 0 and tab.count(css(".advised")) == 0
+}
+
+data Offline {}
+
+Offline is Searcher {
+  fn search(self, _night_number: Int, _turns: [Turn]) -> Searcher.search { :no_worker }
+}
+
+test "the flame answers when its worker can't be loaded" with Searcher = Offline {} {
+  tab = open_page()
+  ask(tab)
+  expect tab.texts(css(".hint")) == ["The flame leans toward “Step both ways”."]
 }
 
 // This is a phone on its side, under the browser's own bars. The page is twice as tall.
