@@ -88,6 +88,18 @@ test "the flame answers when its worker can't be loaded" with Searcher = Offline
   expect tab.texts(css(".hint")) == ["The flame leans toward “Step both ways”."]
 }
 
+test "without a worker, it gives each kind of advice just the same" with Searcher = Offline {} {
+  (step, advice) = each(
+    ("Step both ways", "The flame leans toward “Borrow the brass key” for Amber."),
+    ("Step left", "The flame gutters. There is no way out from here. Turn back 1 action"),
+  )
+
+  tab = open_page()
+  tab.click(step)
+  ask(tab)
+  expect tab.texts(css(".hint")) == [advice]
+}
+
 // This is a phone on its side, under the browser's own bars. The page is twice as tall.
 const short_window = 290
 
