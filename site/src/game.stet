@@ -4,7 +4,7 @@ import ./nights/nights { chapters }
 import ./rules/night { Turn }
 import ./save { Save, read_save }
 import ./search/advice { Advice }
-import ./search/searcher { Searcher }
+import ./search/searcher { find_advice }
 import ./story/chronicle { tell }
 import ./story/offers { quarrel }
 
@@ -50,7 +50,7 @@ pub action ask_the_flame() {
   if @told.night.is_over() { return }
   @refused = none
   @hint = none
-  if await Searcher.search(@night_number, @told.turns) is :found(advice) { @hint = advice }
+  @hint = await find_advice(@night_number, @told.turns)
 }
 
 // An answer that's still on its way would be about a night that has moved on.

@@ -18,3 +18,13 @@ pub InWorker is Searcher {
     :found(await worker.run(() => advise(chapters[night_number], taken)) else return :no_worker)
   }
 }
+
+// Without a worker the page stands still while it searches, which is better than no answer. This
+// gives none only if the reader has moved on.
+pub fn find_advice(night_number: Int, turns: [Turn]) -> Advice? {
+  match await Searcher.search(night_number, turns) {
+    :found(advice) => advice
+    :no_worker | :timed_out | :malformed => advise(chapters[night_number], turns)
+    :canceled => none
+  }
+}
