@@ -1,4 +1,4 @@
-import test_tabs { becomes_true, css, role }
+import test_tabs { becomes_true, css, role, wait }
 import ../helpers { act, headings, open_page, pick_night, wax }
 
 with test_tabs
@@ -12,6 +12,18 @@ test "the night can be played from the keyboard" {
   expect headings(tab).size == 2
   tab.press("z")
   expect wax(tab) == "20 of 20 wax"
+}
+
+test "where the tools are only icons, the keyboard can find out which is which" {
+  tab = open_page()
+  tab.resize(1024, 768)
+  tab.click("Step both ways")
+  tab.focus(css("#tonight"))
+  for command in commands {
+    tab.press("tab")
+    wait(1s)
+    expect tab.count(role(:tooltip), showing: command.label) == 1
+  }
 }
 
 test "a relight that's thought better of changes nothing" {
