@@ -113,7 +113,7 @@ To check it all, run `stet prove --thorough` and `stet test --thorough --scripts
 | paint/ | The canvas |
 | views/, game.stet, save.stet | The markup and the state |
 
-The page uses Stet's look, icons, dialogs and shortcuts. It leaves out extra/undo, because a night is
-saved as its list of turns and undoing is dropping the last one. It leaves out extra/panes and
-widgets/tabs, because the columns come and go with the selves and are meant to be read side by side,
-and widgets/tooltips, because the few tips are plain `title`s that repeat what's said elsewhere.
+The page uses Stet's look, icons, dialogs, tooltips and shortcuts. It leaves out extra/undo, because a
+night is saved as its list of turns and undoing is dropping the last one. It leaves out extra/panes and
+widgets/tabs, because the columns come and go with the selves and are meant to be read side by side.
+The tips on a room and on a memory are plain `title`s, since they repeat what's in the columns.

@@ -1,5 +1,6 @@
 import widgets/dialog { ConfirmDialog }
 import widgets/shortcuts
+import widgets/tooltips { Tooltips }
 import ./game
 import ./search/searcher { InWorker, Searcher }
 import ./views/columns { Columns }
@@ -29,5 +30,6 @@ view Page() {
     }
     if tools.is_help_open { <Help on.close={tools.close_help()}/> }
     <ConfirmDialog/>
+    <Tooltips/>
   </main>
 }

@@ -16,7 +16,8 @@ pub view Masthead() {
       for command in commands key command.id {
         <button
           class="ghost"
-          title={command.label}
+          data-tip={command.label}
+          data-tip-keys={command.keys.upper_ascii()}
           disabled={not is_usable(command.id)}
           on.click={use_tool(command.id)}
         >
