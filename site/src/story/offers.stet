@@ -137,6 +137,10 @@ pub fn objectors(told: Chronicle, tie: Tie) -> List<Text> {
     result.has(told.columns[who].voice.title) == any held in guest.ties { contradicts(held, tie) }
   }
 
+  claim every name in result {
+    any column in told.columns { column.voice.title == name }
+  }
+
   var names = List<Text>()
   for who, guest in told.night.selves {
     if guest.ties.any(held => contradicts(held, tie)) { names.push(told.columns[who].voice.title) }
