@@ -44,8 +44,8 @@ Where the brief was silent, the page decides as follows.
 - Any self can step one way at any mirror. It comes out on that side with all that it had, and nothing
   more.
 - A walk needs a door, and changes no belonging, promise or memory. Where one door joins two rooms,
-  anyone may go out by it and its lock says who may go in, and the only stair that the walk teaches is
-  a hidden one that it comes down.
+  anyone may go out by it and its lock says who may go in, and the only way that the walk teaches is
+  back into a room that it leaves by a hidden stair.
 - A deed changes just the belongings, promises and memory that it names. A self can do it if it's in
   the room, has what the deed asks for, wouldn't contradict itself and hasn't done it already, and only
   then.
@@ -80,6 +80,8 @@ Where the brief was silent, the page decides as follows.
 - The second list is about calls that return. `tell` panics in a palace that can make a fifth self, or
   that leads to a room it doesn't have. Tests check that none of the five nights does either, and that
   none has a room twice or two doors between the same rooms.
+- A hidden stair is known by the room at its top, so if a room had two, coming down one would open
+  both. A test checks that no night has such a room.
 - They end at game.stet. That it hands these functions the right night and turns, and that the views
   draw what comes back, is only tested.
 

@@ -51,6 +51,17 @@ test "each room is in the palace once, and two rooms share at most one door" {
   }
 }
 
+// A self knows a hidden stair by the room at its top, so coming down one would open any other
+// hidden door into that room. Only one room can be below it.
+test "every hidden door is a stair that leads down from the room that it hides" {
+  for chapter in chapters {
+    for door in chapter.palace.doors.filter(door => door.lock == :hidden) {
+      (foot, top) = (placed(chapter.palace, door.outer), placed(chapter.palace, door.inner))
+      expect (foot.column, foot.floor) == (top.column, top.floor + 1)
+    }
+  }
+}
+
 test "the third flame is for the least wax, and not a drop more" {
   chapter = chapters[0]
   way = best_way_out(chapter.palace, Night(chapter.palace)) else panic("there's no way out")

@@ -49,7 +49,7 @@ pub proof fn a_walk_needs_a_door(night: Night, palace: Palace, who: Int, to: Roo
 }
 
 // Where one door joins two rooms, anyone may go out by it, and its lock says who may go in. The
-// only stair that a walk teaches is a hidden one that it comes down.
+// only way that a walk teaches is back into the room that it leaves by a hidden stair.
 pub proof fn a_lock_works_one_way(night: Night, palace: Palace, who: Int, to: Room, door: Door) {
   require can_act(night, who) and to != night.selves[who].room
   require palace.doors.has(door) and joins(door, night.selves[who].room, to)
