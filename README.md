@@ -96,7 +96,8 @@ Where the brief was silent, the page decides as follows.
 - The flame's advice is the best there is. Its search is compared with one that tries every turn, from
   the start of each night, from a sample of later positions, and from meetings of four selves. For the
   start of the last two nights that takes over a minute, so it's in slow/least_wax.sh, which is run by
-  hand. The advice itself, and how far it turns back, is compared on the first three nights.
+  hand. The advice itself, and how far it turns back, is compared on the first three nights, and late
+  in the last two.
 - Saving, two tabs at once, and damaged saves.
 - An old save still means the same. A save names a night and a deed by its position, so
   site/src/save.tests lists what's at each one, and replays an old save of every night. Add a new night

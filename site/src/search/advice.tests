@@ -1,12 +1,31 @@
 import random
 import ../nights/nights { chapters }
 import ../story/crowd { wander }
-import ./plain { Score, best_by_trying_everything }
+import ./plain { Score, best_by_trying_everything, open_turns }
 
 fn best_after(chapter: Chapter, turns: [Turn]) -> Score? {
   night = tell(chapter, turns).night
   if night.has_left { return (night.selves[0].memories.size, night.wax) }
   best_by_trying_everything(chapter.palace, night)
+}
+
+// Asks the flame, and has the plain search judge its answer.
+fn checked_advice(chapter: Chapter, turns: [Turn]) -> Advice {
+  advice = advise(chapter, turns)
+  match advice {
+    :next(turn, out_of_reach) => {
+      best = best_after(chapter, turns) else panic("it gave advice for a night that's lost")
+      expect tell(chapter, turns + [turn]).turns.size == turns.size + 1
+      expect best_after(chapter, turns + [turn]) == best
+      expect out_of_reach == chapter.palace.memories().size - best.0
+    }
+    :turn_back(count) => {
+      expect best_after(chapter, turns[..turns.size - count]) is not none
+      expect best_after(chapter, turns[..turns.size - count + 1]) is none
+    }
+  }
+
+  advice
 }
 
 test "the flame's advice gives nothing up, and it turns back no further than it must" {
@@ -16,25 +35,34 @@ test "the flame's advice gives nothing up, and it turns back no further than it 
   for _ in 0..40 {
     turns = wander(chapter.palace, edit dice)
     if tell(chapter, turns).night.is_over() { continue }
-    match advise(chapter, turns) {
-      :next(turn, out_of_reach) => {
-        best = best_after(chapter, turns) else panic("it gave advice for a night that's lost")
-        expect tell(chapter, turns + [turn]).turns.size == turns.size + 1
-        expect best_after(chapter, turns + [turn]) == best
-        expect out_of_reach == chapter.palace.memories().size - best.0
-        if out_of_reach > 0 { fell_short += 1 }
-      }
-      :turn_back(count) => {
-        expect best_after(chapter, turns[..turns.size - count]) is not none
-        expect best_after(chapter, turns[..turns.size - count + 1]) is none
-        turned_back += 1
-      }
+    match checked_advice(chapter, turns) {
+      :next(_, out_of_reach) => if out_of_reach > 0 { fell_short += 1 }
+      :turn_back(_) => turned_back += 1
     }
   }
 
   // The wandering has to reach each kind of advice, and only the first night has no memory to
   // spare.
   expect turned_back > 0 and (fell_short > 0) == (chapter.title != "The Two Keys")
+}
+
+// This follows the best way for 18 turns, so that there's little enough left to try it all.
+test "late in the last two nights, the advice is as good all the way to the end of the candle" {
+  set_time_limit(2m)
+  chapter = chapters[each(3..5)]
+  way = best_way_out(chapter.palace, tell(chapter, []).night) else panic("there's no way out")
+  var dice = random.new(7), answers = List<Advice>()
+  for _ in 0..3 {
+    var turns = way.turns[..18].list()
+    while not tell(chapter, turns).night.is_over() {
+      answers.push(checked_advice(chapter, turns))
+      open = open_turns(chapter.palace, tell(chapter, turns).night)
+      turns.push(open[dice.below(open.size)])
+    }
+  }
+
+  expect answers.any(advice => advice is :next(_, 1..=5))
+  expect answers.any(advice => advice is :turn_back(_))
 }
 
 test "a night that was lost by its first turn is turned back to its start" {
