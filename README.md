@@ -11,6 +11,20 @@ It's a web page written in Stet, whose pages are experimental. It has been tried
     stet run --watch    # serves it at http://127.0.0.1:8080, with Node 22.15 or later
     stet release        # writes the site to site/dist
 
+## Questions for the owner
+
+The brief doesn't settle these. Each gives what's built, and then the alternative.
+
+- **Is a refused reunion an action?** It's free. It could burn one wax, as "every action" does.
+- **Should a night's ending ask before it erases the night?** Relight asks, but "Light a new candle" and
+  "Play this night again" don't, and nor does holding down Z. They could ask, or there could be a Redo.
+- **Should the flame answer once the candle is out?** The reader has to turn back one action first. The
+  ending could say how far to turn back.
+- **Should a click on the palace scroll to the self who acted?** It does, so on a phone held sideways the
+  palace leaves the screen at each click. It could scroll only sideways.
+- **Should the page say when a save is damaged?** It goes on quietly with what it can read. The browser
+  keeps the old text, under "one-candle.replaced" or "one-candle.unread", and nothing offers it back.
+
 ## Playing
 
 - Choose an action in any self's column, or click on a room to walk there.
@@ -18,6 +32,9 @@ It's a web page written in Stet, whose pages are experimental. It has been tried
 - **Turn back** (Z) takes back an action, and **Relight** (R) starts the night again.
 - A night earns one flame for getting out, two with every memory, and three on the least possible wax.
 - The nights can be played in any order. The browser keeps your place in each.
+- All tabs show the same night. One that has missed another's turns catches up at its next action, and
+  doesn't take that action. The question about relighting goes if another tab changes the night.
+- A damaged save keeps whatever can be read of it. A night is played up to its first bad turn.
 
 Where the brief was silent, the page decides as follows.
 
@@ -70,8 +87,8 @@ Where the brief was silent, the page decides as follows.
   conflict. Any other offer has an obstacle.
 - A refused reunion gets a sentence for every conflict, with the right name beside each belonging or
   promise, and no other sentence. "At odds with" names just the selves who are.
-- Recording a night's progress keeps its turns and its better count of flames, and changes no other
-  night.
+- Recording a night's progress changes nothing if its saved turns aren't the ones that the tab had
+  read. Otherwise it keeps the new turns and the better count of flames. It changes no other night.
 
 **Where the proofs stop.**
 
@@ -98,7 +115,10 @@ Where the brief was silent, the page decides as follows.
   start of the last two nights that takes over a minute, so it's in slow/least_wax.sh, which is run by
   hand. The advice itself, and how far it turns back, is compared on the first three nights, and late
   in the last two.
-- Saving, two tabs at once, and damaged saves.
+- A refusal and the flame's answer come into view in a short window, and the flame answers even if its
+  worker can't be loaded.
+- Saving, two tabs at once, a tab that slept, and damaged saves. A browser has no lock on its storage, so
+  of two tabs that save within a few milliseconds, one can still lose its turn.
 - An old save still means the same. A save names a night and a deed by its position, so
   site/src/save.tests lists what's at each one, and replays an old save of every night. Add a new night
   or deed at the end of its list, and to that test.

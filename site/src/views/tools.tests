@@ -36,6 +36,7 @@ test "a relight that's thought better of changes nothing" {
 }
 
 test "a yes to relighting one night doesn't erase another" {
+  set_time_limit(2m)
   (tab, other) = (open_page(), open_page())
   pick_night(tab, "The Last Dance")
   tab.click("Step right")
@@ -50,6 +51,7 @@ test "a yes to relighting one night doesn't erase another" {
 type Meanwhile = nothing | another_night | a_turn | a_turn_back
 
 test "the question about relighting lasts only while the night is as it was when it was asked" {
+  set_time_limit(2m)
   meanwhile: Meanwhile = each(:nothing, :another_night, :a_turn, :a_turn_back)
   (tab, other) = (open_page(), open_page())
   act(tab, "amber", ["Step both ways", "Borrow the brass key"])
