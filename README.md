@@ -11,30 +11,29 @@ It's a web page written in Stet, whose pages are experimental. It has been tried
     stet run --watch    # serves it at http://127.0.0.1:8080, with Node 22.15 or later
     stet release        # writes the site to site/dist
 
-## Questions for the owner
-
-The brief doesn't settle these. Each gives what's built, and then the alternative.
-
-- **Is a refused reunion an action?** It's free. It could burn one wax, as "every action" does.
-- **Should a night's ending ask before it erases the night?** Relight asks, but "Light a new candle" and
-  "Play this night again" don't, and nor does holding down Z. They could ask, or there could be a Redo.
-- **Should the flame answer once the candle is out?** The reader has to turn back one action first. The
-  ending could say how far to turn back.
-- **Should a click on the palace scroll to the self who acted?** It does, so on a phone held sideways the
-  palace leaves the screen at each click. It could scroll only sideways.
-- **Should the page say when a save is damaged?** It goes on quietly with what it can read. The browser
-  keeps the old text, under "one-candle.replaced" or "one-candle.unread", and nothing offers it back.
-
 ## Playing
 
-- Choose an action in any self's column, or click on a room to walk there.
+- Choose an action in any self's column, or click on a room to walk there. A click on the palace slides
+  the columns sideways to the self concerned, and never scrolls the page up or down. A refusal, the
+  flame's answer and an ending do come into view, whatever led to them.
 - **Ask the flame** (A) gives the best next action, or says how far to turn back if the night is lost.
-- **Turn back** (Z) takes back an action, and **Relight** (R) starts the night again.
+- When the rules allow no self any action, the flame says how far to turn back without being asked. A
+  lost night in which somebody can still act stays quiet, since noticing is part of the puzzle.
+- When the candle goes out, the ending appears at once, and offers to turn back as soon as it knows how
+  far. A night that was won has no such offer, even if leaving took the last wax.
+- An offer to turn back is always about the night and the position on the screen. It takes back the
+  fewest actions that bring back a position from which the guest can still leave.
+- **Turn back** (Z) takes back one action, however long the key is held.
+- **Relight** (R) asks, and then starts the night again. So do an ending's "Light a new candle" and "Play
+  this night again". No single click or press of a key erases more than one action, unless its button
+  says how many or you've said yes to that question.
 - A night earns one flame for getting out, two with every memory, and three on the least possible wax.
 - The nights can be played in any order. The browser keeps your place in each.
 - All tabs show the same night. One that has missed another's turns catches up at its next action, and
   doesn't take that action. The question about relighting goes if another tab changes the night.
-- A damaged save keeps whatever can be read of it. A night is played up to its first bad turn.
+- A damaged save keeps whatever can be read of it, and isn't announced. A night is played up to its first
+  bad turn.
+- A refused reunion doesn't happen, so it isn't an action and costs nothing.
 
 Where the brief was silent, the page decides as follows.
 
