@@ -46,3 +46,7 @@ pub fn pick_night(tab: BrowserTab, row: Str) {
   tab.click(css("#tonight"))
   tab.click(css(".night", showing: row))
 }
+
+// On the third night, this leaves one self with 25 wax, no coin for the ferry and no stair to climb.
+pub const into_the_cistern: List<Text> =
+  ["Step left", "Pay the Sibyl", "Go to the Orangery", "Go to the Jetty", "Go to the Cistern"]

@@ -1,5 +1,7 @@
 import test_tabs { BrowserTab, becomes_true, css, wait }
-import ../helpers { act, headings, meet_with_two_keys, open_page, pick_night, wax }
+import ../helpers {
+  act, headings, into_the_cistern, meet_with_two_keys, open_page, pick_night, wax,
+}
 import ../rules/night { Turn }
 import ../search/searcher { Searcher }
 
@@ -48,6 +50,27 @@ test "when the night is lost, the flame offers to turn back to the last hopeful 
   tab.click("Turn back 3 actions")
   expect wax(tab) == "6 of 20 wax"
   expect headings(tab) == ["Amber in the Gate Hall", "Rose in the Gate Hall"]
+}
+
+const no_way_out = "The flame gutters. There is no way out from here."
+
+fn line(tab: BrowserTab) -> Text { tab.texts(css(".notice")).join("") }
+
+test "when nobody can act, the flame offers a way back unasked, and again after a reload" {
+  tab = open_page()
+  pick_night(tab, "One Coin, Spent Twice")
+  goal = line(tab)
+  expect goal.starts_with("Leave by the gate")
+  act(tab, "amber", into_the_cistern[..4])
+  wait(2s)
+  expect line(tab) == goal
+  act(tab, "amber", into_the_cistern[4..])
+  expect becomes_true(2s, () => line(tab) == "{no_way_out} Turn back 5 actions")
+  tab.reload()
+  expect becomes_true(2s, () => line(tab) == "{no_way_out} Turn back 5 actions")
+  tab.click("Turn back 5 actions")
+  expect headings(tab) == ["You in the Guest Room"] and wax(tab) == "30 of 30 wax"
+  expect line(tab) == goal
 }
 
 test "the flame says when a memory has been left behind for good" {
