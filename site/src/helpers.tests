@@ -1,5 +1,11 @@
 // Steps and readings that the page's tests share.
-import test_tabs { BrowserTab, css, open_blank_tab }
+import json
+import test_tabs { BrowserTab, becomes_true, css, open_blank_tab }
+import ./nights/nights { chapters }
+import ./rules/night { Turn }
+import ./save { Progress, Save }
+import ./search/way_out { best_way_out }
+import ./story/chronicle { tell }
 
 // Painting is most of a test's time, so this tab has few frames.
 pub fn open_page() -> BrowserTab {
@@ -50,3 +56,33 @@ pub fn pick_night(tab: BrowserTab, row: Str) {
 // On the third night, this leaves one self with 25 wax, no coin for the ferry and no stair to climb.
 pub const into_the_cistern: List<Text> =
   ["Step left", "Pay the Sibyl", "Go to the Orangery", "Go to the Jetty", "Go to the Cistern"]
+
+// The page comes to this position as it would if another tab had played it.
+pub fn go_to(tab: BrowserTab, night_number: Int, turns: [Turn]) {
+  var save = Save { night_number }
+  save.nights[night_number] = Progress { turns: turns.list() }
+  tab.store(:local, "one-candle", json.encode(save))
+}
+
+pub fn saved_turns(tab: BrowserTab) -> List<Turn> {
+  save = json.decode<Save>(tab.stored(:local, "one-candle") else panic("nothing is saved"))
+  save.progress(save.night_number).turns
+}
+
+// The labels of the offers to turn back. The tool of that name has no number after it.
+pub fn ways_back(tab: BrowserTab) -> List<Text> {
+  tab.texts(css("button")).filter(label => label.starts_with("Turn back "))
+}
+
+// Takes the way back that the page offers from these turns. It has to erase as many as it says, and
+// land on the latest position from which the guest can still leave.
+pub fn check_the_way_back(tab: BrowserTab, night_number: Int, turns: [Turn]) {
+  expect becomes_true(5s, () => ways_back(tab).size == 1)
+  label = ways_back(tab)[0]
+  tab.click(label)
+  (chapter, kept) = (chapters[night_number], saved_turns(tab))
+  expect label == "Turn back {(turns.size - kept.size).with_noun("action", "actions")}"
+  expect kept == turns[..kept.size] and ways_back(tab).is_empty()
+  expect best_way_out(chapter.palace, tell(chapter, kept).night) is not none
+  expect best_way_out(chapter.palace, tell(chapter, turns[..kept.size + 1]).night) is none
+}

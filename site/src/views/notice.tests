@@ -1,9 +1,14 @@
+import random
 import test_tabs { BrowserTab, becomes_true, css, wait }
 import ../helpers {
-  act, headings, into_the_cistern, meet_with_two_keys, open_page, pick_night, wax,
+  act, check_the_way_back, go_to, headings, into_the_cistern, meet_with_two_keys, open_page,
+  pick_night, wax,
 }
+import ../nights/nights { chapters }
 import ../rules/night { Turn }
 import ../search/searcher { Searcher }
+import ../story/chronicle { tell }
+import ../story/crowd { play_out }
 
 with test_tabs
 
@@ -71,6 +76,26 @@ test "when nobody can act, the flame offers a way back unasked, and again after 
   tab.click("Turn back 5 actions")
   expect headings(tab) == ["You in the Guest Room"] and wax(tab) == "30 of 30 wax"
   expect line(tab) == goal
+}
+
+test "wherever a night stops dead there's a way back, and one action sooner the flame is quiet" {
+  set_time_limit(2m)
+  tab = open_page()
+  var dice = random.new(7), dead_ends = 0
+  for number, chapter in chapters {
+    for _ in 0..60 {
+      turns = play_out(chapter.palace, [], edit dice)
+      if tell(chapter, turns).night.is_over() { continue }
+      dead_ends += 1
+      go_to(tab, number, turns[..turns.size - 1])
+      wait(1s)
+      expect line(tab).starts_with("Leave by the gate")
+      go_to(tab, number, turns)
+      check_the_way_back(tab, number, turns)
+    }
+  }
+
+  expect dead_ends >= 5
 }
 
 test "the flame says when a memory has been left behind for good" {
