@@ -11,15 +11,28 @@ import ./story/offers { quarrel }
 live saved =
   storage.slot("one-candle", Save {}, from_text: read_save, on.outside_change: { clear_notice() })
 
-// These are the reunion that was just refused and the flame's answer. Each lasts until the next
-// turn.
+// These are the reunion that was just refused and the answer that the flame was asked for. Each
+// lasts until the next turn.
 pub var refused: Turn? = none
-pub var hint: Advice? = none
+var asked_for: Advice? = none
+
+// What the flame found at the last dead end. It's only shown at the position that it's about.
+data Finding { night_number: Int, turns: List<Turn>, advice: Advice }
+var unasked: Finding? = none
 
 pub live night_number = @saved.value.night_number.clamp(0, chapters.size - 1)
 pub live chapter = chapters[@night_number]
 pub live told = tell(@chapter, @saved.value.progress(@night_number).turns)
 pub live conflicts = @refused.map(turn => quarrel(@chapter.palace, @told, turn)) else []
+
+live is_dead_end = @told.night.is_dead_end(@chapter.palace)
+
+pub live hint: Advice? = match @unasked {
+  some(found) if found.night_number == @night_number and found.turns == @told.turns => found.advice
+  else => @asked_for
+}
+
+pub live is_flame_thinking = ask_the_flame.running or (@is_dead_end and @hint is none)
 
 pub fn flames_earned(number: Int) -> Int { @saved.value.progress(number).flames }
 
@@ -49,15 +62,24 @@ pub action ask_the_flame() {
 
   if @told.night.is_over() { return }
   @refused = none
-  @hint = none
-  @hint = await find_advice(@night_number, @told.turns)
+  @asked_for = none
+  @asked_for = await find_advice(@night_number, @told.turns)
+}
+
+task look_for_a_way_back {
+  run while @is_dead_end
+  restart on @night_number, @told.turns
+
+  (number, turns) = (@night_number, @told.turns)
+  advice = await find_advice(number, turns) else return
+  @unasked = Finding { night_number: number, turns, advice }
 }
 
 // An answer that's still on its way would be about a night that has moved on.
 fn clear_notice() {
   ask_the_flame.stop()
   @refused = none
-  @hint = none
+  @asked_for = none
 }
 
 // If this tab has missed another's turns tonight, it only catches up with them.

@@ -53,9 +53,11 @@ pub fn pick_night(tab: BrowserTab, row: Str) {
   tab.click(css(".night", showing: row))
 }
 
-// On the third night, this leaves one self with 25 wax, no coin for the ferry and no stair to climb.
-pub const into_the_cistern: List<Text> =
-  ["Step left", "Pay the Sibyl", "Go to the Orangery", "Go to the Jetty", "Go to the Cistern"]
+// On the third night, this leaves one self with 25 wax, no coin for the ferry and no stair to
+// climb.
+pub const into_the_cistern: List<Text> = [
+  "Step left", "Pay the Sibyl", "Go to the Orangery", "Go to the Jetty", "Go to the Cistern",
+]
 
 // The page comes to this position as it would if another tab had played it.
 pub fn go_to(tab: BrowserTab, night_number: Int, turns: [Turn]) {

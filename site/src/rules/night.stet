@@ -150,6 +150,27 @@ pub fn Night.moves_to_try(self, palace: Palace, who: Int) -> List<Move> {
   moves
 }
 
+// The candle may be out, or every self may be shut in. A reunion that's refused is no action.
+pub fn Night.is_dead_end(self, palace: Palace) -> Bool {
+  claim result == (not @has_left and every turn: Turn { @refusal_of(palace, turn) is not none })
+
+  if @has_left { return false }
+  for who in 0..@selves.size {
+    invariant every turn: Turn { turn.who >= who or @refusal_of(palace, turn) is not none }
+
+    moves = @moves_to_try(palace, who)
+    for at, move in moves {
+      invariant every done in moves[..at] {
+        @refusal_of(palace, Turn { who, move: done }) is not none
+      }
+
+      if @refusal_of(palace, Turn { who, move }) is none { return false }
+    }
+  }
+
+  true
+}
+
 fn selves_after(selves: [Guest], palace: Palace, turn: Turn) -> List<Guest> {
   guest = selves.get(turn.who) else fail Refusal.impossible
   var after = selves.list()

@@ -48,6 +48,20 @@ test "the last of the wax is enough to leave by, but one less is not" {
   expect played(to_the_gate, wax: 14) fails Refusal.night_is_over
 }
 
+test "a night is at a dead end once its candle is out, unless the guest left by the last of it" {
+  palace = two_keys.night.palace
+  expect played(to_the_meeting, wax: 10).is_dead_end(palace)
+  expect not played(to_the_meeting, wax: 11).is_dead_end(palace)
+  expect not played(to_the_gate, wax: 15).is_dead_end(palace)
+}
+
+test "selves who are shut in are at a dead end only if they can't rejoin either" {
+  palace = two_keys.night.palace
+  shut_in = Palace { ..palace, doors: [] }
+  expect played(to_the_meeting).is_dead_end(shut_in)
+  expect not played(to_the_gate[..12]).is_dead_end(shut_in)
+}
+
 test "one wax pays for a step, but not for two" {
   expect played([(0, :step(:right))], wax: 1).selves[0].room == :library
   expect played([(0, :step_both_ways)], wax: 1) fails Refusal.too_little_wax

@@ -9,11 +9,13 @@ pub view Notice() {
       <div class="refusal" role="alert">
         for sentence in game.conflicts { <p>{sentence}</p> }
       </div>
-    } else if game.ask_the_flame.running {
+    }
+    // At a dead end, a refusal mustn't hide the way back.
+    if game.is_flame_thinking {
       <p class="goal">"The flame wavers, thinking…"</p>
     } else if game.hint is some(hint) {
       <Hint advice={hint}/>
-    } else {
+    } else if game.conflicts.is_empty() {
       <p class="goal">{goal()}</p>
     }
   </div>
