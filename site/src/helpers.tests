@@ -2,8 +2,9 @@
 import json
 import test_tabs { BrowserTab, becomes_true, css, open_blank_tab }
 import ./nights/nights { chapters }
-import ./rules/night { Turn }
+import ./rules/night { Move, Turn }
 import ./save { Progress, Save }
+import ./search/searcher { Searcher }
 import ./search/way_out { best_way_out }
 import ./story/chronicle { tell }
 
@@ -48,6 +49,26 @@ pub fn make_up(tab: BrowserTab) {
   ])
 }
 
+// After the meeting, this burns the other ten wax.
+pub fn pace_until_dark(tab: BrowserTab) {
+  for _ in 0..5 { act(tab, "amber", ["Go to the Pantry", "Go to the Gate Hall"]) }
+}
+
+// The turns of the meeting and that pacing, of which the last six are hopeless.
+pub fn paced_until_dark() -> List<Turn> {
+  var moves: List<(Int, Move)> = [(0, :step_both_ways), (0, :perform(0)), (0, :perform(1))]
+  moves += [(1, :perform(4)), (1, :perform(5)), (0, :walk(:cloakroom)), (0, :walk(:hall))]
+  moves += [(1, :walk(:pantry)), (1, :walk(:hall))]
+  for _ in 0..5 { moves += [(0, :walk(:pantry)), (0, :walk(:hall))] }
+  moves.map(((who, move)) => Turn { who, move })
+}
+
+// After making up, this leaves one wax, at the gate.
+pub fn return_the_silver_key(tab: BrowserTab) {
+  act(tab, "amber", ["Go to the Pantry", "Go to the Library", "Give back the silver key"])
+  act(tab, "amber", ["Go to the Pantry", "Go to the Gate Hall"])
+}
+
 pub fn pick_night(tab: BrowserTab, row: Str) {
   tab.click(css("#tonight"))
   tab.click(css(".night", showing: row))
@@ -69,6 +90,13 @@ pub fn go_to(tab: BrowserTab, night_number: Int, turns: [Turn]) {
 pub fn saved_turns(tab: BrowserTab) -> List<Turn> {
   save = json.decode<Save>(tab.stored(:local, "one-candle") else panic("nothing is saved"))
   save.progress(save.night_number).turns
+}
+
+// This is a browser that can't fetch the worker's script.
+pub data Offline {}
+
+pub Offline is Searcher {
+  fn search(self, _night_number: Int, _turns: [Turn]) -> Searcher.search { :no_worker }
 }
 
 // The labels of the offers to turn back. The tool of that name has no number after it.

@@ -1,6 +1,6 @@
 import random
 import ../nights/nights { chapters }
-import ../story/crowd { wander }
+import ../story/crowd { play_out, wander }
 import ./plain { Score, best_by_trying_everything, open_turns }
 
 fn best_after(chapter: Chapter, turns: [Turn]) -> Score? {
@@ -63,6 +63,18 @@ test "late in the last two nights, the advice is as good all the way to the end 
 
   expect answers.any(advice => advice is :next(_, 1..=5))
   expect answers.any(advice => advice is :turn_back(_))
+}
+
+test "from a dead end, with wax left or without, it turns back no further than it must" {
+  set_time_limit(2m)
+  chapter = chapters[each(0..3)]
+  way = best_way_out(chapter.palace, tell(chapter, []).night) else panic("there's no way out")
+  var dice = random.new(7)
+  for strays_at in 0..way.turns.size {
+    turns = play_out(chapter.palace, way.turns[..strays_at], edit dice)
+    if tell(chapter, turns).night.has_left { continue }
+    expect checked_advice(chapter, turns) is :turn_back(_)
+  }
 }
 
 test "a night that was lost by its first turn is turned back to its start" {

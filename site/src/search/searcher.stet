@@ -24,7 +24,11 @@ pub InWorker is Searcher {
 pub fn find_advice(night_number: Int, turns: [Turn]) -> Advice? {
   match await Searcher.search(night_number, turns) {
     :found(advice) => advice
-    :no_worker | :timed_out | :malformed => advise(chapters[night_number], turns)
+    :no_worker | :timed_out | :malformed => {
+      // The first frame shows what the reader has just done, such as bringing on an ending.
+      for _ in 0..2 { _ = await Window.next_frame() }
+      advise(chapters[night_number], turns)
+    }
     :canceled => none
   }
 }

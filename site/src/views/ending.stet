@@ -6,6 +6,7 @@ import ../nights/nights { chapters }
 import ../paint/brush { fit }
 import ../paint/strands { paint_braid }
 import ../story/braid { braid }
+import ./notice { WayBack }
 
 pub view Ending() {
   <section class="ending" aria-label="The end of the night">
@@ -80,8 +81,10 @@ view BurnedOut() {
   </div>
   <div class="tally">
     <Braid/>
-    <div class="row">
+    // The way back may come a moment later, and mustn't move the button that's already there.
+    <div class="row" aria-live="polite">
       <button class="primary" on.click={game.relight()}>"Light a new candle"</button>
+      if game.hint is some(:turn_back(turns)) { <WayBack turns={turns}/> }
     </div>
   </div>
 }

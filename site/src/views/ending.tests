@@ -1,5 +1,13 @@
-import test_tabs { TestColor, css }
-import ../helpers { act, headings, make_up, meet_with_two_keys, open_page, wax }
+import random
+import test_tabs { TestColor, becomes_true, css, wait }
+import ../helpers {
+  Offline, act, check_the_way_back, go_to, headings, make_up, meet_with_two_keys, open_page,
+  pace_until_dark, paced_until_dark, return_the_silver_key, wax, ways_back,
+}
+import ../search/searcher { Searcher }
+import ../search/way_out { best_way_out }
+import ../story/chronicle { tell }
+import ../story/crowd { play_out }
 
 with test_tabs
 
@@ -46,4 +54,63 @@ test "when the wax is gone nobody can act, but the last turn can be taken back" 
   act(tab, "rose", ["Go to the Library"])
   tab.click("Light a new candle")
   expect wax(tab) == "20 of 20 wax"
+}
+
+test "when the candle goes out, the ending says how far to turn back, after a reload too" {
+  tab = open_page()
+  meet_with_two_keys(tab)
+  pace_until_dark(tab)
+  expect becomes_true(2s, () => ways_back(tab) == ["Turn back 6 actions"])
+  expect tab.texts(css(".ending button")) == ["Light a new candle", "Turn back 6 actions"]
+  tab.reload()
+  expect becomes_true(2s, () => ways_back(tab) == ["Turn back 6 actions"])
+  tab.click("Turn back 6 actions")
+  expect wax(tab) == "6 of 20 wax"
+  expect headings(tab) == ["Amber in the Gate Hall", "Rose in the Gate Hall"]
+}
+
+test "a night that's lost by one step can be won on the last wax, and then has no way back" {
+  tab = open_page()
+  meet_with_two_keys(tab)
+  make_up(tab)
+  return_the_silver_key(tab)
+  expect wax(tab) == "1 of 20 wax"
+  tab.click("Go to the Pantry")
+  expect becomes_true(2s, () => ways_back(tab) == ["Turn back 1 action"])
+  tab.click("Turn back 1 action")
+  wait(1s)
+  tab.click("Leave the palace")
+  wait(2s)
+  expect wax(tab) == "0 of 20 wax" and tab.count(css(".honors .won")) == 2
+  expect tab.texts(css(".ending button")) == ["The next night", "Play this night again"]
+}
+
+// A step lets frames pass, but a hidden tab has none.
+test "without a worker, the search waits until the ending is painted" with Searcher = Offline {} {
+  tab = open_page()
+  tab.hide()
+  go_to(tab, 0, paced_until_dark())
+  wait(2s)
+  expect tab.is_visible("The candle goes out") and ways_back(tab).is_empty()
+  tab.show()
+  expect becomes_true(2s, () => ways_back(tab) == ["Turn back 6 actions"])
+}
+
+// This strays from the best way at its start, and at two later points.
+test "however the candle is burned out in any night, the ending has the way back" {
+  set_time_limit(2m)
+  number = each(0..chapters.size)
+  chapter = chapters[number]
+  way = best_way_out(chapter.palace, tell(chapter, []).night) else panic("there's no way out")
+  tab = open_page()
+  var dice = random.new(7)
+  for strays_at in [0, way.turns.size / 2, way.turns.size - 3] {
+    var turns = way.turns
+    while tell(chapter, turns).night.has_left or tell(chapter, turns).night.wax > 0 {
+      turns = play_out(chapter.palace, way.turns[..strays_at], edit dice)
+    }
+
+    go_to(tab, number, turns)
+    check_the_way_back(tab, number, turns)
+  }
 }

@@ -45,12 +45,16 @@ view Hint(advice: Advice) {
       }
       :turn_back(turns) => {
         "The flame gutters. There is no way out from here. "
-        <button class="link" on.click={game.turn_back(count: turns)}>
-          "Turn back {turns.with_noun("action", "actions")}"
-        </button>
+        <WayBack class="link" turns={turns}/>
       }
     }
   </p>
+}
+
+pub view WayBack(turns: Int, ...button) {
+  <button ... on.click={game.turn_back(count: turns)}>
+    "Turn back {turns.with_noun("action", "actions")}"
+  </button>
 }
 
 fn goal() -> Text {

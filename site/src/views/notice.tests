@@ -1,11 +1,10 @@
 import random
 import test_tabs { BrowserTab, becomes_true, css, wait }
 import ../helpers {
-  act, check_the_way_back, go_to, headings, into_the_cistern, meet_with_two_keys, open_page,
-  pick_night, wax,
+  Offline, act, check_the_way_back, go_to, headings, into_the_cistern, meet_with_two_keys,
+  open_page, pick_night, wax,
 }
 import ../nights/nights { chapters }
-import ../rules/night { Turn }
 import ../search/searcher { Searcher }
 import ../story/chronicle { tell }
 import ../story/crowd { play_out }
@@ -122,12 +121,6 @@ test "an answer that comes after the reader has moved on is dropped" {
   tab.click("Step both ways")
   wait(1s)
   expect tab.count(css(".hint")) == 0 and tab.count(css(".advised")) == 0
-}
-
-data Offline {}
-
-Offline is Searcher {
-  fn search(self, _night_number: Int, _turns: [Turn]) -> Searcher.search { :no_worker }
 }
 
 test "the flame answers when its worker can't be loaded" with Searcher = Offline {} {
