@@ -1,6 +1,11 @@
 import json
-import test_tabs { css, open_blank_tab, role }
-import ./helpers { act, headings, make_up, meet_with_two_keys, open_page, pick_night, pockets, wax }
+import sim { always }
+import test_tabs { becomes_true, css, open_blank_tab, role, wait }
+import ./helpers {
+  act, go_to, headings, make_up, meet_with_two_keys, open_page, paced_until_dark, pick_night,
+  pockets, wax, ways_back,
+}
+import ./rules/night { Move }
 import ./save { every_night_won }
 
 with test_tabs
@@ -80,6 +85,93 @@ test "whatever is pressed in a tab that slept, it keeps the newer save and catch
   expect json.decode<Save>(tab.stored(:local, "one-candle") else "")
     == json.decode<Save>(every_night_won)
   expect wax(tab) == "9 of 42 wax"
+}
+
+fn by_amber(moves: [Move]) -> List<Turn> { moves.map(move => Turn { who: 0, move }) }
+
+const shut_in =
+  by_amber([:step(:left), :perform(0), :walk(:orangery), :walk(:jetty), :walk(:cistern)])
+
+type Meanwhile =
+  | a_turn_back
+  | another_night
+  | the_same_night
+  | another_dead_end
+  | a_dead_end_another_night
+  | the_same_dead_end
+
+test "a way back is about what's on the screen, whatever happens meanwhile" {
+  set_time_limit(2m)
+  meanwhile = each(Meanwhile.all)
+  tab = open_page()
+  paced = paced_until_dark()
+
+  // Here Amber gives back her key in time, and only her last three steps are hopeless.
+  later = paced[..13]
+    + by_amber([:walk(:cloakroom), :perform(3), :walk(:hall)])
+    + by_amber([:walk(:pantry), :walk(:hall), :walk(:pantry)])
+
+  // It happens once before the first answer has come, and once after.
+  for is_answered in [false, true] {
+    go_to(tab, 0, [])
+    go_to(tab, 0, paced)
+    if is_answered { wait(1s) }
+    expect ways_back(tab).is_empty() != is_answered
+    right: List<Text> = match meanwhile {
+      :a_turn_back => {
+        tab.press("z")
+        []
+      }
+      :another_night => {
+        pick_night(tab, "The Last Dance")
+        []
+      }
+      :the_same_night => {
+        pick_night(tab, "The Two Keys")
+        ["Turn back 6 actions"]
+      }
+      :another_dead_end => {
+        go_to(tab, 0, later)
+        ["Turn back 3 actions"]
+      }
+      :a_dead_end_another_night => {
+        go_to(tab, 2, shut_in)
+        ["Turn back 5 actions"]
+      }
+      :the_same_dead_end => {
+        tab.press("z")
+        go_to(tab, 0, paced)
+        ["Turn back 6 actions"]
+      }
+    }
+
+    always(() => ways_back(tab).all(label => right.has(label)), () => wait(1s))
+    expect ways_back(tab) == right
+  }
+}
+
+test "an answer that was asked for is dropped when another tab moves on" {
+  tab = open_page()
+  go_to(tab, 2, shut_in[..4])
+  tab.press("a")
+  is_answered = each(false, true)
+  if is_answered { wait(1s) }
+  expect ways_back(tab).is_empty() != is_answered
+  go_to(tab, 2, shut_in[..2])
+  always(() => ways_back(tab).is_empty(), () => wait(1s))
+  tab.press("a")
+  expect becomes_true(1s, () => ways_back(tab) == ["Turn back 2 actions"])
+}
+
+test "a way back that's taken in a tab that slept erases nothing that was played since" {
+  tab = open_page()
+  go_to(tab, 0, paced_until_dark())
+  expect becomes_true(2s, () => ways_back(tab) == ["Turn back 6 actions"])
+  tab.store(:local, "one-candle", every_night_won, is_heard: false)
+  tab.click("Turn back 6 actions")
+  expect json.decode<Save>(tab.stored(:local, "one-candle") else "")
+    == json.decode<Save>(every_night_won)
+  expect wax(tab) == "9 of 42 wax" and ways_back(tab).is_empty()
 }
 
 test "the page finds an old save, and shows the night that it was left on" {
