@@ -2,6 +2,8 @@
 // pixels, starting at (210, 81), and the candle stands at x = 105, from y = 84 down to 310.
 import test_tabs { BrowserTab, TestColor, css, open_blank_tab, wait }
 import ../helpers { act, headings, make_up, meet_with_two_keys, wax }
+import ../nights/nights { chapters }
+import ../rules/palace { Palace }
 
 with test_tabs
 
@@ -109,4 +111,41 @@ test "a double click on a room moves one self, and not two" {
   tab.point_at(css("#palace"), 640.0, 280.0)
   tab.double_click(css("#palace"))
   expect wax(tab) == "15 of 20 wax"
+}
+
+// The middle of a room, in the canvas's pixels.
+fn middle_of(tab: BrowserTab, palace: Palace, room: Room) -> Point {
+  box = tab.bounding_box(css("#palace"))
+  place = palace.place(room) else panic("{room.name} has no place")
+  frame = Plan(palace, box.width, box.height).frame(place)
+  Point { x: frame.middle(), y: frame.y + frame.height / 2.0 }
+}
+
+fn click_room(tab: BrowserTab, palace: Palace, room: Room) {
+  spot = middle_of(tab, palace, room)
+  click_at(tab, spot.x, spot.y)
+}
+
+fn is_within_width(tab: BrowserTab, voice: Str) -> Bool {
+  (column, page) = (tab.bounding_box(css("#self-{voice}")), tab.bounding_box(css("html")))
+  0.0 <= column.x.round() and (column.x + column.width).round() <= page.width
+}
+
+test "on a phone held sideways, a click on the mirror leaves the palace where it was" {
+  tab = open_still()
+  tab.resize(844, 390)
+  before = tab.bounding_box(css("#palace"))
+  click_room(tab, chapters[0].palace, :guest_room)
+  expect wax(tab) == "18 of 20 wax"
+  expect tab.bounding_box(css("#palace")) == before
+}
+
+test "on a phone held upright, a click on a room brings up the self who walks there" {
+  tab = open_still()
+  tab.resize(390, 740)
+  click_room(tab, chapters[0].palace, :guest_room)
+  expect not is_within_width(tab, "rose")
+  click_room(tab, chapters[0].palace, :pantry)
+  expect headings(tab) == ["Amber in the Nursery", "Rose in the Pantry"]
+  expect is_within_width(tab, "rose")
 }
