@@ -1,9 +1,12 @@
 // These read the picture back. In a window of 1280 by 800, the first night's rooms are 287 by 130
 // pixels, starting at (210, 81), and the candle stands at x = 105, from y = 84 down to 310.
+import random
 import test_tabs { BrowserTab, TestColor, css, open_blank_tab, wait }
-import ../helpers { act, headings, make_up, meet_with_two_keys, wax }
+import ../helpers { act, go_to, headings, make_up, meet_with_two_keys, saved_turns, wax }
 import ../nights/nights { chapters }
+import ../rules/night { Turn }
 import ../rules/palace { Palace }
+import ../story/chronicle { tell }
 
 with test_tabs
 
@@ -148,4 +151,38 @@ test "on a phone held upright, a click on a room brings up the self who walks th
   click_room(tab, chapters[0].palace, :pantry)
   expect headings(tab) == ["Amber in the Nursery", "Rose in the Pantry"]
   expect is_within_width(tab, "rose")
+}
+
+// The rooms include those that a self can walk to, those that one stands in, and those that are
+// neither.
+test "a click on any room scrolls only sideways, and to the self that it's about" {
+  set_time_limit(2m)
+  (width, height) = each((844, 390), (740, 290), (390, 740), (320, 500))
+  tab = open_still()
+  tab.resize(width, height)
+  chapter = chapters[4]
+  var dice = random.new(7), most_selves = 0
+  for scrolled_by in [0.0, 40.0] {
+    go_to(tab, 4, [Turn { who: 0, move: :step_both_ways }])
+    act(tab, "amber", ["Put on the sun mask"])
+    act(tab, "rose", ["Put on the moon mask"])
+    tab.scroll_by(css("#palace"), 0.0, -1000.0)
+    tab.scroll_by(css("#palace"), 0.0, scrolled_by)
+    var rooms: List<Room> = [:dressing_room, :gallery, :dressing_room, :gallery]
+    rooms += chapter.palace.places.map(place => place.room)
+    dice.shuffle(edit rooms[4..])
+    for room in rooms {
+      before = (tab.bounding_box(css("#palace")), saved_turns(tab))
+      click_room(tab, chapter.palace, room)
+      expect tab.bounding_box(css("#palace")) == before.0
+
+      told = tell(chapter, saved_turns(tab))
+      most_selves = max(most_selves, told.columns.size)
+      standing = told.night.selves.find_where(guest => guest.room == room)
+      who = if told.turns == before.1 { standing else continue } else { told.last_to_act }
+      expect is_within_width(tab, told.columns[who].voice.name)
+    }
+  }
+
+  expect most_selves == 4
 }
