@@ -1,4 +1,5 @@
 // The parallel columns of prose. Each has a self's story, what it has, and what it can do next.
+import browser
 import icons { Icon }
 import ../game
 import ../rules/guest { Guest }
@@ -6,6 +7,7 @@ import ../rules/memories { Memory }
 import ../rules/ties { Tie }
 import ../story/chronicle { Column, Line }
 import ../story/offers { objectors }
+import ../story/voices { Voice }
 import ./choices { Choices }
 
 pub view Columns() {
@@ -15,6 +17,18 @@ pub view Columns() {
       <SelfColumn who={who} column={column} guest={guest}/>
     }
   </div>
+}
+
+// This only slides the columns sideways. `Window.scroll_into_view` would scroll the page too.
+pub action slide_to(voice: Voice) {
+  restart if running
+
+  await next_draw()
+  column = document.get_element_by_id("self-{voice.name}") else return
+  row = column.parent_element else return
+  (inner, outer) = (column.get_bounding_client_rect(), row.get_bounding_client_rect())
+  if outer.left <= inner.left and inner.right <= outer.right { return }
+  row.scroll_by(left: (inner.left + inner.right - outer.left - outer.right) / 2.0)
 }
 
 view SelfColumn(who: Int, column: Column, guest: Guest) {

@@ -1,8 +1,8 @@
 import random
 import test_tabs { BrowserTab, becomes_true, css, wait }
 import ../helpers {
-  Offline, act, check_the_way_back, go_to, headings, into_the_cistern, meet_with_two_keys,
-  open_page, pick_night, wax,
+  Offline, act, check_the_way_back, go_to, headings, into_the_cistern, is_on_screen, short_window,
+  meet_with_two_keys, open_page, pick_night, wax,
 }
 import ../nights/nights { chapters }
 import ../search/searcher { Searcher }
@@ -141,18 +141,9 @@ test "without a worker, it gives each kind of advice just the same" with Searche
   expect tab.texts(css(".hint")) == [advice]
 }
 
-// This is a phone on its side, under the browser's own bars. The page is twice as tall.
-const short_window = 290
-
 // The columns scroll first, and then the page.
 fn scroll(tab: BrowserTab, down_by: F64) {
   for _ in 0..2 { tab.scroll_by(css("#self-amber .offers"), 0.0, down_by) }
-}
-
-fn is_on_screen(tab: BrowserTab, target: Str) -> Bool {
-  (box, page) = (tab.bounding_box(target), tab.bounding_box(css("html")))
-  (0.0 <= box.x.round() and (box.x + box.width).round() <= page.width)
-    and (0.0 <= box.y.round() and (box.y + box.height).round() <= F64(short_window))
 }
 
 test "a refusal can be seen in a short window that's scrolled down to the offers" {
@@ -184,4 +175,15 @@ test "every answer comes into view each time, wherever the page is scrolled to" 
     expect becomes_true(5s, () => not tab.has_text(css(".notice"), "thinking"))
     expect is_on_screen(tab, shown)
   }
+}
+
+test "the way back comes into view when the reader has scrolled down to take the last step" {
+  tab = open_page()
+  tab.resize(320, short_window)
+  pick_night(tab, "One Coin, Spent Twice")
+  act(tab, "amber", into_the_cistern[..4])
+  scroll(tab, 1000.0)
+  act(tab, "amber", into_the_cistern[4..])
+  wait(1s)
+  expect is_on_screen(tab, css(".hint"))
 }

@@ -7,6 +7,7 @@ import ../paint/picture { paint, paint_invitation, paint_refusal }
 import ../paint/plan { Plan, Point }
 import ../rules/rooms { Room }
 import ../story/offers { label, turn_for_room }
+import ./columns
 
 // Any narrower, and the candle would leave no room for a palace.
 const narrowest_canvas = 100.0
@@ -45,7 +46,7 @@ fn press(event: PointerEvent) {
   room = room_under(event) else return
   turn = turn_for_room(game.chapter.palace, game.told, room)
   who = turn?.who else (game.told.night.selves.find_where(guest => guest.room == room) else return)
-  Window.scroll_into_view("self-{game.told.columns[who].voice.name}")
+  columns.slide_to(game.told.columns[who].voice)
   if turn is some(chosen) { game.play(chosen) }
 }
 

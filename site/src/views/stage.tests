@@ -2,7 +2,10 @@
 // pixels, starting at (210, 81), and the candle stands at x = 105, from y = 84 down to 310.
 import random
 import test_tabs { BrowserTab, TestColor, css, open_blank_tab, wait }
-import ../helpers { act, go_to, headings, make_up, meet_with_two_keys, saved_turns, wax }
+import ../helpers {
+  act, go_to, headings, into_the_cistern, is_on_screen, paced_until_dark, pick_night, short_window,
+  make_up, meet_with_two_keys, saved_turns, wax,
+}
 import ../nights/nights { chapters }
 import ../rules/night { Turn }
 import ../rules/palace { Palace }
@@ -185,4 +188,22 @@ test "a click on any room scrolls only sideways, and to the self that it's about
   }
 
   expect most_selves == 4
+}
+
+test "an ending comes into view, even if a click on the palace brought it on" {
+  tab = open_still()
+  tab.resize(each(740, 320), short_window)
+  go_to(tab, 0, paced_until_dark()[..18])
+  click_room(tab, chapters[0].palace, :hall)
+  expect is_on_screen(tab, css("h2", text: "The candle goes out"))
+}
+
+test "so does the way back, when such a click leaves nobody able to act" {
+  tab = open_still()
+  pick_night(tab, "One Coin, Spent Twice")
+  act(tab, "amber", into_the_cistern[..4])
+  tab.resize(each(740, 320), short_window)
+  click_room(tab, chapters[2].palace, :cistern)
+  wait(1s)
+  expect is_on_screen(tab, css(".hint"))
 }
