@@ -3,8 +3,8 @@
 import random
 import test_tabs { BrowserTab, TestColor, css, open_blank_tab, wait }
 import ../helpers {
-  act, go_to, headings, into_the_cistern, is_on_screen, paced_until_dark, pick_night, short_window,
-  make_up, meet_with_two_keys, saved_turns, wax,
+  act, go_to, headings, into_the_cistern, is_on_screen, paced_until_dark, pick_night,
+  return_the_silver_key, short_window, make_up, meet_with_two_keys, saved_turns, wax,
 }
 import ../nights/nights { chapters }
 import ../rules/night { Turn }
@@ -41,6 +41,18 @@ test "each self is drawn in its own room and color" {
   expect color(tab, 353.0, 325.0) == amber and color(tab, 927.0, 195.0) == rose
   expect color(tab, 640.0, 195.0) != amber
   expect tab.name_of(css("#palace")) == "The palace, with you in the Cloakroom and the Library."
+}
+
+test "the palace's label names a shared room once, and no room after the guest has left" {
+  tab = open_still()
+  meet_with_two_keys(tab)
+  expect tab.name_of(css("#palace")) == "The palace, with you in the Gate Hall."
+  act(tab, "amber", ["Go to the Cloakroom"])
+  expect tab.name_of(css("#palace")) == "The palace, with you in the Cloakroom and the Gate Hall."
+  act(tab, "amber", ["Give back the brass key", "Go to the Gate Hall", "Rejoin Rose"])
+  return_the_silver_key(tab)
+  tab.click("Leave the palace")
+  expect tab.name_of(css("#palace")) == "The palace at dawn. You have left."
 }
 
 test "a room is dark until it's entered, and dim once it's left" {
