@@ -9,6 +9,7 @@ import ../helpers {
 import ../nights/nights { chapters }
 import ../rules/night { Turn }
 import ../rules/palace { Palace }
+import ../search/way_out { best_way_out }
 import ../story/chronicle { tell }
 
 with test_tabs
@@ -52,6 +53,28 @@ test "the palace's label names a shared room once, and no room after the guest h
   act(tab, "amber", ["Give back the brass key", "Go to the Gate Hall", "Rejoin Rose"])
   return_the_silver_key(tab)
   tab.click("Leave the palace")
+  expect tab.name_of(css("#palace")) == "The palace at dawn. You have left."
+}
+
+// The best way through the last two nights has selves meet while others are elsewhere.
+test "all through a night, the label has each column's room once, in their order" {
+  set_time_limit(2m)
+  number = each(3, 4)
+  chapter = chapters[number]
+  way = best_way_out(chapter.palace, tell(chapter, []).night) else panic("there's no way out")
+  tab = open_still()
+  for taken in 0..way.turns.size {
+    go_to(tab, number, way.turns[..taken])
+    var rooms = List<Text>()
+    for heading in headings(tab) {
+      room = heading.cut_text(" the ").1 else panic("a heading names no room")
+      if not rooms.has(room) { rooms.push(room) }
+    }
+
+    expect tab.name_of(css("#palace")) == "The palace, with you in the {rooms.join(" and the ")}."
+  }
+
+  go_to(tab, number, way.turns)
   expect tab.name_of(css("#palace")) == "The palace at dawn. You have left."
 }
 
