@@ -51,8 +51,9 @@ fn press(event: PointerEvent) {
 }
 
 fn description() -> Text {
-  rooms = game.told.night.selves.map(guest => "the {guest.room.title}").join(" and ")
-  "The palace, with you in {rooms}."
+  if game.told.night.has_left { return "The palace at dawn. You have left." }
+  rooms = Set.of(game.told.night.selves.map(guest => "the {guest.room.title}"))
+  "The palace, with you in {rooms.keys().join(" and ")}."
 }
 
 fn animate(canvas: HTMLCanvasElement) {
