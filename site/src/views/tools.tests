@@ -1,5 +1,5 @@
 import test_tabs { becomes_true, css, role, wait }
-import ../helpers { act, headings, open_page, pick_night, wax }
+import ../helpers { act, headings, meet_with_two_keys, open_page, pick_night, wax }
 
 with test_tabs
 
@@ -12,6 +12,17 @@ test "the night can be played from the keyboard" {
   expect headings(tab).size == 2
   tab.press("z")
   expect wax(tab) == "20 of 20 wax"
+}
+
+test "one press of Z takes back one action, however long it's held" {
+  tab = open_page()
+  meet_with_two_keys(tab)
+  tab.key_down("z")
+  for _ in 0..12 { tab.key_repeat("z") }
+  tab.key_up("z")
+  expect wax(tab) == "11 of 20 wax" and headings(tab)[1] == "Rose in the Pantry"
+  tab.press("z")
+  expect wax(tab) == "12 of 20 wax" and headings(tab)[1] == "Rose in the Library"
 }
 
 test "where the tools are only icons, the keyboard can find out which is which" {
