@@ -13,6 +13,9 @@ import ./views/tools
 
 with Searcher = InWorker {}
 
+// No handler starts a night again unless the reader has just said yes to a question.
+claim before game.relight() { dialog.confirm returned true }
+
 view Page() {
   var listener = shortcuts.Listener()
 

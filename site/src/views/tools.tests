@@ -1,5 +1,10 @@
-import test_tabs { becomes_true, css, role, wait }
-import ../helpers { act, headings, meet_with_two_keys, open_page, pick_night, wax }
+import json
+import test_tabs { BrowserTab, becomes_true, css, role, wait }
+import ../helpers {
+  act, go_to, headings, into_the_cistern, make_up, meet_with_two_keys, open_page, paced_until_dark,
+  pick_night, wax,
+}
+import ../save { Save }
 
 with test_tabs
 
@@ -14,15 +19,71 @@ test "the night can be played from the keyboard" {
   expect wax(tab) == "20 of 20 wax"
 }
 
+fn hold(tab: BrowserTab, key: Str) {
+  tab.key_down(key)
+  for _ in 0..12 { tab.key_repeat(key) }
+  tab.key_up(key)
+}
+
 test "one press of Z takes back one action, however long it's held" {
   tab = open_page()
   meet_with_two_keys(tab)
-  tab.key_down("z")
-  for _ in 0..12 { tab.key_repeat("z") }
-  tab.key_up("z")
+  hold(tab, "z")
   expect wax(tab) == "11 of 20 wax" and headings(tab)[1] == "Rose in the Pantry"
   tab.press("z")
   expect wax(tab) == "12 of 20 wax" and headings(tab)[1] == "Rose in the Library"
+}
+
+type Position = under_way | shut_in | burned_out | won
+
+fn open_at(position: Position) -> BrowserTab {
+  tab = open_page()
+  match position {
+    :under_way => go_to(tab, 0, paced_until_dark()[..9])
+    :burned_out => go_to(tab, 0, paced_until_dark())
+    :shut_in => {
+      pick_night(tab, "One Coin, Spent Twice")
+      act(tab, "amber", into_the_cistern)
+    }
+    :won => {
+      go_to(tab, 0, paced_until_dark()[..9])
+      make_up(tab)
+      tab.click("Leave the palace")
+    }
+  }
+
+  wait(1s)
+  tab
+}
+
+// How many of the night's actions `press` erases. They're then put back.
+fn erased_by(tab: BrowserTab, press: fn()) -> Int {
+  text = tab.stored(:local, "one-candle") else panic("nothing is saved")
+  before = json.decode<Save>(text)
+  press()
+  after = json.decode<Save>(tab.stored(:local, "one-candle") else "")
+  if tab.count(css("dialog")) > 0 { tab.press("escape") }
+  tab.store(:local, "one-candle", text)
+  wait(1s)
+  number = before.night_number
+  before.progress(number).turns.size - after.progress(number).turns.size
+}
+
+// The offers are left out, since each of those adds an action.
+test "no click or held key erases more than one action, unless its button says how many" {
+  set_time_limit(2m)
+  tab = open_at(each(Position.all))
+  for command in commands { expect erased_by(tab, () => hold(tab, command.keys)) <= 1 }
+  for label in tab.texts(css("button:enabled:not(.offer)")) {
+    button = css("button", text: label)
+    said = label.strip_prefix("Turn back ").map(rest => rest.cut(' ').0.to_int()) else none
+    clicked = erased_by(tab, () => tab.click(button))
+    expect if said is some(count) { clicked == count } else { clicked <= 1 }
+    for key in ["enter", "space"] {
+      tab.focus(button)
+      expect erased_by(tab, () => hold(tab, key)) == clicked
+    }
+  }
 }
 
 test "where the tools are only icons, the keyboard can find out which is which" {
@@ -74,6 +135,19 @@ test "the question about relighting lasts only while the night is as it was when
     :a_turn_back => other.click("Turn back")
   }
 
+  expect tab.is_visible("Start again") == (meanwhile == :nothing)
+}
+
+test "an ending's question also lasts only while the night is as it was" {
+  set_time_limit(2m)
+  (position, button) =
+    each((Position.burned_out, "Light a new candle"), (Position.won, "Play this night again"))
+  meanwhile: Meanwhile = each(:nothing, :another_night, :a_turn_back)
+  (tab, other) = (open_at(position), open_page())
+  tab.click(button)
+  if meanwhile == :another_night { pick_night(other, "The Last Dance") }
+  if meanwhile == :a_turn_back { other.click("Turn back") }
+  wait(1s)
   expect tab.is_visible("Start again") == (meanwhile == :nothing)
 }
 
