@@ -19,10 +19,13 @@ claim before game.relight() { dialog.confirm returned true }
 view Page() {
   var listener = shortcuts.Listener()
 
-  <main
-    class="dark"
-    on.keydown={if @listener.press(event, tools.commands) is some(tool) { tools.use_tool(tool) }}
-  >
+  // A key that's held down is one press.
+  fn press(key: KeyEvent) {
+    tool = @listener.press(key, tools.commands) else return
+    if not key.repeat { tools.use_tool(tool) }
+  }
+
+  <main class="dark" on.keydown={press(event)}>
     <Masthead/>
     <Stage key={game.night_number}/>
     if game.told.night.is_over() {

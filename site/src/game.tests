@@ -33,6 +33,7 @@ test "flames outlast playing a night again" {
   tab.click(css("#tonight"))
   tab.click("The Two Keys, 2 of 3 flames")
   tab.click("Play this night again")
+  tab.click("Start again")
   tab.click(css("#tonight"))
   expect tab.is_visible("The Two Keys, 2 of 3 flames")
     and tab.is_visible("The Last Dance, 0 of 3 flames")

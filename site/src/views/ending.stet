@@ -7,6 +7,7 @@ import ../paint/brush { fit }
 import ../paint/strands { paint_braid }
 import ../story/braid { braid }
 import ./notice { WayBack }
+import ./tools { use_tool }
 
 pub view Ending() {
   <section class="ending" aria-label="The end of the night">
@@ -41,7 +42,7 @@ view Escaped() {
           "The next night"
         </button>
       }
-      <button on.click={game.relight()}>"Play this night again"</button>
+      <button on.click={use_tool(:relight)}>"Play this night again"</button>
     </div>
   </div>
 }
@@ -83,7 +84,7 @@ view BurnedOut() {
     <Braid/>
     // The way back may come a moment later, and mustn't move the button that's already there.
     <div class="row" aria-live="polite">
-      <button class="primary" on.click={game.relight()}>"Light a new candle"</button>
+      <button class="primary" on.click={use_tool(:relight)}>"Light a new candle"</button>
       if game.hint is some(:turn_back(turns)) { <WayBack turns={turns}/> }
     </div>
   </div>

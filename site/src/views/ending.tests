@@ -26,6 +26,7 @@ test "leaving shows the memories, and what's still to do" {
   expect tab.color_at(css("#braid"), 330.0, 60.0).a == 255
   expect tab.color_at(css("#braid"), 345.0, 60.0).a == 0
   tab.click("Play this night again")
+  tab.click("Start again")
   expect wax(tab) == "20 of 20 wax"
 }
 
@@ -53,6 +54,7 @@ test "when the wax is gone nobody can act, but the last turn can be taken back" 
   expect headings(tab) == ["Amber in the Gate Hall", "Rose in the Pantry"]
   act(tab, "rose", ["Go to the Library"])
   tab.click("Light a new candle")
+  tab.click("Start again")
   expect wax(tab) == "20 of 20 wax"
 }
 

@@ -19,16 +19,16 @@ test "the night can be played from the keyboard" {
   expect wax(tab) == "20 of 20 wax"
 }
 
-fn hold(tab: BrowserTab, key: Str) {
+fn hold(tab: BrowserTab, key: Str, repeats: Int = 2) {
   tab.key_down(key)
-  for _ in 0..12 { tab.key_repeat(key) }
+  for _ in 0..repeats { tab.key_repeat(key) }
   tab.key_up(key)
 }
 
 test "one press of Z takes back one action, however long it's held" {
   tab = open_page()
   meet_with_two_keys(tab)
-  hold(tab, "z")
+  hold(tab, "z", repeats: 12)
   expect wax(tab) == "11 of 20 wax" and headings(tab)[1] == "Rose in the Pantry"
   tab.press("z")
   expect wax(tab) == "12 of 20 wax" and headings(tab)[1] == "Rose in the Library"
@@ -64,7 +64,7 @@ fn erased_by(tab: BrowserTab, press: fn()) -> Int {
   after = json.decode<Save>(tab.stored(:local, "one-candle") else "")
   if tab.count(css("dialog")) > 0 { tab.press("escape") }
   tab.store(:local, "one-candle", text)
-  wait(1s)
+  wait(600ms)  // Any sooner, and the next press could be dropped as half of a double click.
   number = before.night_number
   before.progress(number).turns.size - after.progress(number).turns.size
 }
