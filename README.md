@@ -27,6 +27,7 @@ It's a web page written in Stet, whose pages are experimental. It has been tried
 - **Relight** (R) asks, and then starts the night again. So do an ending's "Light a new candle" and "Play
   this night again". No single click or press of a key erases more than one action, unless its button
   says how many or you've said yes to that question.
+- A screen reader is told each occupied room once, in the order of the columns, or that you have left.
 - A night earns one flame for getting out, two with every memory, and three on the least possible wax.
 - The nights can be played in any order. The browser keeps your place in each.
 - All tabs show the same night. One that has missed another's turns catches up at its next action, and
@@ -38,8 +39,8 @@ It's a web page written in Stet, whose pages are experimental. It has been tried
 Where the brief was silent, the page decides as follows.
 
 - Every action costs one wax, including rejoining and leaving. Stepping both ways is two steps.
-- A refused action doesn't happen, and so costs nothing. Hints and turning back belong to the reader
-  and not to a self, so they're free too.
+- Like a refused reunion, any refused action is free. Hints and turning back belong to the reader and not
+  to a self, so they're free too.
 - Each self has its own reflection of the palace, so a coin that's carried through a mirror can be
   spent twice.
 - Belongings and promises conflict when they settle one matter in different ways, such as where the
@@ -74,6 +75,7 @@ Where the brief was silent, the page decides as follows.
 - No action loses a memory. A single self at the gate can leave with as many memories as the night asks
   for, which is at least two, and nobody else can.
 - The list of moves to try, from which the offers and the plain search start, has every allowed move.
+- A position counts as a dead end just when the guest hasn't left and the rules refuse every turn.
 
 **So are these,** about what the page is given to show, by the claims in site/src/story/ and save.stet.
 
@@ -89,6 +91,12 @@ Where the brief was silent, the page decides as follows.
 - Recording a night's progress changes nothing if its saved turns aren't the ones that the tab had
   read. Otherwise it keeps the new turns and the better count of flames. It changes no other night.
 
+**And this,** about the page itself, by the claim in app.stet. It rests on Stet's experimental model of
+a page.
+
+- Nothing relights a night unless the reader has just said yes to a question. That it's the right
+  question, and that turning back erases no more than it says, is only tested.
+
 **Where the proofs stop.**
 
 - They take the table of what contradicts what, and its wording (rules/ties.stet), as given. A test
@@ -98,8 +106,8 @@ Where the brief was silent, the page decides as follows.
   none has a room twice or two doors between the same rooms.
 - A hidden stair is known by the room at its top, so if a room had two, coming down one would open
   both. A test checks that no night has such a room.
-- They end at game.stet. That it hands these functions the right night and turns, and that the views
-  draw what comes back, is only tested.
+- Apart from that one claim, they end at game.stet. That it hands these functions the right night and
+  turns, and that the views draw what comes back, is only tested.
 
 **These are only tested.**
 
@@ -114,8 +122,15 @@ Where the brief was silent, the page decides as follows.
   start of the last two nights that takes over a minute, so it's in slow/least_wax.sh, which is run by
   hand. The advice itself, and how far it turns back, is compared on the first three nights, and late
   in the last two.
-- A refusal and the flame's answer come into view in a short window, and the flame answers even if its
-  worker can't be loaded.
+- The page offers a way back at a dead end, and taking it lands on the latest position with a way out.
+  That's tried on dead ends drawn at random from every night, and while the reader or another tab moves
+  on during the search.
+- No click or held key erases more than one action unasked. Each shortcut, and each button outside the
+  columns and dialogs, is tried in the middle of a night, with nobody able to act, and at both endings.
+- A click on the palace scrolls only sideways, in four sizes of window.
+- A refusal, the flame's answer and an ending's heading come into view in a short window, and the flame
+  answers even if its worker can't be loaded.
+- The palace's label, all through the last two nights.
 - Saving, two tabs at once, a tab that slept, and damaged saves. A browser has no lock on its storage, so
   of two tabs that save within a few milliseconds, one can still lose its turn.
 - An old save still means the same. A save names a night and a deed by its position, so
