@@ -51,7 +51,9 @@ pub fn make_up(tab: BrowserTab) {
 
 // After the meeting, this burns the other ten wax.
 pub fn pace_until_dark(tab: BrowserTab) {
-  for _ in 0..5 { act(tab, "amber", ["Go to the Pantry", "Go to the Gate Hall"]) }
+  for _ in 0..5 {
+    act(tab, "amber", ["Go to the Pantry", "Go to the Gate Hall"])
+  }
 }
 
 // The turns of the meeting and that pacing, of which the last six are hopeless.
