@@ -4,7 +4,7 @@ A puzzle told in parallel columns of prose, under a cutaway of a dark palace. Yo
 ball here a year ago. For five nights you look for her, stepping both ways at the palace's mirrors.
 Each self gets its own column, room, belongings and promises, and they all burn one candle. Give back
 keys and undo bargains until they agree, rejoin them, and leave as one person with several true
-memories.
+memories. After the five nights, or before them, there are 365 dreams.
 
 It's a web page written in Stet, whose pages are experimental. It has been tried only in Chromium.
 
@@ -35,6 +35,9 @@ It's a web page written in Stet, whose pages are experimental. It has been tried
 - A damaged save keeps whatever can be read of it, and isn't announced. A night is played up to its first
   bad turn.
 - A refused reunion doesn't happen, so it isn't an action and costs nothing.
+- A figure shows each belonging that it wears or carries. A coin that's been spent isn't carried.
+- In a laptop's window, a column's prose gives way to its offers, down to one line, and still scrolls.
+  If the offers don't fit even then, the columns scroll. A phone keeps four lines of prose.
 
 Where the brief was silent, the page decides as follows.
 
@@ -47,6 +50,34 @@ Where the brief was silent, the page decides as follows.
   coin is. Having the same thing is agreement, and so is having nothing to do with it.
 - Mirrors lead one way, and a blue stair can be climbed only by a self who has come down it. Knowing
   such a stair is pooled in a merge, as memories are.
+
+## Dreams
+
+In a dream the palace rearranges itself. There are 365, all open from the start, and every rule of a
+night holds in them.
+
+- A number always gives the same dream, on any browser or day, and in later versions of the page.
+- Dream 1 has one mirror, dream 2 two, dream 3 three, dream 4 one again, and so on. No play makes a
+  fifth self.
+- A dream has 6 to 15 rooms, all reachable, and 2 to 5 memories, none of them night 5's. It can be won
+  with every memory on exactly its least wax, and on no less. Its candle is 8 more, and at most 50.
+- Nobody can leave without dividing. Carrying out every memory takes stepping both ways at every mirror,
+  and giving back a belonging or undoing a promise. Getting a coin back doesn't count as that.
+- No two have the same plan of doors, stairs and mirrors, even with the rooms renamed or moved about.
+  The first 30 have at least ten amounts of least wax, and five of the seven quarrels. Some have locked
+  doors, and some a deed that needs memories from two selves.
+- The prose never points to a door, thing or person that the dream lacks. When a self takes a belonging
+  or makes a promise, its column names every room where that can be given up, or says that there's none.
+- The list of nights has a row for the dream last opened, and counts the dreams that have a flame.
+  **Dream number** takes the digits of a number from 1 to 365, with any spaces around them or zeros
+  before them. Anything else gets "Choose a dream from 1 to 365.", and the list stays open.
+- **Dream on**, at the winning ending of night 5 or of a dream, opens the lowest-numbered dream with no
+  flame. It's absent if there's none.
+- The browser keeps your place and your best flames in each. Playing one dream or night never changes
+  them in another.
+- A save that names no real dream keeps whatever else it has. It opens on the nearest night, and the
+  list's row falls back to Dream 1.
+- A dream opens within a second, and the flame answers about as quickly as on night 5.
 
 ## The rules that it keeps
 
