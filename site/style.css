@@ -27,6 +27,11 @@ main {
   outline: none;
 }
 
+/* In a laptop's window the prose gives way (columns.css), so the page needn't be taller than it. */
+@media (min-width: 36rem) and (min-height: 30rem) {
+  main { min-height: 0; }
+}
+
 dialog { border-color: var(--edge); background: var(--panel); color: var(--ink); }
 
 button { font-family: var(--font-sans); }

@@ -1,6 +1,7 @@
 import test_tabs { BrowserTab, TestColor, css, role, wait }
 import ./helpers {
-  act, headings, make_up, meet_with_two_keys, offer, open_page, pick_night, pockets, wax,
+  act, divide_in_four, headings, make_up, meet_with_two_keys, offer, open_page, pick_night, pockets,
+  wax,
 }
 
 with test_tabs
@@ -98,17 +99,6 @@ test "two of three selves can rejoin, and a belonging can be at odds with a prom
   expect wax(tab) == "23 of 40 wax"
 }
 
-// On the last night, this takes ten wax.
-fn divide_in_four(tab: BrowserTab) {
-  act(tab, "amber", [
-    "Step both ways",
-    "Put on the sun mask",
-    "Go to the Dressing Room",
-    "Step both ways",
-  ])
-  act(tab, "rose", ["Put on the moon mask", "Go to the Gallery", "Step both ways"])
-}
-
 test "four selves become one, and the story ends" {
   set_time_limit(2m)
   tab = open_page()
@@ -180,4 +170,25 @@ test "each column shows its latest line, even after the reader has scrolled back
     line = tab.bounding_box(css("#prose-{voice} p:last-child"))
     expect box.y < line.y and line.y + line.height <= box.y + box.height
   }
+}
+
+test "in a laptop's window the prose gives way to every offer, and still scrolls" {
+  set_time_limit(2m)
+  (width, height) = each((1366, 650), (1280, 600), (1440, 720))
+  tab = open_page()
+  tab.resize(width, height)
+  pick_night(tab, "Ilse")
+  divide_in_four(tab)
+  expect wax(tab) == "32 of 42 wax" and tab.count(css(".offer")) == 14
+  row = tab.bounding_box(css(".selves"))
+  expect tab.bounding_box(css("#palace")).y >= 0.0 and row.y + row.height <= F64(height)
+  for button in tab.bounding_boxes(css(".offer")) {
+    expect row.y < button.y and button.y + button.height <= row.y + row.height
+    expect 0.0 < button.x and button.x + button.width < F64(width)
+  }
+
+  (jade, amber) = (tab.bounding_box(css("#prose-jade")), tab.bounding_box(css("#prose-amber")))
+  expect 32.0 <= jade.height < amber.height
+  tab.scroll_by(css("#prose-jade"), 0.0, -2000.0)
+  expect jade.y <= tab.bounding_box(css("#prose-jade p:first-child")).y < jade.y + jade.height
 }

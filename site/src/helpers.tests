@@ -71,6 +71,17 @@ pub fn return_the_silver_key(tab: BrowserTab) {
   act(tab, "amber", ["Go to the Pantry", "Go to the Gate Hall"])
 }
 
+// On the last night, this takes ten wax.
+pub fn divide_in_four(tab: BrowserTab) {
+  act(tab, "amber", [
+    "Step both ways",
+    "Put on the sun mask",
+    "Go to the Dressing Room",
+    "Step both ways",
+  ])
+  act(tab, "rose", ["Put on the moon mask", "Go to the Gallery", "Step both ways"])
+}
+
 pub fn pick_night(tab: BrowserTab, row: Str) {
   tab.click(css("#tonight"))
   tab.click(css(".night", showing: row))

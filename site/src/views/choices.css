@@ -32,6 +32,11 @@
 .offer small { display: block; font-size: 0.74rem; font-style: italic; }
 .cost { font-size: 0.75rem; opacity: 0.7; }
 
+@media (min-width: 36rem) and (30rem <= height <= 44rem) {
+  .offers { padding-block: 0.2rem 0.35rem; }
+  .offer { padding-block: 0.2rem; }
+}
+
 @media (pointer: coarse) {
   .offer { min-height: 2.6rem; }
 }

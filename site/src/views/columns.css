@@ -7,14 +7,15 @@
   overflow: auto;
   scroll-snap-type: x proximity;
   container-type: inline-size;
-  --side-by-side: "name offers" auto "prose offers" minmax(6rem, 1fr) "pockets offers" auto
+  --least-prose: 6rem;
+  --side-by-side: "name offers" auto "prose offers" minmax(var(--least-prose), 1fr) "pockets offers" auto
     / minmax(0, 1fr) minmax(15.5rem, 34%);
 }
 
 article {
   flex: 1 1 0;
   display: grid;
-  grid-template: "name" auto "prose" minmax(6rem, 1fr) "pockets" auto "offers" auto / minmax(0, 1fr);
+  grid-template: "name" auto "prose" minmax(var(--least-prose), 1fr) "pockets" auto "offers" auto / minmax(0, 1fr);
   min-width: min(17.5rem, 82cqw);
   max-width: 54rem;
   min-height: 100%;
@@ -91,5 +92,19 @@ h2 small { color: var(--faint); font-size: 0.9rem; font-style: italic; font-weig
 .pockets .known { border-color: transparent; background: #fff1; color: var(--glass); }
 .pockets .disputed { border-color: var(--alarm); }
 .pockets i { color: var(--alarm); }
+
+/* A laptop shows the offers with the palace, so the prose gives way. A phone has to scroll anyway. */
+@media (min-width: 36rem) and (min-height: 30rem) {
+  .selves { --least-prose: 2rem; }
+}
+
+/* In a low window, the prose gets whatever the margins can spare. */
+@media (min-width: 36rem) and (30rem <= height <= 44rem) {
+  .selves { padding-bottom: 0.3rem; }
+  h2 { padding-top: 0.25rem; }
+  .prose { mask-image: linear-gradient(transparent, black 0.5rem); }
+  .prose p:last-child { margin-bottom: 0.15rem; }
+  .pockets { padding-block: 0.15rem; }
+}
 
 @keyframes appear { from { opacity: 0; } }

@@ -15,6 +15,10 @@ p { margin: 0; }
 
 .refusal { color: var(--alarm); animation: shudder 0.4s; }
 
+@media (min-width: 36rem) and (30rem <= height <= 44rem) {
+  .notice { min-height: 2rem; }
+}
+
 @keyframes shudder {
   20%, 60% { translate: -5px 0; }
   40%, 80% { translate: 5px 0; }
