@@ -2,6 +2,7 @@
 // needs to know nothing about which turn was taken or taken back.
 import ../rules/palace { Palace }
 import ../rules/rooms { Room }
+import ../rules/ties { Tie }
 import ../story/chronicle { Chronicle }
 import ../story/voices { Voice }
 import ./plan { Point, stair_position }
@@ -12,6 +13,7 @@ pub data Figure {
   spot: Point,
   presence: F64 = 0.0,
   memories: Int = 0,
+  ties: List<Tie> = [],
   faces_left: Bool = false,
 }
 
@@ -95,6 +97,7 @@ fn Cast.follow(edit self, palace: Palace, told: Chronicle, who: Int, seconds: F6
   memories = told.night.selves[who].memories.size
   if memories > figure.memories { @ripples.push(Ripple { spot: figure.spot, voice }) }
   figure.memories = memories
+  figure.ties = Tie.all.filter(tie => told.night.selves[who].ties.has(tie))
 }
 
 // A self that's no longer in the night melts into the nearest one that is.

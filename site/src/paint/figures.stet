@@ -1,6 +1,7 @@
 // The selves, the threads that tie them to the candle, and the memories that they're looking for.
 import browser
 import math { tau }
+import ./belongings { paint_belonging }
 import ./brush { Pen, disc, faded, fill, glow, placed, stroke }
 import ./cast { Figure, Ripple }
 import ./plan { Plan, Point }
@@ -27,6 +28,7 @@ pub fn paint_figure(pen: Pen, plan: Plan, figure: Figure, is_lit: Bool, seconds:
     }
 
     paint_body(pen, figure.voice.color)
+    for tie in figure.ties { paint_belonging(pen, tie) }
     stroke(pen, "M17-31v-6", "#fff5d9", 2.0)
     if is_lit { fill(pen, "M17-39q-3.4-2 0-7.5q3.4 5.5 0 7.5z", "#fffbe6") }
     paint_halo(pen, figure.memories, seconds)

@@ -3,11 +3,12 @@
 import random
 import test_tabs { BrowserTab, TestColor, css, open_blank_tab, wait }
 import ../helpers {
-  act, go_to, headings, into_the_cistern, is_on_screen, paced_until_dark, pick_night,
-  return_the_silver_key, short_window, make_up, meet_with_two_keys, saved_turns, wax,
+  act, divide_in_four, go_to, headings, into_the_cistern, is_on_screen, paced_until_dark,
+  pick_night, return_the_silver_key, short_window, make_up, meet_with_two_keys, saved_turns, wax,
 }
 import ../nights/nights { chapters }
-import ../rules/night { Turn }
+import ../paint/cast { standing_spot }
+import ../rules/night { Move, Turn }
 import ../rules/palace { Palace }
 import ../search/way_out { best_way_out }
 import ../story/chronicle { tell }
@@ -42,6 +43,90 @@ test "each self is drawn in its own room and color" {
   expect color(tab, 353.0, 325.0) == amber and color(tab, 927.0, 195.0) == rose
   expect color(tab, 640.0, 195.0) != amber
   expect tab.name_of(css("#palace")) == "The palace, with you in the Cloakroom and the Library."
+}
+
+// The color at a point of a self's figure, which is measured from its feet as if it faced right.
+fn color_on(tab: BrowserTab, number: Int, who: Int, x: F64, y: F64) -> TestColor {
+  (chapter, box) = (chapters[number], tab.bounding_box(css("#palace")))
+  plan = Plan(chapter.palace, box.width, box.height)
+  spot = standing_spot(chapter.palace, tell(chapter, saved_turns(tab)), who)
+  (feet, scale) = (plan.pixels(spot), plan.room_height() / 88.0)
+  across = if spot.x - spot.x.floor() > 0.55 { -x } else { x }
+  color(tab, feet.x + across * scale, feet.y - 3.0 * plan.unit() + y * scale)
+}
+
+// A neighbor's candle may brighten a face.
+fn face_of(tab: BrowserTab, who: Int) -> Text {
+  match color_on(tab, 4, who, -2.0, -39.0) {
+    TestColor { r: 255, g: 215..=255, b: 0..=100, .. } => "sun"
+    TestColor { r: 235..=255, g: 235..=255, b: 245..=255, .. } => "moon"
+    TestColor { r: 111..=150, g: 227..=255, b: 184..=200, .. } => "jade"
+    other => "{other.r} {other.g} {other.b}"
+  }
+}
+
+test "each figure wears its own mask, until it's given back" {
+  set_time_limit(2m)
+  tab = open_still()
+  tab.resize(1366, 650)
+  pick_night(tab, "Ilse")
+  divide_in_four(tab)
+  expect List.filled_by(4, who => face_of(tab, who)) == ["sun", "sun", "moon", "moon"]
+  act(tab, "jade", ["Give back the sun mask"])
+  expect List.filled_by(4, who => face_of(tab, who)) == ["sun", "jade", "moon", "moon"]
+  tab.click("Turn back")
+  expect face_of(tab, 1) == "sun"
+}
+
+// The last of the moves takes the belonging, and the color is that of its middle.
+data Worn { number: Int, moves: List<Move>, x: F64, y: F64, color: (Int, Int, Int) }
+
+const worn: List<Worn> = [
+  Worn { number: 0, moves: [:step(:left), :perform(0)], x: -9.0, y: -14.0, color: (217, 154, 30) },
+  Worn {
+    number: 0,
+    moves: [:step(:right), :perform(4)],
+    x: -9.0,
+    y: -14.0,
+    color: (242, 246, 255),
+  },
+  Worn { number: 3, moves: [:step(:left), :perform(0)], x: 9.0, y: -12.0, color: (102, 112, 127) },
+  Worn {
+    number: 2,
+    moves: [:step(:left), :perform(0), :perform(1)],
+    x: 0.0,
+    y: -27.0,
+    color: (255, 215, 0),
+  },
+  Worn {
+    number: 2,
+    moves: [:step(:right), :walk(:cloakroom), :perform(4)],
+    x: 0.0,
+    y: -41.0,
+    color: (13, 10, 22),
+  },
+  Worn {
+    number: 3,
+    moves: [:step(:right), :walk(:dressing_room), :step(:left), :perform(4), :perform(5)],
+    x: -12.0,
+    y: -34.0,
+    color: (201, 138, 84),
+  },
+]
+
+test "a figure shows each other belonging while it has it, and not a coin that's been spent" {
+  set_time_limit(2m)
+  tab = open_still()
+  tab.resize(1920, 1200)
+  for thing in worn {
+    turns = thing.moves.map(move => Turn { who: 0, move })
+    for has_it in [false, true] {
+      go_to(tab, thing.number, if has_it { turns } else { turns[..turns.size - 1] })
+      wait(1s)
+      seen = color_on(tab, thing.number, 0, thing.x, thing.y)
+      expect ((seen.r, seen.g, seen.b) == thing.color) == has_it
+    }
+  }
 }
 
 test "the palace's label names a shared room once, and no room after the guest has left" {
