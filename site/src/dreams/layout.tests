@@ -1,4 +1,4 @@
-fn first_layout(mirrors: Mirrors, seed: u32) -> Layout {
+pub fn first_layout(mirrors: Mirrors, seed: u32) -> Layout {
   var dice = Dice(seed)
   loop {
     if draw_layout(mirrors, edit dice) is some(layout) { return layout }
