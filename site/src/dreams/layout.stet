@@ -22,10 +22,12 @@ pub fn Branch.own_ground(self) -> List<Cell> {
   @trail.filter(cell => not @visitors.any(trail => trail.has(cell)))
 }
 
-// The guest wakes at the first mirror, and the gate is in the first of the common rooms.
+// The guest wakes at `start`, which has the first mirror or is next to it. The gate is in the first
+// of the common rooms.
 pub type Layout {
   columns: Int,
   floors: Int,
+  pub readonly start: Cell,
   pub readonly cells: List<Cell> = [],
   pub readonly links: List<Link> = [],
   pub readonly mirrors: List<Cell> = [],
@@ -45,18 +47,16 @@ fn Cell.neighbors(self) -> List<Cell> {
 
 // This gives none if the dice lead it into a corner, as they mostly do.
 pub fn draw_layout(mirrors: Mirrors, edit dice: Dice) -> Layout? {
-  var layout = Layout {
-    columns: min(2 + mirrors + dice.below(3), 6),
-    floors: if mirrors == 1 and dice.one_in(2) { 2 } else { 3 + dice.below(mirrors) / 2 },
-  }
-
-  first = Cell { column: 1 + dice.below(layout.columns - 2), floor: dice.below(4) / 3 }
-  layout.cells.push(first)
+  columns = min(2 + mirrors + dice.below(3), 6)
+  floors = if dice.one_in(2) { 3 } else { 1 + mirrors }
+  first = Cell { column: 1 + dice.below(columns - 2), floor: dice.below(floors - 1) }
+  var layout = Layout { columns, floors, start: first, cells: [first] }
   if not layout.hang_mirror(first, []) { return none }
   for _ in 1..mirrors {
     if not layout.lead_to_another_mirror(edit dice) { return none }
   }
 
+  if dice.one_in(4) and layout.build_onto([first], edit dice) is some(room) { layout.start = room }
   layout.grow_wings(edit dice)
   if not layout.add_commons(edit dice) { return none }
   if not (6 <= layout.cells.size <= 15) { return none }
@@ -70,6 +70,7 @@ pub fn Layout.links_at(self, cell: Cell) -> List<Link> {
 // Whether there's no reason to come here, unless something is put in it.
 pub fn Layout.is_dead_end(self, cell: Cell) -> Bool {
   @links_at(cell).size == 1
+    and cell != @start
     and not @mirrors.any(mirror => [mirror.beside(-1), mirror, mirror.beside(1)].has(cell))
 }
 
@@ -108,14 +109,15 @@ fn Layout.lead_to_another_mirror(edit self, edit dice: Dice) -> Bool {
   side = @branches.remove(dice.below(@branches.size))
   if @branches.any(branch => branch.wing == side.wing) { return false }
   var trail = side.trail + side.wing
-  for _ in 0..=dice.below(2) {
+  for _ in 0..=dice.below(5) / 2 {
     trail.push(@build_onto(trail[trail.size - 1..], edit dice) else return false)
   }
 
   if not @hang_mirror(trail[trail.size - 1], trail) { return false }
 
-  // A passage may have a side room.
-  if dice.one_in(4) and @build_onto(trail[side.trail.size..], edit dice) is some(room) {
+  // A passage may have side rooms.
+  while dice.one_in(4) and @build_onto(trail[side.trail.size..], edit dice) is some(room) {
+    trail.push(room)
     for edit twin in @branches[@branches.size - 2..] { twin.trail.push(room) }
   }
 
@@ -128,7 +130,7 @@ fn Layout.wings(self) -> List<List<Cell>> { Set.of(@branches.map(branch => branc
 fn Layout.grow_wings(edit self, edit dice: Dice) {
   for stub in @wings() {
     var wing = copy stub
-    for _ in 0..dice.below(6) / min(@mirrors.size + 1, 3) {
+    while wing.size < 3 and dice.one_in(@mirrors.size + 1) {
       wing.push(@build_onto(wing, edit dice) else break)
     }
 
@@ -140,7 +142,7 @@ fn Layout.grow_wings(edit self, edit dice: Dice) {
 
 // The common rooms spread out from the gate, and most that lead nowhere are then pulled down.
 fn Layout.add_commons(edit self, edit dice: Dice) -> Bool {
-  gate = Cell { column: dice.below(@columns), floor: @floors - 1 - dice.below(4) / 3 }
+  gate = Cell { column: dice.below(@columns), floor: dice.below(@floors) }
   if not @is_free(gate) { return false }
   @cells.push(gate)
   var commons: List<Cell> = [gate]

@@ -8,14 +8,14 @@ import ../rules/ties { Tie }
 import ./bargains { Bargain, quarrels }
 import ./dice { Dice }
 import ./layout { Branch, Cell, Layout, Link }
-import ./settings { setting_of, settings }
+import ./settings { Discovery, keepsakes, setting_of, settings }
 
 // `branch` is the position in the layout of the self that it's meant for.
 pub data Deal { bargain: Bargain, branch: Int, at: Cell, undone_at: List<Cell> = [] }
 
 // A find that has no branch is for selves who have rejoined.
 pub data Find {
-  memory: Memory,
+  discovery: Discovery,
   branch: Int?,
   at: Cell,
   needs: List<Tie> = [],
@@ -39,10 +39,10 @@ const most_memories = 5
 // This gives none if the dice lead it into a corner.
 pub fn draw_puzzle(layout: Layout, edit dice: Dice) -> Puzzle? {
   var puzzle = Puzzle { layout }
-  puzzle.rooms[layout.mirrors[0]] = first_room
+  puzzle.rooms[layout.start] = first_room
   puzzle.rooms[layout.commons[0]] = gate_room
   if not puzzle.start_quarrels(edit dice) { return none }
-  if not puzzle.lock_the_wings() { return none }
+  puzzle.lock_the_wings(edit dice)
   if not puzzle.hide_memories(edit dice) { return none }
   puzzle.lock_more_doors(edit dice)
   puzzle.allow_undoing(edit dice)
@@ -55,7 +55,7 @@ pub fn draw_puzzle(layout: Layout, edit dice: Dice) -> Puzzle? {
   puzzle
 }
 
-// It takes one memory more than any one self is meant to find.
+// Leaving takes most of the memories, and more than any one self is meant to find.
 pub fn Puzzle.memories_needed(self) -> Int {
   most = @finds.map(one => @finds.count(other => other.branch == one.branch)).max() else 0
   max(most + 1, (@finds.size + 2) / 2)
@@ -80,8 +80,8 @@ fn locked_exits(layout: Layout, branch: Branch) -> List<Link> {
   layout.links.filter(link => link.way == :locked and branch.wing.has(link.inner))
 }
 
-// A wing that others can get into takes something from its own trail, and a locked one has its own
-// way back in. There are then more seats at random, two to a quarrel.
+// A wing that others can get into takes something from its own trail, and a locked one often has
+// its own way back in. There are then more seats at random, two to a quarrel.
 fn seats(layout: Layout, edit dice: Dice) -> List<Seat> {
   var found = List<Seat>()
   for at, branch in layout.branches {
@@ -89,7 +89,7 @@ fn seats(layout: Layout, edit dice: Dice) -> List<Seat> {
       found.push(Seat { branch: at, ground: branch.own_ground() })
     }
 
-    if not locked_exits(layout, branch).is_empty() {
+    if not locked_exits(layout, branch).is_empty() and (branch.trail.is_empty() or dice.one_in(2)) {
       found.push(Seat { branch: at, ground: branch.wing })
     }
   }
@@ -140,19 +140,29 @@ fn Puzzle.deal(edit self, bargain: Bargain, seat: Seat, edit dice: Dice) -> Bool
   true
 }
 
-fn Puzzle.lock_the_wings(edit self) -> Bool {
+// A wing that has no bargain is locked by someone else's, which may or may not spoil the dream.
+fn Puzzle.lock_the_wings(edit self, edit dice: Dice) {
   for branch in @layout.branches {
     for link in locked_exits(@layout, branch) {
-      deal = @deals.first_where(deal => branch.wing.has(deal.at)) else return false
+      deal =
+        @deals.first_where(deal => branch.wing.has(deal.at)) else @deals[dice.below(@deals.size)]
       @locks[link] = deal.bargain.tie
     }
   }
-
-  true
 }
 
-fn Puzzle.ties_of(self, branch: Int) -> List<Tie> {
-  @deals.filter(deal => deal.branch == branch).map(deal => deal.bargain.tie)
+// A self's memory asks for its own bargains, and perhaps for others that it passes on its trail.
+fn Puzzle.ties_for(self, branch: Int, edit dice: Dice) -> List<Tie> {
+  trail = @layout.branches[branch].trail
+  var ties = @deals.filter(deal => deal.branch == branch).map(deal => deal.bargain.tie)
+  for deal in @deals {
+    tie = deal.bargain.tie
+    if trail.has(deal.at) and ties.all(held => held.matter != tie.matter) and dice.one_in(2) {
+      ties.push(tie)
+    }
+  }
+
+  ties.first_items(2).list()
 }
 
 fn Puzzle.hide_memories(edit self, edit dice: Dice) -> Bool {
@@ -174,29 +184,39 @@ fn Puzzle.hide_for(edit self, branch: Int, edit dice: Dice) -> Bool {
   wing = copy @layout.branches[branch].wing
   is_carried = @deals.any(deal => deal.branch == branch and wing.has(deal.at)) and dice.one_in(2)
   cells = if is_carried { wing + @layout.commons } else { wing }
-  (at, memory) = @make_room_for_a_memory(cells, edit dice) else return false
-  @finds.push(Find { memory, branch, at, needs: @ties_of(branch) })
+  (at, discovery) = @make_room_for_a_memory(cells, edit dice) else return false
+  @finds.push(Find { discovery, branch, at, needs: @ties_for(branch, edit dice) })
   true
 }
 
 // If this takes a tie too, it matters which side of that quarrel gives way.
 fn Puzzle.hide_for_two(edit self, edit dice: Dice) -> Bool {
-  recalls = dice.shuffled(@finds[..@layout.branches.size])[..2].map(find => find.memory)
+  recalls = dice.shuffled(@finds[..@layout.branches.size])[..2].map(find => find.discovery.memory)
   needs = dice.shuffled(@deals).first_items(dice.below(2)).map(deal => deal.bargain.tie)
-  (at, memory) = @make_room_for_a_memory(copy @layout.commons, edit dice) else return false
-  @finds.push(Find { memory, branch: none, at, needs, recalls })
+  (at, discovery) = @make_room_for_a_memory(copy @layout.commons, edit dice) else return false
+  @finds.push(Find { discovery, branch: none, at, needs, recalls })
   true
 }
 
-// The memory that this room could add to the dream.
-fn Puzzle.news_in(self, room: Room) -> Memory? {
-  memory = try setting_of(room).discovery?.memory
-  if @finds.any(find => find.memory == memory) { none } else { memory }
+fn Puzzle.is_news(self, discovery: Discovery) -> Bool {
+  @finds.all(find => find.discovery.memory != discovery.memory)
 }
 
-fn Puzzle.make_room_for_a_memory(edit self, cells: [Cell], edit dice: Dice) -> (Cell, Memory)? {
+// The room's own discovery, if the dream doesn't have that memory yet.
+fn Puzzle.news_in(self, room: Room) -> Discovery? {
+  discovery = try setting_of(room).discovery
+  if @is_news(discovery) { discovery } else { none }
+}
+
+// A keepsake is only brought in if none of these cells can have a memory of its own.
+fn Puzzle.make_room_for_a_memory(edit self, cells: [Cell], edit dice: Dice) -> (Cell, Discovery)? {
   open = cells.filter(cell => @rooms.get(cell).map(room => @news_in(room) is not none) else true)
-  at = try @choose_cell(open, edit dice)
+  at = @choose_cell(open, edit dice)
+    else return (
+      try dice.pick(cells),
+      try dice.pick(keepsakes.filter(keepsake => @is_news(keepsake))),
+    )
+
   if not @rooms.has(at) {
     @rooms[at] = try dice.pick(@spare_rooms().filter(room => @news_in(room) is not none))
   }
@@ -223,9 +243,15 @@ fn Puzzle.lock_more_doors(edit self, edit dice: Dice) {
   }
 }
 
-// One side of each quarrel can always be given up, and so can a coin's, which every self has.
+// One side of each quarrel can always be given up, and it isn't one that the rejoined selves need.
+// A coin can always be had back, since every other self has it too.
 fn Puzzle.allow_undoing(edit self, edit dice: Dice) {
-  yielding = List.filled_by(@deals.size / 2, quarrel => quarrel * 2 + dice.below(2))
+  kept = @finds.filter(find => find.branch is none).flat_map(find => find.needs)
+  yielding = List.filled_by(@deals.size / 2, quarrel => {
+    side = dice.below(2)
+    quarrel * 2 + if kept.has(@deals[quarrel * 2 + side].bargain.tie) { 1 - side } else { side }
+  })
+
   for at in 0..@deals.size {
     deal = copy @deals[at]
     is_sure = yielding.has(at) or deal.bargain.price is not none

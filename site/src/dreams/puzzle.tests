@@ -18,10 +18,12 @@ test "each cell has its own room, with the right host and memory" (mirrors: Mirr
     expect deal.bargain.host is none or deal.bargain.host == puzzle.rooms[deal.at]
   }
 
-  expect puzzle.finds.all(
-    find => setting_of(puzzle.rooms[find.at]).discovery?.memory == find.memory
-  )
-  expect Set.of(puzzle.finds.map(find => find.memory)).size == puzzle.finds.size
+  for find in puzzle.finds {
+    expect keepsakes.has(find.discovery)
+      or setting_of(puzzle.rooms[find.at]).discovery == find.discovery
+  }
+
+  expect Set.of(puzzle.finds.map(find => find.discovery.memory)).size == puzzle.finds.size
   expect 2 <= puzzle.finds.size <= 5
 }
 

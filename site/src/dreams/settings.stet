@@ -13,6 +13,38 @@ pub fn setting_of(room: Room) -> read Setting {
   settings.first_where(setting => setting.room == room) else panic("no dream has this room")
 }
 
+// These can be in any room, so that one room can hold two memories.
+pub const keepsakes: List<Discovery> = [
+  Discovery {
+    memory: :lullaby,
+    clue: "A music box has been left PERCH.",
+    yields: "It will play",
+    label: "Wind the music box",
+    story: "It starts before you have touched it, like someone who has been waiting to speak.",
+  },
+  Discovery {
+    memory: :diary,
+    clue: "A diary lies face down PERCH.",
+    yields: "It will turn over",
+    label: "Read the diary",
+    story: "You can never read in dreams. This you can read.",
+  },
+  Discovery {
+    memory: :stub,
+    clue: "There is a small tin PERCH, too hot to have been there long.",
+    yields: "It will open",
+    label: "Open the tin",
+    story: "Inside is the very end of a candle, with a thumbprint in it.",
+  },
+  Discovery {
+    memory: :midnight,
+    clue: "A pocket watch has stopped PERCH.",
+    yields: "It will go",
+    label: "Wind the pocket watch",
+    story: "Both hands are straight up. It ticks like hoofs, going away.",
+  },
+]
+
 pub const settings: List<Setting> = [
   Setting {
     room: :guest_room,
@@ -102,7 +134,7 @@ pub const settings: List<Setting> = [
     discovery: Discovery {
       memory: :red_dress,
       clue: "Her red hem is worn to threads.",
-      yields: "She will say why",
+      yields: "She will explain",
       label: "Ask about her hem",
       story: "“Eleven hours without sitting down,” she says, and shows you the step.",
     },
@@ -298,7 +330,7 @@ pub const settings: List<Setting> = [
     discovery: Discovery {
       memory: :sleep_talk,
       clue: "Her oldest nightingale repeats what is said at night.",
-      yields: "The bird will tell it",
+      yields: "The bird will talk",
       label: "Listen to the old nightingale",
       story: "The bird shuts her eyes, and murmurs, and turns over. She does it seven times.",
     },

@@ -2,9 +2,8 @@ import ../nights/ilse
 
 test "no room holds one of the last night's memories" {
   last_night = ilse.night.palace.memories()
-  for setting in settings {
-    if setting.discovery is some(found) { expect not last_night.has(found.memory) }
-  }
+  discoveries = settings.filter_map(setting => setting.discovery) + keepsakes
+  expect discoveries.all(found => not last_night.has(found.memory))
 }
 
 test "each room has one setting" {

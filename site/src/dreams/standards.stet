@@ -1,6 +1,7 @@
 // What a palace has to be, to count as a dream. The page never asks: the sieve in slow/ chose the
 // year's seeds by this, and the tests hold every dream to it.
 import ../nights/chapter { Chapter }
+import ../rules/memories { Memory }
 import ../rules/night { Night }
 import ../rules/palace { Door, Palace, Place }
 import ../rules/rooms { Room }
@@ -10,6 +11,7 @@ import ../search/way_out { best_way_out }
 pub type Flaw =
   | wrong_size
   | room_out_of_reach
+  | memory_out_of_reach
   | one_self_is_enough
   | wrong_least_wax
   | needless_mirror
@@ -23,16 +25,19 @@ pub fn least_wax(palace: Palace) -> Int? {
 }
 
 pub fn flaw_in(dream: Chapter) -> Flaw? {
-  palace = dream.palace
-  if flaw_for_one(palace) is some(flaw) { return flaw }
-  if least_wax(palace) != dream.least_wax { return :wrong_least_wax }
-  if least_wax(with_nothing_to_give_up(palace)) is not none { return :nothing_given_up }
+  if flaw_for_one(dream.palace) is some(flaw) { return flaw }
+  if shortcut_in(dream.palace) is some(flaw) { return flaw }
+  if least_wax(dream.palace) == dream.least_wax { none } else { :wrong_least_wax }
+}
+
+// A way to carry out every memory that leaves out part of what a dream should take.
+pub fn shortcut_in(palace: Palace) -> Flaw? {
   for place in palace.places {
     if place.mirror is none { continue }
     if least_wax(with_one_way_at(palace, place.room)) is not none { return :needless_mirror }
   }
 
-  none
+  if least_wax(with_nothing_to_give_up(palace)) is none { none } else { :nothing_given_up }
 }
 
 // These show without dividing, and so are quick to find. Unlike the third night, a dream has no
@@ -42,14 +47,17 @@ pub fn flaw_for_one(palace: Palace) -> Flaw? {
     return :wrong_size
   }
 
-  var atlas = Atlas(), reached = Set<Room>()
+  var atlas = Atlas(), reached = Set<Room>(), learned = Set<Memory>()
   for errand in atlas.errands(palace, atlas.id_of(Night(palace).selves[0])) {
     guest = atlas.guest(errand.goal)
     if guest.memories.size >= palace.memories_needed { return :one_self_is_enough }
     if errand.moves.size < palace.wax { reached.add(guest.room) }
+    learned.add_all(guest.memories)
   }
 
-  if palace.places.all(place => reached.has(place.room)) { none } else { :room_out_of_reach }
+  if not palace.places.all(place => reached.has(place.room)) { return :room_out_of_reach }
+  alone = palace.deeds.filter(deed => deed.recalls.is_empty()).filter_map(deed => deed.teaches)
+  if alone.all(memory => learned.has(memory)) { none } else { :memory_out_of_reach }
 }
 
 // A coin can still be spent and had back, since that's only a trade.

@@ -7,7 +7,7 @@ import ../rules/ties { Tie }
 import ./dice { Dice }
 import ./layout { Cell, Link }
 import ./puzzle { Deal, Find, Puzzle }
-import ./settings { Discovery, setting_of }
+import ./settings { setting_of }
 
 const spare_wax = 8
 
@@ -46,10 +46,6 @@ fn one_of(choices: [Text], edit dice: Dice) -> Text { choices[dice.below(choices
 
 fn set_in(words: Str, room: Room) -> Text { words.replace("PERCH", setting_of(room).perch) }
 
-fn discovery_in(room: Room) -> Discovery {
-  setting_of(room).discovery else panic("a memory is only hidden in a room that has one")
-}
-
 fn striking(puzzle: Puzzle, deal: Deal) -> Deed {
   bargain = deal.bargain
   Deed {
@@ -74,14 +70,14 @@ fn undoing(puzzle: Puzzle, deal: Deal, cell: Cell) -> Deed {
 
 fn finding(puzzle: Puzzle, find: Find) -> Deed {
   room = puzzle.rooms[find.at]
-  found = discovery_in(room)
+  found = find.discovery
   Deed {
     room,
     label: found.label,
     story: found.story,
     needs: find.needs,
     recalls: find.recalls,
-    teaches: find.memory,
+    teaches: found.memory,
   }
 }
 
@@ -139,11 +135,12 @@ fn clues(puzzle: Puzzle, cell: Cell) -> List<Text> {
   room = puzzle.rooms[cell]
   here = puzzle.deals.filter(deal => deal.at == cell).map(deal => deal.bargain)
   here.filter(bargain => bargain.host is not none).map(bargain => bargain.clue)
-    + puzzle.finds.filter(find => find.at == cell).map(find => clue_to(find, discovery_in(room)))
+    + puzzle.finds.filter(find => find.at == cell).map(find => set_in(clue_to(find), room))
     + here.filter(bargain => bargain.host is none).map(bargain => set_in(bargain.clue, room))
 }
 
-fn clue_to(find: Find, found: Discovery) -> Text {
+fn clue_to(find: Find) -> Text {
+  found = find.discovery
   var terms = find.needs.map(tie => Text(tie.account))
   if not find.recalls.is_empty() {
     terms.push("remembers both {find.recalls.map(memory => "“{memory.title}”").join(" and ")}")
