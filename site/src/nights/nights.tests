@@ -1,4 +1,6 @@
-// Every night has to pass these, so a new one needs only to be listed.
+// Every night has to pass these, so a new one needs only to be listed. Dreams pass most of them
+// too.
+import ../dreams/year { every_dream }
 import ../rules/night { Night }
 import ../rules/palace { Palace, Place, first_room, gate_room }
 import ../rules/rooms { Room }
@@ -21,7 +23,7 @@ test "every memory can be carried out on the least wax that the night names, and
 }
 
 test "doors join neighbors, and a mirror opens to its left and right" {
-  for chapter in chapters {
+  for chapter in chapters + every_dream() {
     palace = chapter.palace
     expect Set.of(palace.places.map(place => (place.column, place.floor))).size
       == palace.places.size
@@ -41,7 +43,7 @@ test "doors join neighbors, and a mirror opens to its left and right" {
 
 // The claims about mirrors and locks take this for granted, and so does `tell`, which would panic.
 test "each room is in the palace once, and two rooms share at most one door" {
-  for chapter in chapters {
+  for chapter in chapters + every_dream() {
     palace = chapter.palace
     rooms = Set.of(palace.places.map(place => place.room))
     expect rooms.size == palace.places.size and rooms.has(first_room) and rooms.has(gate_room)
@@ -54,7 +56,7 @@ test "each room is in the palace once, and two rooms share at most one door" {
 // A self knows a hidden stair by the room at its top, so coming down one would open any other
 // hidden door into that room. Only one room can be below it.
 test "every hidden door is a stair that leads down from the room that it hides" {
-  for chapter in chapters {
+  for chapter in chapters + every_dream() {
     for door in chapter.palace.doors.filter(door => door.lock == :hidden) {
       (foot, top) = (placed(chapter.palace, door.outer), placed(chapter.palace, door.inner))
       expect (foot.column, foot.floor) == (top.column, top.floor + 1)
@@ -72,7 +74,7 @@ test "the third flame is for the least wax, and not a drop more" {
 }
 
 test "a night teaches each memory in one place, and a room's deeds have different labels" {
-  for chapter in chapters {
+  for chapter in chapters + every_dream() {
     palace = chapter.palace
     expect Set.of(palace.memories()).size == palace.memories().size
     expect Set.of(palace.deeds.map(deed => (deed.room, deed.label))).size == palace.deeds.size
@@ -102,7 +104,7 @@ fn most_selves(palace: Palace, start: Room) -> Int fails TooDeep {
 }
 
 test "there's a name for every self that a night's mirrors can make" {
-  for chapter in chapters {
+  for chapter in chapters + every_dream() {
     expect 2 <= most_selves(chapter.palace, first_room) <= Voice.all.size
   }
 }
