@@ -1,20 +1,19 @@
 // A slow and obvious search, to compare the real one with. It shares only the rules with it.
-import ../nights/nights { chapters }
+import ../nights/chapter { Chapter }
+import ../rules/guest { Guest }
 import ../rules/night { Night, Turn }
 import ../rules/palace { Palace }
 
 // A finished night's memories, and the wax that it has left.
 pub type Score = (Int, Int)
 
-fn likeness(night: Night) -> Text {
-  selves = night.selves.map(guest => {
-    ties = guest.ties.map(tie => tie.name).sorted()
-    memories = guest.memories.map(memory => memory.name).sorted()
-    "{guest.room.name} {(ties + memories + guest.ways.map(room => room.name).sorted()).join(" ")}"
-  })
-
-  selves.sorted().join(", ")
+pub fn likeness_of(guest: Guest) -> Text {
+  ties = guest.ties.map(tie => tie.name).sorted()
+  memories = guest.memories.map(memory => memory.name).sorted()
+  "{guest.room.name} {(ties + memories + guest.ways.map(room => room.name).sorted()).join(" ")}"
 }
+
+fn likeness(night: Night) -> Text { night.selves.map(likeness_of).sorted().join(", ") }
 
 // The plain search, which tries every turn of every self through the night's own rules.
 pub fn best_by_trying_everything(palace: Palace, start: Night) -> Score? {
@@ -43,8 +42,7 @@ pub fn open_turns(palace: Palace, night: Night) -> List<Turn> {
   turns.filter(turn => night.refusal_of(palace, turn) is none)
 }
 
-pub fn needs_its_least_wax(number: Int) -> Bool {
-  chapter = chapters[number]
+pub fn needs_its_least_wax(chapter: Chapter) -> Bool {
   palace = Palace { ..chapter.palace, wax: chapter.least_wax }
   best_by_trying_everything(palace, Night(palace)) == some((palace.memories().size, 0))
 }

@@ -1,8 +1,10 @@
 import random
+import ../dreams/year { dream }
 import ../nights/nights { chapters }
 import ../nights/two_keys
 import ../rules/palace { Deed }
 import ../story/crowd { crowded, deed, four_meet }
+import ./census { least_wax_by_census }
 import ./plain { Score, best_by_trying_everything, needs_its_least_wax, open_turns }
 
 // Plays the way that the search found, so that the night's rules judge it.
@@ -40,7 +42,24 @@ test "from anywhere in the first night, it finds what trying everything does" (c
 
 // The other nights take a minute, and so are in slow/least_wax.sh.
 test "trying everything agrees about the least wax for the first three nights" {
-  expect needs_its_least_wax(each(0..3))
+  expect needs_its_least_wax(chapters[each(0..3)])
+}
+
+test "trying everything agrees about the least wax for every dream that has one mirror" {
+  expect needs_its_least_wax(dream(1 + 3 * each(0..122)))
+}
+
+// The dreams that have three mirrors take minutes, and so are in slow/dreams.sh.
+test "a census of every position agrees about the first four nights, and the other dreams" {
+  set_time_limit(2m)
+  number = each(1..=365)
+  if number <= 4 {
+    expect least_wax_by_census(chapters[number - 1]) == chapters[number - 1].least_wax
+  }
+
+  if number % 3 != 0 {
+    expect least_wax_by_census(dream(number)) == dream(number).least_wax
+  }
 }
 
 // This follows the best way for 18 turns, so that there's little enough left to try it all.

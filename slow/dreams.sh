@@ -1,0 +1,9 @@
+#!/bin/sh
+# Checks that JavaScript grows the same dreams as the tests do, and then checks the least wax of each
+# dream that has three mirrors by a census of every position. That takes about ten minutes.
+set -e
+cd "$(dirname "$0")/.."
+stet test --js site/src/dreams/year.tests --only "same dream"
+stet eval --for 60m site/src/search/way_out.stet \
+  'List.filled_by(121, at => dream(3 + 3 * at)).all(it => least_wax_by_census(it) == it.least_wax)' |
+  grep '=> true$'
