@@ -2,13 +2,17 @@
 // again when it's loaded, so even an edited save can't break a rule. Nights and deeds are named by
 // their positions, which save.tests holds in place.
 import json { Json }
+import ./dreams/year { DreamNumber, dream_count }
 import ./nights/chapter { Flames }
+import ./numbers { dream_at, number_of }
 import ./rules/night { Turn }
 
 // `flames` is the most that the night has ever earned.
 pub data Progress { turns: List<Turn> = [], flames: Flames = 0 }
 
-pub data Save { night_number: Int = 0, nights: Map<Int, Progress> = Map() }
+// Dreams are kept among the nights (numbers.stet), where even a tab that still has the page from
+// before them leaves them alone.
+pub data Save { night_number: Int = 0, nights: Map<Int, Progress> = Map(), last_dream: Int = 1 }
 pub Save is Json
 
 // A save may be damaged, or come from a later version of the page that has other rooms. Whatever
@@ -17,7 +21,11 @@ pub fn read_save(text: Str) -> Save? {
   if json.try_decode<Save>(text) is some(whole) { return whole }
 
   doc = json.parse(text) catch _ { return none }
-  var save = Save { night_number: doc.at("night_number").as_int() else 0 }
+  var save = Save {
+    night_number: doc.at("night_number").as_int() else 0,
+    last_dream: doc.at("last_dream").as_int() else 1,
+  }
+
   for entry in try doc.at("nights").as_list() {
     (some(number), some(_)) = (entry.item(0).as_int(), entry.item(1).as_object()) else continue
     save.nights[number] = readable_progress(entry.item(1))
@@ -65,7 +73,7 @@ pub fn Save.record(
       and kept.flames == max(flames, (old @nights).get(night_number)?.flames else 0)
   }
 
-  claim @night_number == old @night_number
+  claim @night_number == old @night_number and @last_dream == old @last_dream
 
   // Playing a night again never costs a flame, and never touches another night.
   claim @progress(night_number).flames >= (old self).progress(night_number).flames
@@ -76,4 +84,34 @@ pub fn Save.record(
   so_far = @progress(night_number)
   if so_far.turns != seen { return }
   @nights[night_number] = Progress { turns, flames: max(flames, so_far.flames) }
+}
+
+pub fn Save.open(edit self, night_number: Int) {
+  // Opening a night or a dream changes no place and no flame.
+  claim @night_number == night_number and identical(@nights, old @nights)
+  claim @dream_last_opened() == (dream_at(night_number) else (old self).dream_last_opened())
+
+  @last_dream = dream_at(night_number) else @dream_last_opened()
+  @night_number = night_number
+}
+
+pub fn Save.dream_last_opened(self) -> DreamNumber {
+  dream_at(@night_number) else (DreamNumber.of(@last_dream) else 1)
+}
+
+pub fn Save.dreams_won(self) -> Int {
+  @nights.count((number, progress) => dream_at(number) is not none and progress.flames > 0)
+}
+
+pub fn Save.first_dream_with_no_flame(self) -> DreamNumber? {
+  claim if result is some(found) { @progress(number_of(found)).flames == 0 }
+  claim every number: DreamNumber {
+    if number < (result else dream_count + 1) { @progress(number_of(number)).flames > 0 }
+  }
+
+  for number in 1..=dream_count {
+    if @progress(number_of(number)).flames == 0 { return number }
+  }
+
+  none
 }

@@ -167,3 +167,31 @@ test "any other part that can't be read costs only itself" {
 test "whatever is saved is read back as it was" (save: Save) {
   expect read_save(json.encode(save)) == save
 }
+
+fn with_flames(numbers: [Int]) -> Save {
+  Save { nights: Map.of(numbers, number => (number, Progress { flames: 1 })) }
+}
+
+test "only real dreams that have a flame are counted as won" {
+  var save = with_flames([0, 4, 1000, 1001, 1002, 1004, 1365, 1366])
+  save.nights[1003] = Progress { turns: [marked_turn] }
+  expect save.dreams_won() == 4 and save.first_dream_with_no_flame() == 3
+  expect with_flames(List.filled_by(364, at => 1001 + at)).first_dream_with_no_flame() == 365
+  expect with_flames(List.filled_by(365, at => 1001 + at)).first_dream_with_no_flame() is none
+}
+
+test "a last dream that isn't real costs only itself" {
+  var save = json.decode<Save>(every_night_won)
+  save.open(1017)
+  save.open(2)
+  expect save.dream_last_opened() == 17
+  odd = each(unreadable + ["0", "366", "-1"])
+  found = read_save(damaged(save, `"last_dream":17`, `"last_dream":` + odd)) else panic("it's lost")
+  expect found.dream_last_opened() == 1 and found.nights == save.nights and found.night_number == 2
+}
+
+test "the last dream outlasts damage elsewhere" {
+  var save = json.decode<Save>(every_night_won)
+  save.last_dream = 17
+  expect read_save(damaged(save, "jetty", "boathouse"))?.last_dream == 17
+}
