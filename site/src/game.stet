@@ -1,6 +1,6 @@
 // The page's state. It keeps only the turns that were taken, and derives the rest.
 import storage
-import ./nights/nights { chapters }
+import ./numbers { chapter_at, nearest_real }
 import ./rules/night { Turn }
 import ./save { Save, read_save }
 import ./search/advice { Advice }
@@ -20,10 +20,13 @@ var asked_for: Advice? = none
 data Finding { night_number: Int, turns: List<Turn>, advice: Advice }
 var unasked: Finding? = none
 
-pub live night_number = @saved.value.night_number.clamp(0, chapters.size - 1)
-pub live chapter = chapters[@night_number]
+pub live night_number = nearest_real(@saved.value.night_number)
+pub live chapter = chapter_at(@night_number)
 pub live told = tell(@chapter, @saved.value.progress(@night_number).turns)
 pub live conflicts = @refused.map(turn => quarrel(@chapter.palace, @told, turn)) else []
+
+pub live dream_last_opened = @saved.value.dream_last_opened()
+pub live dreams_won = @saved.value.dreams_won()
 
 live is_dead_end = @told.night.is_dead_end(@chapter.palace)
 
@@ -37,7 +40,7 @@ pub live is_flame_thinking = ask_the_flame.running or (@is_dead_end and @hint is
 pub fn flames_earned(number: Int) -> Int { @saved.value.progress(number).flames }
 
 pub fn choose_night(number: Int) {
-  @saved.change(it => it.night_number = number)
+  @saved.change(it => it.open(number))
   clear_notice()
 }
 

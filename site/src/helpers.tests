@@ -87,6 +87,14 @@ pub fn pick_night(tab: BrowserTab, row: Str) {
   tab.click(css(".night", showing: row))
 }
 
+pub fn pick_dream(tab: BrowserTab, typed: Str) {
+  tab.click(css("#tonight"))
+  tab.type("Dream number", typed)
+  tab.click("Go")
+}
+
+pub fn top_bar(tab: BrowserTab) -> Text { tab.texts(css("#tonight")).join("") }
+
 // On the third night, this leaves one self with 25 wax, no coin for the ferry and no stair to
 // climb.
 pub const into_the_cistern: List<Text> = [

@@ -1,6 +1,6 @@
 // Early in the last night the search takes a couple of seconds, so it runs off the page's thread.
 import worker
-import ../nights/nights { chapters }
+import ../numbers { chapter_at }
 import ../rules/night { Turn }
 import ./advice { Advice, advise }
 
@@ -15,7 +15,7 @@ pub data InWorker {}
 pub InWorker is Searcher {
   fn search(self, night_number: Int, turns: [Turn]) -> Searcher.search {
     taken = turns.list()
-    :found(await worker.run(() => advise(chapters[night_number], taken)) else return :no_worker)
+    :found(await worker.run(() => advise(chapter_at(night_number), taken)) else return :no_worker)
   }
 }
 
@@ -27,7 +27,7 @@ pub fn find_advice(night_number: Int, turns: [Turn]) -> Advice? {
     :no_worker | :timed_out | :malformed => {
       // The first frame shows what the reader has just done, such as bringing on an ending.
       for _ in 0..2 { _ = await Window.next_frame() }
-      advise(chapters[night_number], turns)
+      advise(chapter_at(night_number), turns)
     }
     :canceled => none
   }

@@ -16,11 +16,16 @@
 }
 
 .night:hover, .night.tonight { border-color: var(--gold); }
-.night b { color: var(--gold); }
+.night b { display: flex; color: var(--gold); }
 
 .flame { display: flex; color: var(--edge); }
 .flame.won { color: var(--gold); }
 .flame.won :global(svg) { fill: currentColor; }
+
+.count { margin: 0.4rem 0 0; color: var(--faint); font-style: italic; text-align: end; }
+
+form { display: grid; grid-template-columns: auto minmax(0, 1fr) auto; align-items: center; gap: 0.4rem 0.6rem; margin-top: 0.6rem; }
+form p { grid-column: 1 / -1; margin: 0; color: var(--alarm); }
 
 @media (max-width: 62rem) {
   .title { display: none; }
