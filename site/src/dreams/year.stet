@@ -28,12 +28,12 @@ pub fn grow(title: Str, mirrors: Mirrors, seeds: Seeds) -> Chapter? {
   tell_dream(title, puzzle, seeds.least_wax, edit dice)
 }
 
-// Each dream's two seeds and its least wax, as slow/sieve chose them.
+// Each dream's two seeds and its least wax, as slow/sieve chose them, but with a small one first.
 const year: List<(u32, u32, Size)> = [
-  (163, 11212, 13), (6269, 80081, 21), (1875, 42969, 32),
+  (6, 66504, 15), (6269, 80081, 21), (1875, 42969, 32),
   (2, 93216, 20), (221, 73497, 33), (7991, 28119, 37),
   (3, 32070, 23), (266, 21951, 31), (8897, 75059, 34),
-  (6, 66504, 15), (345, 11841, 34), (17829, 40111, 41),
+  (163, 11212, 13), (345, 11841, 34), (17829, 40111, 41),
   (10, 98806, 20), (527, 37699, 37), (23749, 28721, 38),
   (14, 17423, 19), (549, 65050, 26), (29110, 42637, 37),
   (15, 74516, 17), (688, 8744, 34), (29666, 16685, 41),

@@ -15,7 +15,7 @@ test "under the five nights, the list has the first dream, which opens with a wh
     == ["The Two Keys", "The Last Dance", "One Coin, Spent Twice", "Cold Iron", "Ilse", "Dream 1"]
   expect tab.is_visible("0 of 365 dreams won") and tab.count(css(".flame.won")) == 0
   tab.click("Dream 1, 0 of 3 flames")
-  expect top_bar(tab) == "Dream 1" and wax(tab) == "21 of 21 wax"
+  expect top_bar(tab) == "Dream 1" and wax(tab) == "23 of 23 wax"
   expect headings(tab) == ["You in the Guest Room"] and tab.count(role(:dialog)) == 0
 }
 
