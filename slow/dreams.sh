@@ -5,5 +5,5 @@ set -e
 cd "$(dirname "$0")/.."
 stet test --js site/src/dreams/year.tests --only "same dream"
 stet eval --for 60m site/src/search/way_out.stet \
-  'List.filled_by(121, at => dream(3 + 3 * at)).all(it => least_wax_by_census(it) == it.least_wax)' |
-  grep '=> true$'
+  'chapter = dream(3 + 3 * each(0..121)); least_wax_by_census(chapter) == chapter.least_wax' |
+  grep '=> true (all 121 cases)$'
