@@ -129,7 +129,7 @@ test "four selves become one, and the story ends" {
   act(tab, "amber", ["Go to the Gate Hall", "Leave the palace"])
   expect tab.has_text(css(".moral"), "She blows out the candle.")
   expect tab.texts(css(".honors .won")) == ["Out whole, on 36 wax", "Every memory"]
-  expect tab.texts(css(".ending button")) == ["Play this night again"]
+  expect tab.texts(css(".ending button")) == ["Dream on", "Play this night again"]
 }
 
 test "the first and the fourth of four selves are refused by name, and then rejoin" {

@@ -27,6 +27,7 @@ pub live conflicts = @refused.map(turn => quarrel(@chapter.palace, @told, turn))
 
 pub live dream_last_opened = @saved.value.dream_last_opened()
 pub live dreams_won = @saved.value.dreams_won()
+pub live next_dream = @saved.value.first_dream_with_no_flame()
 
 live is_dead_end = @told.night.is_dead_end(@chapter.palace)
 

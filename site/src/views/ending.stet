@@ -3,6 +3,7 @@ import browser
 import icons { Icon }
 import ../game
 import ../nights/nights { chapters }
+import ../numbers { number_of }
 import ../paint/brush { fit }
 import ../paint/strands { paint_braid }
 import ../story/braid { braid }
@@ -41,6 +42,8 @@ view Escaped() {
         <button class="primary" on.click={game.choose_night(game.night_number + 1)}>
           "The next night"
         </button>
+      } else if game.next_dream is some(dream) {
+        <button class="primary" on.click={game.choose_night(number_of(dream))}>"Dream on"</button>
       }
       <button on.click={use_tool(:relight)}>"Play this night again"</button>
     </div>

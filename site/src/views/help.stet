@@ -24,6 +24,11 @@ pub view Help(on.close) {
       "a star is a memory that nobody has found. A blue stair is hidden, and only a self who has "
       "come down it can go back up. Click on a room to walk there."
     </p>
+    <p>
+      <b>"In a dream, "</b>
+      "the palace rearranges itself, and the rules stay the same. There are 365, in the list under "
+      "the five nights. A number is the same dream for everyone, so you can compare your wax."
+    </p>
     <shortcuts.Sheet commands={commands}/>
     <footer><button class="primary" on.click={on.close()}>"Close"</button></footer>
   </Dialog>

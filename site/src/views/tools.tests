@@ -157,6 +157,7 @@ test "keys do nothing to the night while the help is open" {
   tab.click("How to play")
   tab.press("z")
   expect tab.has_text(role(:dialog), "You all burn one candle.")
+  expect tab.has_text(role(:dialog), "In a dream, the palace rearranges itself")
   tab.click("Close")
   expect tab.count(role(:dialog)) == 0 and wax(tab) == "18 of 20 wax"
 }
