@@ -1,4 +1,5 @@
 import random
+import ../dreams/year { dream }
 import ../nights/nights { chapters }
 import ../story/crowd { play_out, wander }
 import ./plain { Score, best_by_trying_everything, open_turns }
@@ -44,6 +45,16 @@ test "the flame's advice gives nothing up, and it turns back no further than it 
   // The wandering has to reach each kind of advice, and only the first night has no memory to
   // spare.
   expect turned_back > 0 and (fell_short > 0) == (chapter.title != "The Two Keys")
+}
+
+test "in dreams that have one mirror, the advice is as good wherever the reader has wandered" {
+  set_time_limit(2m)
+  chapter = dream(1 + 3 * each(0..20))
+  var dice = random.new(7)
+  for _ in 0..10 {
+    turns = wander(chapter.palace, edit dice)
+    if not tell(chapter, turns).night.has_left { _ = checked_advice(chapter, turns) }
+  }
 }
 
 // This follows the best way for 18 turns, so that there's little enough left to try it all.
