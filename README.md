@@ -63,8 +63,10 @@ night holds in them.
   with every memory on exactly its least wax, and on no less. Its candle is 8 more, and at most 50.
 - Nobody can leave without dividing. Carrying out every memory takes stepping both ways at every mirror,
   and giving back a belonging or undoing a promise. Getting a coin back doesn't count as that.
-- No two have the same plan of doors, stairs and mirrors, even with the rooms renamed or moved about.
-  The first 30 have at least ten amounts of least wax, and five of the seven quarrels. Some have locked
+- No two have the same plan, whatever the rooms are called. None is drawn like another, even in mirror
+  image and ignoring locks. Nor do any two connect alike by their mirrors, hidden stairs and other ways,
+  wherever the rooms stand. Three mirrors barely fit in 15 rooms, so many of those dreams look related.
+- The first 30 have at least ten amounts of least wax, and five of the seven quarrels. Some have locked
   doors, and some a deed that needs memories from two selves.
 - The prose never points to a door, thing or person that the dream lacks. When a self takes a belonging
   or makes a promise, its column names every room where that can be given up, or says that there's none.
@@ -75,8 +77,9 @@ night holds in them.
   flame. It's absent if there's none.
 - The browser keeps your place and your best flames in each. Playing one dream or night never changes
   them in another.
-- A save that names no real dream keeps whatever else it has. It opens on the nearest night, and the
-  list's row falls back to Dream 1.
+- A save that names no real dream keeps whatever else it has. If it was left on that dream it opens on
+  night 5, and if that was the dream last opened, the list's row has Dream 1.
+- The buttons and questions that say "night" or "tonight" say so in a dream too.
 - A dream opens within a second, and the flame answers about as quickly as on night 5.
 
 ## The rules that it keeps
@@ -108,7 +111,8 @@ night holds in them.
 - The list of moves to try, from which the offers and the plain search start, has every allowed move.
 - A position counts as a dead end just when the guest hasn't left and the rules refuse every turn.
 
-**So are these,** about what the page is given to show, by the claims in site/src/story/ and save.stet.
+**So are these,** about what the page is given to show, by the claims in site/src/story/, save.stet and
+numbers.stet.
 
 - The night that's told is the one that the rules give for its turns. The telling stops early only at a
   turn that the rules refuse.
@@ -120,7 +124,12 @@ night holds in them.
 - A refused reunion gets a sentence for every conflict, with the right name beside each belonging or
   promise, and no other sentence. "At odds with" names just the selves who are.
 - Recording a night's progress changes nothing if its saved turns aren't the ones that the tab had
-  read. Otherwise it keeps the new turns and the better count of flames. It changes no other night.
+  read. Otherwise it keeps the new turns and the better count of flames. It changes no other night or
+  dream, and no dream shares its number in the save with a night or another dream.
+- Opening a night or a dream changes no place and no flame, and only opening a dream changes which one
+  was last opened.
+- The dream that's found for "Dream on" is the lowest-numbered with no flame, and there's none only if
+  all 365 have one.
 
 **And this,** about the page itself, by the claim in app.stet. It rests on Stet's experimental model of
 a page.
@@ -133,10 +142,10 @@ a page.
 - They take the table of what contradicts what, and its wording (rules/ties.stet), as given. A test
   lists every pair that contradicts.
 - The second list is about calls that return. `tell` panics in a palace that can make a fifth self, or
-  that leads to a room it doesn't have. Tests check that none of the five nights does either, and that
+  that leads to a room it doesn't have. Tests check that no night or dream does either, and that
   none has a room twice or two doors between the same rooms.
 - A hidden stair is known by the room at its top, so if a room had two, coming down one would open
-  both. A test checks that no night has such a room.
+  both. A test checks that no night or dream has such a room.
 - Apart from that one claim, they end at game.stet. That it hands these functions the right night and
   turns, and that the views draw what comes back, is only tested.
 
@@ -147,12 +156,22 @@ a page.
   columns, the figures and some of the canvas's pixels, on a desktop's screen and in part a phone's.
 - Each night can be finished with every memory on the least wax that it names and on no less, and can't
   be finished without dividing.
+- All that's said above of what a dream is. Each of the 365 is tested, and not a sample. Its least wax is
+  found by the flame's search, and again by a census of every position.
+  For dreams with three mirrors the census takes minutes, so it's in slow/dreams.sh, which is run by
+  hand. That no mirror and no giving up can be skipped rests on the flame's search alone.
+- A dream's prose is searched for the names of the rooms, people and belongings that it lacks, and for
+  any door, stair or mirror that isn't where it says. Scenery, such as a hatbox, isn't checked.
+- A number still gives the same dream. A test has a digest of all their puzzles, and another of their
+  prose, and slow/dreams.sh checks both in JavaScript.
+- Reading a dream's number, and counting the dreams that are won.
+- The belongings on a figure, and that the prose gives way, in three sizes of window.
 - How many flames a night earns.
 - The flame's advice is the best there is. Its search is compared with one that tries every turn, from
   the start of each night, from a sample of later positions, and from meetings of four selves. For the
   start of the last two nights that takes over a minute, so it's in slow/least_wax.sh, which is run by
-  hand. The advice itself, and how far it turns back, is compared on the first three nights, and late
-  in the last two.
+  hand. The advice itself, and how far it turns back, is compared on the first three nights, late in
+  the last two, and in twenty dreams.
 - The page offers a way back at a dead end, and taking it lands on the latest position with a way out.
   That's tried on dead ends drawn at random from every night, and while the reader or another tab moves
   on during the search.
@@ -168,6 +187,10 @@ a page.
   site/src/save.tests lists what's at each one, and replays an old save of every night. Add a new night
   or deed at the end of its list, and to that test.
 
+**The speed of dreams was only measured.** Growing one takes no search, and about a six-thousandth of
+the work of the flame's first answer on night 5. The slowest first answer in any dream takes 0.6 times
+that work. The slowest of 1,700 later positions, which was a lost one, took 1.5 times.
+
 To check it all, run `stet prove --thorough` and `stet test --thorough --scripts`.
 
 ## The code
@@ -176,12 +199,14 @@ To check it all, run `stet prove --thorough` and `stet test --thorough --scripts
 |-|-|
 | rules/ | Selves, the palace and the night, with their claims. `Night.act` is the only way to change a night |
 | nights/ | The five nights, as data. One that's added to nights.stet is checked by the same tests |
+| dreams/ | What grows a dream from its seeds: a plan, then a puzzle, then the words. year.stet has the seeds, which slow/sieve chose. **Any change to how the dice are thrown here changes the dreams** |
 | story/ | The prose, the offers and the closing braid, all worked out from the list of turns |
 | search/ | The search behind the flame's advice |
 | paint/ | The canvas |
-| views/, game.stet, save.stet | The markup and the state |
+| views/, game.stet, save.stet, numbers.stet | The markup and the state |
 
 The page uses Stet's look, icons, dialogs, tooltips and shortcuts. It leaves out extra/undo, because a
 night is saved as its list of turns and undoing is dropping the last one. It leaves out extra/panes and
 widgets/tabs, because the columns come and go with the selves and are meant to be read side by side.
+The dream's number is a plain field and not a combobox, since it's typed and not looked up.
 The tips on a room and on a memory are plain `title`s, since they repeat what's in the columns.

@@ -1,6 +1,6 @@
 #!/bin/sh
 # Checks that JavaScript grows the same dreams as the tests do, and then checks the least wax of each
-# dream that has three mirrors by a census of every position. That takes about ten minutes.
+# dream that has three mirrors by a census of every position. That takes about four minutes.
 set -e
 cd "$(dirname "$0")/.."
 stet test --js site/src/dreams/year.tests --only "same dream"
