@@ -13,9 +13,9 @@ It's a web page written in Stet, whose pages are experimental. It has been tried
 
 ## Playing
 
-- Choose an action in any self's column, or click on a room to walk there. A click on the palace slides
-  the columns sideways to the self concerned, and never scrolls the page up or down. A refusal, the
-  flame's answer and an ending do come into view, whatever led to them.
+- Choose an action in any self's column, or click on a room to walk there, however far it is. A click on
+  the palace slides the columns sideways to the self concerned, and never scrolls the page up or down. A
+  refusal, the flame's answer and an ending do come into view, whatever led to them.
 - **Ask the flame** (A) gives the best next action, or says how far to turn back if the night is lost.
 - When the rules allow no self any action, the flame says how far to turn back without being asked. A
   lost night in which somebody can still act stays quiet, since noticing is part of the puzzle.
@@ -23,10 +23,11 @@ It's a web page written in Stet, whose pages are experimental. It has been tried
   far. A night that was won has no such offer, even if leaving took the last wax.
 - An offer to turn back is always about the night and the position on the screen. It takes back the
   fewest actions that bring back a position from which the guest can still leave.
-- **Turn back** (Z) takes back one action, however long the key is held.
+- **Turn back** (Z) takes back one action, however long the key is held. Straight after a click on a far
+  room, it takes back that whole walk.
 - **Relight** (R) asks, and then starts the night again. So do an ending's "Light a new candle" and "Play
-  this night again". No single click or press of a key erases more than one action, unless its button
-  says how many or you've said yes to that question.
+  this night again". No single click or press of a key erases more than one action, or the walk that one
+  click has just made, unless its button says how many or you've said yes to that question.
 - A screen reader is told each occupied room once, in the order of the columns, or that you have left.
 - A night earns one flame for getting out, two with every memory, and three on the least possible wax.
 - The nights can be played in any order. The browser keeps your place in each.
@@ -50,6 +51,37 @@ Where the brief was silent, the page decides as follows.
   coin is. Having the same thing is agreement, and so is having nothing to do with it.
 - Mirrors lead one way, and a blue stair can be climbed only by a self who has come down it. Knowing
   such a stair is pooled in a merge, as memories are.
+
+## Walking to a far room
+
+A click on a room takes one action if anyone can: a walk from next door, or stepping both ways at its
+mirror. Any other click sends a self all the way there, in a night or a dream.
+
+- It sends the self who acted last, if that self is elsewhere and can walk there. Otherwise it sends the
+  nearest who is elsewhere and can, and of those the leftmost. If nobody can, it only brings up the
+  column of someone who's in the room.
+- The self takes the fewest doors and stairs that it's allowed through, at one wax each. Between equally
+  short ways, it takes the door that's offered higher in its column, where they part. It never steps
+  through a mirror, does a deed or rejoins anyone on the way.
+- The night is left just as if those doors had been taken one by one, and each counts as an action. The
+  self's column tells of each room, and its figure goes by them.
+- Pointing at the room lights it in that self's color, with a tip such as "Go to the Gate Hall (2 wax)".
+- A walk is taken whole or not at all. If the wax won't cover that self's walk, nobody moves, even if
+  another is nearer, and the tip reads "There isn’t enough wax."
+- If the columns of everyone in a far room have slid off the screen, even partly, a click only brings up
+  the first of them.
+- Straight after the click, one press of Turn back or Z undoes the walk. After a reload or another
+  action, turning back goes door by door.
+
+Where the ticket was silent, the page decides as follows.
+
+- A room that's too far for the wax still lights, to show whose walk that is, but the pointer isn't a
+  hand. A room has no light and no tip once the night is over, or while a click would only bring up a
+  column.
+- Asking the flame, a refused reunion and a click that moves nobody aren't actions, so the walk can still
+  be undone whole after them. It can't after opening a night or a dream, or a change from another tab.
+- An offer such as "Turn back 2 actions" takes back just that many, even if that's part of a walk.
+- When a walk is taken back, the figure goes straight back, as it does for any other actions.
 
 ## Dreams
 
