@@ -2,7 +2,6 @@
 import ../rules/night { Move, Night, Turn, can_act }
 import ../rules/palace { Palace }
 import ../rules/refusal { Refusal }
-import ../rules/rooms { Room }
 import ../rules/ties { Conflict, Tie, contradicts }
 import ./chronicle { Chronicle }
 
@@ -66,7 +65,7 @@ pub fn label(palace: Palace, told: Chronicle, move: Move) -> Text {
   }
 }
 
-fn explain(palace: Palace, refusal: Refusal) -> Text {
+pub fn explain(palace: Palace, refusal: Refusal) -> Text {
   match refusal {
     :too_little_wax => "There isn’t enough wax."
     :lacks(tie) => "Only for one who {tie.account}."
@@ -147,17 +146,4 @@ pub fn objectors(told: Chronicle, tie: Tie) -> List<Text> {
   }
 
   names
-}
-
-// What a click on a room means: a walk there, or else stepping both ways at its mirror. If several
-// selves could do it, it falls to the one who acted last.
-pub fn turn_for_room(palace: Palace, told: Chronicle, room: Room) -> Turn? {
-  var possible = List<Turn>()
-  for who in 0..told.night.selves.size { possible.push(Turn { who, move: :walk(room) }) }
-  for who, guest in told.night.selves {
-    if guest.room == room { possible.push(Turn { who, move: :step_both_ways }) }
-  }
-
-  possible.retain(turn => told.night.refusal_of(palace, turn) is none)
-  possible.min_by(turn => turn.who != told.last_to_act)
 }

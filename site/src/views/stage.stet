@@ -6,7 +6,8 @@ import ../paint/cast { Cast }
 import ../paint/picture { paint, paint_invitation, paint_refusal }
 import ../paint/plan { Plan, Point }
 import ../rules/rooms { Room }
-import ../story/offers { label, turn_for_room }
+import ../story/clicks { turn_for_room }
+import ../story/offers { label }
 import ./columns
 
 // Any narrower, and the candle would leave no room for a palace.
