@@ -6,6 +6,7 @@ import ./save { Save, read_save }
 import ./search/advice { Advice }
 import ./search/searcher { find_advice }
 import ./story/chronicle { tell }
+import ./story/clicks { Walk }
 import ./story/offers { quarrel }
 
 live saved =
@@ -56,6 +57,9 @@ pub fn play(turn: Turn) {
     some(_) => {}
   }
 }
+
+// All of its doors are saved at once, so no other tab can come between them.
+pub fn take_walk(walk: Walk) { set_turns(@told.turns + walk.turns()) }
 
 pub fn turn_back(count: Int = 1) { set_turns(@told.turns[..max(@told.turns.size - count, 0)]) }
 

@@ -28,17 +28,19 @@ pub fn click_on(palace: Palace, told: Chronicle, room: Room) -> Click? {
   if walk.rooms.size <= told.night.wax { :far(walk) } else { :too_far(walk) }
 }
 
-pub fn tip(palace: Palace, told: Chronicle, room: Room, click: Click) -> Text {
+pub fn tip(palace: Palace, told: Chronicle, click: Click) -> Text {
   match click {
     :near(turn) => label(palace, told, turn.move)
-    :far(walk) => "{label(palace, told, :walk(room))} ({walk.rooms.size} wax)"
+    :far(Walk { rooms, .. }) => {
+      "{label(palace, told, :walk(rooms[rooms.size - 1]))} ({rooms.size} wax)"
+    }
     :too_far(_) => explain(palace, :too_little_wax)
   }
 }
 
 // One action: a walk from next door, or else stepping both ways at the room's mirror. If several
 // selves could do it, it falls to the one who acted last.
-pub fn turn_for_room(palace: Palace, told: Chronicle, room: Room) -> Turn? {
+fn turn_for_room(palace: Palace, told: Chronicle, room: Room) -> Turn? {
   var possible = List<Turn>()
   for who in 0..told.night.selves.size { possible.push(Turn { who, move: :walk(room) }) }
   for who, guest in told.night.selves {

@@ -15,7 +15,7 @@ fn with_wax(chapter: Chapter, wax: Size) -> Chapter {
 }
 
 fn tip_of(chapter: Chapter, told: Chronicle, room: Room) -> Text? {
-  tip(chapter.palace, told, room, try click_on(chapter.palace, told, room))
+  tip(chapter.palace, told, try click_on(chapter.palace, told, room))
 }
 
 test "a self next door goes before the one who acted last, and only a far room's tip has a cost" {

@@ -6,8 +6,7 @@ import ../paint/cast { Cast }
 import ../paint/picture { paint, paint_invitation, paint_refusal }
 import ../paint/plan { Plan, Point }
 import ../rules/rooms { Room }
-import ../story/clicks { turn_for_room }
-import ../story/offers { label }
+import ../story/clicks { click_on, tip }
 import ./columns
 
 // Any narrower, and the candle would leave no room for a palace.
@@ -15,15 +14,15 @@ const narrowest_canvas = 100.0
 
 var pointed_room: Room? = none
 
-live pointed_turn =
-  @pointed_room.map(room => turn_for_room(game.chapter.palace, game.told, room)) else none
+live pointed_click =
+  @pointed_room.map(room => click_on(game.chapter.palace, game.told, room)) else none
 
-// Whatever a click here does, a button in the columns does too.
+// Whatever a click here does, the buttons in the columns do too.
 pub view Stage() {
   <div
     role="presentation"
-    title={@pointed_turn.map(turn => label(game.chapter.palace, game.told, turn.move))}
-    class.inviting={@pointed_turn is not none}
+    title={@pointed_click.map(click => tip(game.chapter.palace, game.told, click))}
+    class.inviting={@pointed_click is some(:near(_) | :far(_))}
     on.pointermove={@pointed_room = if event.touch { none } else { room_under(event) }}
     on.pointerleave={@pointed_room = none}
     on.click={if event.click_count <= 1 { press(event) }}
@@ -45,11 +44,22 @@ fn room_under(event: PointerEvent) -> Room? {
 // On a narrow screen the columns don't all fit, so this also brings up the self that it's about.
 fn press(event: PointerEvent) {
   room = room_under(event) else return
-  turn = turn_for_room(game.chapter.palace, game.told, room)
-  who = turn?.who else (game.told.night.selves.find_where(guest => guest.room == room) else return)
-  columns.slide_to(game.told.columns[who].voice)
-  if turn is some(chosen) { game.play(chosen) }
+  match click_on(game.chapter.palace, game.told, room) {
+    some(:near(turn)) => {
+      bring_up(turn.who)
+      game.play(turn)
+    }
+    some(:far(walk)) => {
+      bring_up(walk.who)
+      game.take_walk(walk)
+    }
+    some(:too_far(_)) | none => {
+      bring_up(game.told.night.selves.find_where(guest => guest.room == room) else return)
+    }
+  }
 }
+
+fn bring_up(who: Int) { columns.slide_to(game.told.columns[who].voice) }
 
 fn description() -> Text {
   if game.told.night.has_left { return "The palace at dawn. You have left." }
@@ -81,8 +91,8 @@ fn animate(canvas: HTMLCanvasElement) {
     cast.advance(palace, game.told, elapsed)
     paint(pen, plan, palace, game.told, cast, seconds)
     if game.refused is some(turn) { paint_refusal(pen, plan, palace, game.told, turn) }
-    if (@pointed_room, @pointed_turn) is (some(room), some(turn)) {
-      paint_invitation(pen, plan, palace, room, game.told.columns[turn.who].voice)
+    if (@pointed_room, @pointed_click) is (some(room), some(click)) {
+      paint_invitation(pen, plan, palace, room, game.told.columns[click.who()].voice)
     }
   }
 }

@@ -15,10 +15,10 @@ import ../story/chronicle { tell }
 
 with test_tabs
 
-const amber = TestColor { r: 255, g: 194, b: 102, a: 255 }
-const rose = TestColor { r: 255, g: 148, b: 184, a: 255 }
+pub const amber = TestColor { r: 255, g: 194, b: 102, a: 255 }
+pub const rose = TestColor { r: 255, g: 148, b: 184, a: 255 }
 
-fn open_still() -> BrowserTab {
+pub fn open_still() -> BrowserTab {
   tab = open_blank_tab()
   tab.set_reduced_motion(true)
   tab.set_frame_rate(4)
@@ -26,7 +26,7 @@ fn open_still() -> BrowserTab {
   tab
 }
 
-fn color(tab: BrowserTab, x: F64, y: F64) -> TestColor {
+pub fn color(tab: BrowserTab, x: F64, y: F64) -> TestColor {
   wait(600ms)
   tab.color_at(css("#palace"), x, y)
 }
@@ -215,8 +215,8 @@ fn click_at(tab: BrowserTab, x: F64, y: F64) {
 
 test "a click on the mirror divides, and one on a room walks there if anyone can" {
   tab = open_still()
+  click_at(tab, 640.0, 280.0)  // Nobody can walk to the hall yet.
   click_at(tab, 640.0, 150.0)
-  click_at(tab, 640.0, 280.0)
   click_at(tab, 50.0, 280.0)
   expect wax(tab) == "18 of 20 wax"
   click_at(tab, 353.0, 280.0)
@@ -240,14 +240,14 @@ test "a double click on a room moves one self, and not two" {
 }
 
 // The middle of a room, in the canvas's pixels.
-fn middle_of(tab: BrowserTab, palace: Palace, room: Room) -> Point {
+pub fn middle_of(tab: BrowserTab, palace: Palace, room: Room) -> Point {
   box = tab.bounding_box(css("#palace"))
   place = palace.place(room) else panic("{room.name} has no place")
   frame = Plan(palace, box.width, box.height).frame(place)
   Point { x: frame.middle(), y: frame.y + frame.height / 2.0 }
 }
 
-fn click_room(tab: BrowserTab, palace: Palace, room: Room) {
+pub fn click_room(tab: BrowserTab, palace: Palace, room: Room) {
   spot = middle_of(tab, palace, room)
   click_at(tab, spot.x, spot.y)
 }

@@ -1,0 +1,156 @@
+// Walking to a far room with one click, in a window of 1280 by 800 unless a test resizes it.
+import test_tabs { BrowserTab, TestColor, becomes_true, css, wait }
+import ./dreams/year { dream }
+import ./helpers {
+  act, divide_in_four, go_to, headings, pick_dream, pick_night, saved_turns, wax, ways_back,
+}
+import ./nights/nights { chapters }
+import ./paint/plan { Plan }
+import ./rules/night { Turn }
+import ./rules/palace { Palace }
+import ./rules/rooms { Room }
+import ./views/stage { amber, click_room, color, middle_of, open_still, rose }
+
+with test_tabs
+
+const first_palace = chapters[0].palace
+
+// Points at the room, and reads its tip.
+fn tip_of(tab: BrowserTab, palace: Palace, room: Room) -> Text? {
+  spot = middle_of(tab, palace, room)
+  tab.point_at(css("#palace"), spot.x, spot.y)
+  tab.attribute(css("div:has(> #palace)"), "title")
+}
+
+fn outline_of(tab: BrowserTab, palace: Palace, room: Room) -> TestColor {
+  box = tab.bounding_box(css("#palace"))
+  place = palace.place(room) else panic("{room.name} has no place")
+  frame = Plan(palace, box.width, box.height).frame(place)
+  color(tab, frame.x + frame.width / 4.0, frame.bottom())
+}
+
+// The rooms that a self's column has described, in order.
+fn scenes(tab: BrowserTab, voice: Str) -> List<Text> { tab.texts(css("#prose-{voice} b")) }
+
+test "a far room is lit and priced, and a click walks there by the ways that the self knows" {
+  set_time_limit(2m)
+  tab = open_still()
+  tab.click("Step both ways")
+  expect outline_of(tab, first_palace, :hall) != amber
+  expect tip_of(tab, first_palace, :hall) == "Go to the Gate Hall (2 wax)"
+  expect outline_of(tab, first_palace, :hall) == amber and tab.count(css(".inviting")) == 1
+  click_room(tab, first_palace, :hall)
+  expect headings(tab) == ["Amber in the Gate Hall", "Rose in the Library"]
+  expect scenes(tab, "amber") == ["Guest Room.", "Nursery.", "Cloakroom.", "Gate Hall."]
+  expect wax(tab) == "16 of 20 wax"
+  expect tip_of(tab, first_palace, :hall) == "Go to the Gate Hall (2 wax)"
+  expect outline_of(tab, first_palace, :hall) == rose
+
+  for room in [Room.library, Room.guest_room] {
+    expect tip_of(tab, first_palace, room) is none
+    click_room(tab, first_palace, room)
+    expect wax(tab) == "16 of 20 wax"
+  }
+
+  click_room(tab, first_palace, :nursery)
+  expect headings(tab)[0] == "Amber in the Nursery" and wax(tab) == "14 of 20 wax"
+}
+
+test "the self who acted last goes before a nearer one, and after a reload it's door by door" {
+  set_time_limit(2m)
+  tab = open_still()
+  pick_night(tab, "The Last Dance")
+  tab.click("Step both ways")
+  click_room(tab, chapters[1].palace, :hall)
+  expect scenes(tab, "amber")[2..] == ["Gallery.", "Ballroom.", "Cloakroom.", "Gate Hall."]
+  expect wax(tab) == "22 of 28 wax"
+  tab.reload()
+  tab.click("Turn back")
+  expect headings(tab)[0] == "Amber in the Cloakroom" and wax(tab) == "23 of 28 wax"
+}
+
+test "a locked room takes the self with the key, and a mirror still divides whoever is at it" {
+  set_time_limit(2m)
+  (tab, palace) = (open_still(), chapters[3].palace)
+  pick_night(tab, chapters[3].title)
+  tab.click("Step both ways")
+  click_room(tab, palace, :clock_room)
+  expect wax(tab) == "38 of 40 wax"
+  act(tab, "amber", ["Borrow the iron key"])
+  act(tab, "rose", ["Go to the Dressing Room"])
+  click_room(tab, palace, :clock_room)
+  expect scenes(tab, "amber")[2..] == ["Gallery.", "Clock Room."] and wax(tab) == "34 of 40 wax"
+  click_room(tab, palace, :dressing_room)
+  expect saved_turns(tab).last() == Turn { who: 1, move: :step_both_ways }
+  expect wax(tab) == "32 of 40 wax"
+}
+
+test "four selves come to a room one click at a time, the nearest and leftmost first" {
+  set_time_limit(2m)
+  tab = open_still()
+  pick_night(tab, "Ilse")
+  divide_in_four(tab)
+  expect wax(tab) == "32 of 42 wax"
+  var arrived = List<Text>()
+  for (name, left) in [("Rose", 30), ("Jade", 28), ("Iris", 26), ("Amber", 22)] {
+    click_room(tab, chapters[4].palace, :hall)
+    arrived.push("{name} in the Gate Hall")
+    expect headings(tab).filter(it => it.ends_with("Gate Hall")).sorted() == arrived.sorted()
+    expect wax(tab) == "{left} of 42 wax"
+  }
+
+  click_room(tab, chapters[4].palace, :hall)
+  expect wax(tab) == "22 of 42 wax" and headings(tab).size == 4
+}
+
+test "in a dream, the higher offer breaks a tie, and a self next door still goes first" {
+  set_time_limit(2m)
+  (tab, palace) = (open_still(), dream(1).palace)
+  pick_dream(tab, "1")
+  tab.click("Step both ways")
+  expect tab.texts(css("#self-amber .offer.brief span:not(.cost)")) == ["Map Room", "Salon"]
+  click_room(tab, palace, :nursery)
+  expect scenes(tab, "amber")[2..] == ["Map Room.", "Nursery."] and wax(tab).starts_with("19 of")
+  tab.click("Relight")
+  tab.click("Start again")
+  tab.click("Step both ways")
+  act(tab, "rose", ["Swear to keep silence"])
+  click_room(tab, palace, :salon)
+  expect headings(tab)[0] == "Amber in the Salon" and wax(tab).starts_with("19 of")
+}
+
+test "a walk that the wax won't cover isn't begun, and one on the last wax is finished" {
+  set_time_limit(2m)
+  tab = open_still()
+  tab.click("Step left")
+  for _ in 0..9 {
+    act(tab, "amber", ["Go to the Cloakroom", "Go to the Nursery"])
+  }
+
+  before = saved_turns(tab)
+  expect tip_of(tab, first_palace, :hall) == "There isn’t enough wax."
+  expect outline_of(tab, first_palace, :hall) == amber and tab.count(css(".inviting")) == 0
+  click_room(tab, first_palace, :hall)
+  expect saved_turns(tab) == before and wax(tab) == "1 of 20 wax"
+  tab.click("Turn back")
+  tab.click("Turn back")
+  expect headings(tab) == ["You in the Nursery"] and wax(tab) == "3 of 20 wax"
+  click_room(tab, first_palace, :pantry)
+  expect tab.name_of(css("#palace")) == "The palace, with you in the Pantry."
+  expect tab.is_visible("The candle goes out")
+  expect becomes_true(5s, () => ways_back(tab) == ["Turn back 20 actions"])
+}
+
+test "a far click leaves the same save and the same page as taking its doors one by one" {
+  set_time_limit(2m)
+  tab = open_still()
+  go_to(tab, 1, [Turn { who: 0, move: :step_both_ways }])
+  for room in ["Gallery", "Ballroom", "Cloakroom", "Gate Hall"] {
+    act(tab, "amber", ["Go to the {room}"])
+  }
+
+  by_hand = (tab.stored(:local, "one-candle"), tab.screen())
+  go_to(tab, 1, [Turn { who: 0, move: :step_both_ways }])
+  click_room(tab, chapters[1].palace, :hall)
+  expect (tab.stored(:local, "one-candle"), tab.screen()) == by_hand
+}
