@@ -1,5 +1,5 @@
 // Walking to a far room with one click, in a window of 1280 by 800 unless a test resizes it.
-import test_tabs { BrowserTab, TestColor, becomes_true, css, wait }
+import test_tabs { BrowserTab, TestColor, becomes_true, css, open_blank_tab, wait }
 import ./dreams/year { dream }
 import ./helpers {
   act, divide_in_four, go_to, headings, pick_dream, pick_night, saved_turns, wax, ways_back,
@@ -9,7 +9,7 @@ import ./paint/plan { Plan }
 import ./rules/night { Turn }
 import ./rules/palace { Palace }
 import ./rules/rooms { Room }
-import ./views/stage { amber, click_room, color, middle_of, open_still, rose }
+import ./views/stage { amber, click_room, color, is_within_width, middle_of, open_still, rose }
 
 with test_tabs
 
@@ -153,4 +153,74 @@ test "a far click leaves the same save and the same page as taking its doors one
   go_to(tab, 1, [Turn { who: 0, move: :step_both_ways }])
   click_room(tab, chapters[1].palace, :hall)
   expect (tab.stored(:local, "one-candle"), tab.screen()) == by_hand
+}
+
+fn open_phone() -> BrowserTab {
+  tab = open_blank_tab()
+  tab.add_touch_screen()
+  tab.set_frame_rate(4)
+  tab.resize(390, 740)
+  tab.visit("/")
+  tab
+}
+
+fn tap_room(tab: BrowserTab, palace: Palace, room: Room) {
+  wait(1s)
+  spot = middle_of(tab, palace, room)
+  tab.finger_down(css("#palace"), spot.x, spot.y)
+  tab.finger_up()
+}
+
+// On the first night, this leaves Amber in the Nursery with 15 wax, and her column on the screen.
+fn leave_rose_at_the_gate(tab: BrowserTab) {
+  tab.click("Step both ways")
+  act(tab, "rose", ["Go to the Pantry", "Go to the Gate Hall"])
+  act(tab, "amber", ["Borrow the brass key"])
+  expect is_within_width(tab, "amber") and not is_within_width(tab, "rose")
+}
+
+test "on a phone, the first tap on a self's far room brings up its column, and the second walks" {
+  set_time_limit(2m)
+  tab = open_phone()
+  leave_rose_at_the_gate(tab)
+  before = tab.bounding_box(css("#palace"))
+  tap_room(tab, first_palace, :hall)
+  expect is_within_width(tab, "rose") and wax(tab) == "15 of 20 wax"
+  tap_room(tab, first_palace, :hall)
+  expect headings(tab) == ["Amber in the Gate Hall", "Rose in the Gate Hall"]
+  expect is_within_width(tab, "amber") and wax(tab) == "13 of 20 wax"
+  expect tab.bounding_box(css("#palace")) == before
+}
+
+test "a self next door still walks in at the first tap, whoever is out of sight there" {
+  set_time_limit(2m)
+  tab = open_phone()
+  leave_rose_at_the_gate(tab)
+  act(tab, "amber", ["Go to the Cloakroom"])
+  tap_room(tab, first_palace, :hall)
+  expect headings(tab)[0] == "Amber in the Gate Hall" and wax(tab) == "13 of 20 wax"
+}
+
+test "one column on the screen is enough for a far room to be walked to" {
+  set_time_limit(2m)
+  (tab, palace) = (open_phone(), chapters[4].palace)
+  pick_night(tab, "Ilse")
+  divide_in_four(tab)
+  act(tab, "jade", ["Go to the Ballroom", "Go to the Gate Hall"])
+  act(tab, "iris", ["Go to the Cistern", "Go to the Gate Hall"])
+  expect is_within_width(tab, "iris") and not is_within_width(tab, "jade")
+  tap_room(tab, palace, :hall)
+  expect headings(tab)[2] == "Rose in the Gate Hall" and is_within_width(tab, "rose")
+}
+
+test "a room promises no walk while a click would only bring up a column that's partly off" {
+  set_time_limit(2m)
+  tab = open_still()
+  tab.resize(560, 740)
+  leave_rose_at_the_gate(tab)
+  expect tab.bounding_box(css("#self-rose")).x < 320.0
+  expect tip_of(tab, first_palace, :hall) is none and outline_of(tab, first_palace, :hall) != amber
+  click_room(tab, first_palace, :hall)
+  expect wax(tab) == "15 of 20 wax" and outline_of(tab, first_palace, :hall) == amber
+  expect tab.attribute(css(".inviting"), "title") == "Go to the Gate Hall (2 wax)"
 }

@@ -21,9 +21,17 @@ pub fn Click.who(self) -> Int {
   }
 }
 
-pub fn click_on(palace: Palace, told: Chronicle, room: Room) -> Click? {
+// A room `is_out_of_sight` if there are selves in it, and all of their columns have slid off the
+// screen. A click there is for bringing one up, so it sends nobody from afar.
+pub fn click_on(
+  palace: Palace,
+  told: Chronicle,
+  room: Room,
+  is_out_of_sight: Bool = false,
+) -> Click? {
   if told.night.is_over() { return none }
   if turn_for_room(palace, told, room) is some(turn) { return :near(turn) }
+  if is_out_of_sight { return none }
   walk = try walk_to(palace, told, room)
   if walk.rooms.size <= told.night.wax { :far(walk) } else { :too_far(walk) }
 }

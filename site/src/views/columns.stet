@@ -24,11 +24,20 @@ pub action slide_to(voice: Voice) {
   restart if running
 
   await next_draw()
-  column = document.get_element_by_id("self-{voice.name}") else return
-  row = column.parent_element else return
+  (row, distance) = slide_needed(voice) else return
+  row.scroll_by(left: distance)
+}
+
+// Whether any part of this column is past the side of the screen.
+pub fn has_slid_off(voice: Voice) -> Bool { slide_needed(voice) is not none }
+
+// The row, and how far it has to slide to center this column, unless all of that shows already.
+fn slide_needed(voice: Voice) -> (Element, F64)? {
+  column = try document.get_element_by_id("self-{voice.name}")
+  row = try column.parent_element
   (inner, outer) = (column.get_bounding_client_rect(), row.get_bounding_client_rect())
-  if outer.left <= inner.left and inner.right <= outer.right { return }
-  row.scroll_by(left: (inner.left + inner.right - outer.left - outer.right) / 2.0)
+  if outer.left <= inner.left and inner.right <= outer.right { return none }
+  (row, (inner.left + inner.right - outer.left - outer.right) / 2.0)
 }
 
 view SelfColumn(who: Int, column: Column, guest: Guest) {

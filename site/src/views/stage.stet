@@ -13,9 +13,11 @@ import ./columns
 const narrowest_canvas = 100.0
 
 var pointed_room: Room? = none
+var is_pointed_out_of_sight = false
 
-live pointed_click =
-  @pointed_room.map(room => click_on(game.chapter.palace, game.told, room)) else none
+live pointed_click = @pointed_room.map(room => {
+  click_on(game.chapter.palace, game.told, room, is_out_of_sight: @is_pointed_out_of_sight)
+}) else none
 
 // Whatever a click here does, the buttons in the columns do too.
 pub view Stage() {
@@ -23,8 +25,8 @@ pub view Stage() {
     role="presentation"
     title={@pointed_click.map(click => tip(game.chapter.palace, game.told, click))}
     class.inviting={@pointed_click is some(:near(_) | :far(_))}
-    on.pointermove={@pointed_room = if event.touch { none } else { room_under(event) }}
-    on.pointerleave={@pointed_room = none}
+    on.pointermove={point_at(if event.touch { none } else { room_under(event) })}
+    on.pointerleave={point_at(none)}
     on.click={if event.click_count <= 1 { press(event) }}
   >
     <canvas
@@ -41,10 +43,26 @@ fn room_under(event: PointerEvent) -> Room? {
   Plan(palace, event.width, event.height).room_at(palace, Point { x: event.x, y: event.y })
 }
 
+fn point_at(room: Room?) {
+  @pointed_room = room
+  @is_pointed_out_of_sight = room is some(pointed) and is_out_of_sight(pointed)
+}
+
+fn is_out_of_sight(room: Room) -> Bool {
+  var is_occupied = false
+  for who, guest in game.told.night.selves {
+    if guest.room != room { continue }
+    if not columns.has_slid_off(game.told.columns[who].voice) { return false }
+    is_occupied = true
+  }
+
+  is_occupied
+}
+
 // On a narrow screen the columns don't all fit, so this also brings up the self that it's about.
 fn press(event: PointerEvent) {
   room = room_under(event) else return
-  match click_on(game.chapter.palace, game.told, room) {
+  match click_on(game.chapter.palace, game.told, room, is_out_of_sight: is_out_of_sight(room)) {
     some(:near(turn)) => {
       bring_up(turn.who)
       game.play(turn)
@@ -91,6 +109,9 @@ fn animate(canvas: HTMLCanvasElement) {
     cast.advance(palace, game.told, elapsed)
     paint(pen, plan, palace, game.told, cast, seconds)
     if game.refused is some(turn) { paint_refusal(pen, plan, palace, game.told, turn) }
+
+    // The columns can slide while the pointer rests.
+    point_at(@pointed_room)
     if (@pointed_room, @pointed_click) is (some(room), some(click)) {
       paint_invitation(pen, plan, palace, room, game.told.columns[click.who()].voice)
     }

@@ -252,7 +252,7 @@ pub fn click_room(tab: BrowserTab, palace: Palace, room: Room) {
   click_at(tab, spot.x, spot.y)
 }
 
-fn is_within_width(tab: BrowserTab, voice: Str) -> Bool {
+pub fn is_within_width(tab: BrowserTab, voice: Str) -> Bool {
   (column, page) = (tab.bounding_box(css("#self-{voice}")), tab.bounding_box(css("html")))
   0.0 <= column.x.round() and (column.x + column.width).round() <= page.width
 }
