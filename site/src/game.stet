@@ -10,7 +10,7 @@ import ./story/clicks { Walk }
 import ./story/offers { quarrel }
 
 live saved =
-  storage.slot("one-candle", Save {}, from_text: read_save, on.outside_change: { clear_notice() })
+  storage.slot("one-candle", Save {}, from_text: read_save, on.outside_change: { move_on() })
 
 // These are the reunion that was just refused and the answer that the flame was asked for. Each
 // lasts until the next turn.
@@ -20,6 +20,11 @@ var asked_for: Advice? = none
 // What the flame found at the last dead end. It's only shown at the position that it's about.
 data Finding { night_number: Int, turns: List<Turn>, advice: Advice }
 var unasked: Finding? = none
+
+// The far walk that was just taken, and the position that it led to. It isn't saved, so after a
+// reload its doors are actions like any others.
+data Arrival { night_number: Int, turns: List<Turn>, doors: Int }
+var just_walked: Arrival? = none
 
 pub live night_number = nearest_real(@saved.value.night_number)
 pub live chapter = chapter_at(@night_number)
@@ -43,7 +48,7 @@ pub fn flames_earned(number: Int) -> Int { @saved.value.progress(number).flames 
 
 pub fn choose_night(number: Int) {
   @saved.change(it => it.open(number))
-  clear_notice()
+  move_on()
 }
 
 pub fn play(turn: Turn) {
@@ -59,9 +64,22 @@ pub fn play(turn: Turn) {
 }
 
 // All of its doors are saved at once, so no other tab can come between them.
-pub fn take_walk(walk: Walk) { set_turns(@told.turns + walk.turns()) }
+pub fn take_walk(walk: Walk) {
+  (number, turns) = (@night_number, @told.turns + walk.turns())
+  set_turns(turns)
+  @just_walked = Arrival { night_number: number, turns, doors: walk.rooms.size }
+}
 
-pub fn turn_back(count: Int = 1) { set_turns(@told.turns[..max(@told.turns.size - count, 0)]) }
+// Takes back the last action, or all of a walk that was just taken. A tab that had missed another's
+// turns didn't take its walk, and so isn't where that would have led.
+pub fn undo() {
+  turn_back(match @just_walked {
+    some(walk) if walk.night_number == @night_number and walk.turns == @told.turns => walk.doors
+    else => 1
+  })
+}
+
+pub fn turn_back(count: Int) { set_turns(@told.turns[..max(@told.turns.size - count, 0)]) }
 
 pub fn relight() { set_turns([]) }
 
@@ -90,11 +108,16 @@ fn clear_notice() {
   @asked_for = none
 }
 
+fn move_on() {
+  clear_notice()
+  @just_walked = none
+}
+
 // If this tab has missed another's turns tonight, it only catches up with them.
 fn set_turns(turns: [Turn]) {
   number = @night_number
   seen = @saved.value.progress(number).turns
   flames = @chapter.flames_for(tell(@chapter, turns).night)
   @saved.change(it => it.record(number, seen, turns, flames))
-  clear_notice()
+  move_on()
 }

@@ -1,14 +1,18 @@
 // Walking to a far room with one click, in a window of 1280 by 800 unless a test resizes it.
+import json
 import test_tabs { BrowserTab, TestColor, becomes_true, css, open_blank_tab, wait }
 import ./dreams/year { dream }
 import ./helpers {
-  act, divide_in_four, go_to, headings, pick_dream, pick_night, saved_turns, wax, ways_back,
+  act, check_the_way_back, divide_in_four, go_to, headings, paced_until_dark, pick_dream,
+  pick_night, saved_turns, wax, ways_back,
 }
 import ./nights/nights { chapters }
 import ./paint/plan { Plan }
 import ./rules/night { Turn }
 import ./rules/palace { Palace }
 import ./rules/rooms { Room }
+import ./save { Progress, Save }
+import ./views/tools { hold }
 import ./views/stage { amber, click_room, color, is_within_width, middle_of, open_still, rose }
 
 with test_tabs
@@ -139,6 +143,8 @@ test "a walk that the wax won't cover isn't begun, and one on the last wax is fi
   expect tab.name_of(css("#palace")) == "The palace, with you in the Pantry."
   expect tab.is_visible("The candle goes out")
   expect becomes_true(5s, () => ways_back(tab) == ["Turn back 20 actions"])
+  tab.click("Turn back 20 actions")
+  expect wax(tab) == "20 of 20 wax"
 }
 
 test "a far click leaves the same save and the same page as taking its doors one by one" {
@@ -223,4 +229,113 @@ test "a room promises no walk while a click would only bring up a column that's 
   click_room(tab, first_palace, :hall)
   expect wax(tab) == "15 of 20 wax" and outline_of(tab, first_palace, :hall) == amber
   expect tab.attribute(css(".inviting"), "title") == "Go to the Gate Hall (2 wax)"
+}
+
+// On the first night, Amber walks two doors to the gate, which leaves 16 wax.
+fn walk_to_the_gate(tab: BrowserTab) {
+  tab.click("Step both ways")
+  click_room(tab, first_palace, :hall)
+  expect wax(tab) == "16 of 20 wax"
+}
+
+// The wax that's left after each of these presses of Z.
+fn turning_back(tab: BrowserTab, presses: Int) -> List<Int> {
+  List.filled_by(presses, _ => {
+    tab.press("z")
+    wax(tab).cut(' ').0.to_int() else panic("the wax isn't a number")
+  })
+}
+
+test "one press of Turn back or Z undoes a walk, and no more, however long it's held" {
+  set_time_limit(2m)
+  tab = open_still()
+  walk_to_the_gate(tab)
+  tab.click("Turn back")
+  expect headings(tab)[0] == "Amber in the Nursery" and wax(tab) == "18 of 20 wax"
+  act(tab, "amber", ["Go to the Cloakroom", "Go to the Gate Hall", "Go to the Pantry"])
+  click_room(tab, first_palace, :nursery)
+  expect wax(tab) == "12 of 20 wax"
+  hold(tab, "z", repeats: 12)
+  expect headings(tab)[0] == "Amber in the Pantry" and wax(tab) == "15 of 20 wax"
+  expect turning_back(tab, 1) == [16]
+}
+
+test "after another action or another walk, turning back goes door by door" {
+  set_time_limit(2m)
+  tab = open_still()
+  walk_to_the_gate(tab)
+  act(tab, "rose", ["Borrow the silver key"])
+  expect turning_back(tab, 3) == [16, 17, 18]
+  click_room(tab, first_palace, :hall)
+  click_room(tab, first_palace, :nursery)
+  expect turning_back(tab, 3) == [16, 17, 18]
+}
+
+test "the same doors, taken again by hand after a walk was undone, go back one at a time" {
+  set_time_limit(2m)
+  tab = open_still()
+  walk_to_the_gate(tab)
+  expect turning_back(tab, 1) == [18]
+  act(tab, "amber", ["Go to the Cloakroom", "Go to the Gate Hall"])
+  expect turning_back(tab, 2) == [17, 18]
+}
+
+test "a hint, a refused reunion and a click that moves nobody leave a walk to be undone whole" {
+  set_time_limit(2m)
+  tab = open_still()
+  act(tab, "amber", ["Step both ways", "Borrow the brass key"])
+  act(tab, "rose", ["Borrow the silver key"])
+  for _ in 0..2 { click_room(tab, first_palace, :hall) }
+  act(tab, "amber", ["Rejoin Rose"])
+  expect tab.count(css(".refusal")) == 1 and wax(tab) == "12 of 20 wax"
+  tab.press("a")
+  click_room(tab, first_palace, :guest_room)
+  expect turning_back(tab, 1) == [14]
+}
+
+test "a walk isn't undone whole in another night, or on coming back from one" {
+  set_time_limit(2m)
+  tab = open_still()
+  pick_night(tab, "The Last Dance")
+  act(tab, "amber", ["Step left", "Go to the Gallery"])
+  pick_night(tab, "The Two Keys")
+  walk_to_the_gate(tab)
+  is_played = each(false, true)
+  pick_night(tab, "The Last Dance")
+  if is_played { expect turning_back(tab, 1) == [27] }
+  pick_night(tab, "The Two Keys")
+  expect turning_back(tab, 1) == [17]
+}
+
+test "another tab sees all of a walk, and once it has acted, turning back goes door by door" {
+  set_time_limit(2m)
+  (tab, other) = (open_still(), open_still())
+  walk_to_the_gate(tab)
+  expect headings(other)[0] == "Amber in the Gate Hall"
+  act(other, "rose", ["Borrow the silver key"])
+  other.click("Turn back")
+  expect turning_back(tab, 1) == [17]
+}
+
+test "a tab that slept takes no part of a walk, and then turns back only one of the other's turns" {
+  set_time_limit(2m)
+  tab = open_still()
+  tab.click("Step both ways")
+  var newer = Save {}
+  newer.nights[0] = Progress { turns: paced_until_dark()[..5].list() }
+  tab.store(:local, "one-candle", json.encode(newer), is_heard: false)
+  click_room(tab, first_palace, :hall)
+  expect saved_turns(tab) == paced_until_dark()[..5] and wax(tab) == "14 of 20 wax"
+  expect turning_back(tab, 1) == [15]
+}
+
+test "when a walk burns the last wax, Z undoes it, and the ending's offer takes back what it says" {
+  set_time_limit(2m)
+  tab = open_still()
+  go_to(tab, 0, paced_until_dark()[..17])
+  click_room(tab, first_palace, :nursery)
+  expect tab.is_visible("The candle goes out")
+  expect turning_back(tab, 1) == [2]
+  click_room(tab, first_palace, :nursery)
+  check_the_way_back(tab, 0, saved_turns(tab))
 }

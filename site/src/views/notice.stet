@@ -52,7 +52,7 @@ view Hint(advice: Advice) {
 }
 
 pub view WayBack(turns: Int, ...button) {
-  <button ... on.click={game.turn_back(count: turns)}>
+  <button ... on.click={game.turn_back(turns)}>
     "Turn back {turns.with_noun("action", "actions")}"
   </button>
 }

@@ -28,7 +28,7 @@ pub fn use_tool(tool: Tool) {
   if not is_usable(tool) { return }
   match tool {
     :ask => game.ask_the_flame()
-    :turn_back => game.turn_back()
+    :turn_back => game.undo()
     :relight => relight_if_sure()
     :help => @is_help_open = true
   }

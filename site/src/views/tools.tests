@@ -19,7 +19,7 @@ test "the night can be played from the keyboard" {
   expect wax(tab) == "20 of 20 wax"
 }
 
-fn hold(tab: BrowserTab, key: Str, repeats: Int = 2) {
+pub fn hold(tab: BrowserTab, key: Str, repeats: Int = 2) {
   tab.key_down(key)
   for _ in 0..repeats { tab.key_repeat(key) }
   tab.key_up(key)
