@@ -7,10 +7,12 @@ import ../story/chronicle { Chronicle }
 import ../story/voices { Voice }
 import ./plan { Point, stair_position }
 
-// A spot is measured in rooms, and is where the figure's feet are.
+// A spot is measured in rooms, and is where the figure's feet are. `trail` is as much of its
+// self's trail as it has set out on.
 pub data Figure {
   voice: Voice,
   spot: Point,
+  trail: List<Room>,
   presence: F64 = 0.0,
   memories: Int = 0,
   ties: List<Tie> = [],
@@ -73,18 +75,20 @@ pub fn standing_spot(palace: Palace, told: Chronicle, who: Int) -> Point {
 }
 
 fn Cast.follow(edit self, palace: Palace, told: Chronicle, who: Int, seconds: F64) {
-  voice = told.columns[who].voice
+  (voice, trail) = (told.columns[who].voice, told.columns[who].trail)
   goal = standing_spot(palace, told, who)
   if not @figures.any(figure => figure.voice == voice) {
-    // A new self comes out of the one that it divided from.
-    spot = @figures.min_by(figure => distance(figure.spot, goal))?.spot else goal
-    @figures.push(Figure { voice, spot })
-    @ripples.push(Ripple { spot, voice })
+    // A new self comes out of the one that it divided from, who may still be on its way to the
+    // mirror.
+    source = copy @figures.min_by(figure => distance(figure.spot, goal))
+    born = Figure { voice, spot: source?.spot else goal, trail: source?.trail else trail }
+    @ripples.push(Ripple { spot: born.spot, voice })
+    @figures.push(born)
   }
 
   edit figure = @figures.first_where(figure => figure.voice == voice) else return
   setting_out = figure.spot.x
-  figure.walk_toward(goal, seconds)
+  figure.walk_along(palace, trail, goal, seconds)
 
   // A figure looks where it's going, and at rest it looks toward the middle of the room.
   figure.faces_left = if figure.spot == goal {
@@ -107,16 +111,47 @@ fn Cast.fade_the_departed(edit self, told: Chronicle, seconds: F64) {
   for edit figure in @figures {
     if voices.has(figure.voice) { continue }
     here = figure.spot
-    figure.walk_toward(staying.min_by(spot => distance(spot, here)) else here, seconds * 0.2)
+    goal = staying.min_by(spot => distance(spot, here)) else here
+    var stride = stride_for(distance(here, goal), seconds * 0.2)
+    figure.walk_toward(goal, edit stride)
     figure.presence = eased(figure.presence, 0.0, seconds)
   }
 
   @figures.retain(figure => voices.has(figure.voice) or figure.presence > 0.02)
 }
 
-// To change floors, a figure first crosses to the stairs.
-fn Figure.walk_toward(edit self, goal: Point, seconds: F64) {
-  var stride = rooms_a_second * seconds * max(distance(@spot, goal), 1.0)
+// A figure hurries when it has far to go.
+fn stride_for(rooms_to_go: F64, seconds: F64) -> F64 {
+  rooms_a_second * seconds * max(rooms_to_go, 1.0)
+}
+
+// A figure enters each room of its self's trail before it sets out for the next. If a room that it
+// had set out for is taken back, it goes straight to the goal.
+fn Figure.walk_along(edit self, palace: Palace, trail: [Room], goal: Point, seconds: F64) {
+  if @trail.size > trail.size or @trail != trail[..@trail.size] { @trail = trail.list() }
+  var stride = stride_for(max(distance(@spot, goal), F64(trail.size - @trail.size)), seconds)
+  while @trail.size < trail.size {
+    inside = nearest_spot_in(palace, trail[@trail.size - 1], @spot)
+    @walk_toward(inside, edit stride)
+    if @spot != inside { return }
+    @trail.push(trail[@trail.size])
+  }
+
+  @walk_toward(goal, edit stride)
+}
+
+// The spot is on the room's floor, and no nearer to a wall than the stairs are.
+fn nearest_spot_in(palace: Palace, room: Room, from: Point) -> Point {
+  place = palace.place(room) else panic("a self is outside the palace")
+  left = F64(place.column)
+  Point {
+    x: from.x.clamp(left + 1.0 - stair_position, left + stair_position),
+    y: F64(place.floor + 1),
+  }
+}
+
+// To change floors, a figure first crosses to the stairs. This takes what it used from `stride`.
+fn Figure.walk_toward(edit self, goal: Point, edit stride: F64) {
   if @spot.y != goal.y {
     slide(edit @spot.x, goal.x.floor() + stair_position, edit stride)
     slide(edit @spot.y, goal.y, edit stride)

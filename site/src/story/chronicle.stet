@@ -12,7 +12,8 @@ pub type Topic = prose | scene(Room) | mirror | memory(Memory)
 
 pub data Line { key id: Int, voice: Voice, topic: Topic, text: Text }
 
-pub data Column { key voice: Voice, lines: List<Line> = [] }
+// `trail` has the rooms that the self has been in, in order, up to the one where it is.
+pub data Column { key voice: Voice, lines: List<Line> = [], trail: List<Room> = [] }
 
 pub type Chronicle {
   pub readonly night: Night,
@@ -151,6 +152,7 @@ fn Chronicle.write(edit self, who: Int, topic: Topic, text: Str) {
 }
 
 fn Chronicle.arrive(edit self, palace: Palace, who: Int, room: Room) {
+  @columns[who].trail.push(room)
   if @columns[who].has_seen(room) { return @write(who, :prose, "The {room.title} again.") }
   place = palace.place(room) else panic("a door leads out of the palace")
   @write(who, :scene(room), place.scene)

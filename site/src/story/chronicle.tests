@@ -60,7 +60,7 @@ test "wherever a night goes, a column tells of its own self's room and memories"
     chronicle = tell(chapter, wander(chapter.palace, edit dice))
     for who, guest in chronicle.night.selves {
       column = chronicle.columns[who]
-      expect column.has_seen(guest.room)
+      expect column.has_seen(guest.room) and column.trail.last() == guest.room
       for memory in Memory.all {
         expect column.lines.any(line => line.topic == :memory(memory)) == guest.memories.has(memory)
       }
