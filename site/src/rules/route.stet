@@ -1,13 +1,17 @@
 // The way that a self takes to a room, through doors and stairs alone.
 import ./guest { Guest }
 import ./palace { Palace }
-import ./refusal { Refusal }
 import ./rooms { Room }
 
-// The self that comes of walking into each of these rooms in turn.
-pub spec fn walked(palace: Palace, guest: Guest, rooms: [Room]) -> Guest fails Refusal {
+// The self that comes of walking into a room next door, unless it isn't allowed to.
+pub fn through_door(palace: Palace, guest: Guest, to: Room) -> Guest? {
+  palace.after_walk(guest, to) catch _ { none }
+}
+
+// The same, for each of these rooms in turn.
+pub spec fn walked(palace: Palace, guest: Guest, rooms: [Room]) -> Guest? {
   last = rooms.last() else return guest
-  palace.after_walk(walked(palace, guest, rooms[..rooms.size - 1]), last)
+  through_door(palace, try walked(palace, guest, rooms[..rooms.size - 1]), last)
 }
 
 // A way as far as it's been followed, and the self at its end.
@@ -18,18 +22,31 @@ data Lead { rooms: List<Room>, walker: Guest }
 pub fn route(palace: Palace, guest: Guest, to: Room) -> List<Room>? {
   // The way leads to another room, and this self is allowed through each of its doors.
   claim if result is some(rooms) {
-    guest.room != to and walked(palace, guest, rooms) returns walker and walker.room == to
+    guest.room != to and walked(palace, guest, rooms) is some(walker) and walker.room == to
   }
 
   var leads: List<Lead> = [Lead { rooms: [], walker: guest }]
   var followed = 0
   while followed < leads.size {
+    invariant every known in leads {
+      walked(palace, guest, known.rooms) is some(there) and identical(there, known.walker)
+    }
+
+    invariant leads.size >= 1 and leads[0].walker.room == guest.room
+
     lead = copy leads[followed]
     for door in palace.doors {
+      invariant every known in leads {
+        walked(palace, guest, known.rooms) is some(there) and identical(there, known.walker)
+      }
+
+      invariant leads.size >= 1 and leads[0].walker.room == guest.room
+
       room = door.other_side(lead.walker.room) else continue
       if leads.any(known => known.walker.room == room) { continue }
-      walker = palace.after_walk(lead.walker, room) catch _ { continue }
+      walker = through_door(palace, lead.walker, room) else continue
       rooms = lead.rooms + [room]
+      prove rooms[..rooms.size - 1] == lead.rooms
       if room == to { return rooms }
       leads.push(Lead { rooms, walker })
     }
