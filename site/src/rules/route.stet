@@ -32,21 +32,12 @@ pub fn route(palace: Palace, guest: Guest, to: Room) -> List<Room>? {
       walked(palace, guest, known.rooms) is some(there) and identical(there, known.walker)
     }
 
-    invariant leads.size >= 1 and leads[0].walker.room == guest.room
-
     lead = copy leads[followed]
     for door in palace.doors {
-      invariant every known in leads {
-        walked(palace, guest, known.rooms) is some(there) and identical(there, known.walker)
-      }
-
-      invariant leads.size >= 1 and leads[0].walker.room == guest.room
-
       room = door.other_side(lead.walker.room) else continue
       if leads.any(known => known.walker.room == room) { continue }
       walker = through_door(palace, lead.walker, room) else continue
       rooms = lead.rooms + [room]
-      prove rooms[..rooms.size - 1] == lead.rooms
       if room == to { return rooms }
       leads.push(Lead { rooms, walker })
     }

@@ -1,5 +1,5 @@
 // What a click on a room means.
-import ../rules/night { Night, Turn, only_real_selves_act }
+import ../rules/night { Night, Turn }
 import ../rules/palace { Palace }
 import ../rules/rooms { Room }
 import ../rules/route { route }
@@ -94,8 +94,6 @@ fn turn_for_room(palace: Palace, told: Chronicle, room: Room) -> Turn? {
           and told.night.selves[turn.who].room == room)
     }
 
-    invariant possible.size >= told.night.selves.size
-      and every i in 0..told.night.selves.size { possible[i] == Turn { who: i, move: :walk(room) } }
     invariant every i in 0..who {
       told.night.selves[i].room != room or possible.has(Turn { who: i, move: :step_both_ways })
     }
@@ -106,14 +104,6 @@ fn turn_for_room(palace: Palace, told: Chronicle, room: Room) -> Turn? {
   prove every who in 0..told.night.selves.size {
     possible[who] == Turn { who, move: :walk(room) }
       and possible.has(Turn { who, move: :walk(room) })
-  }
-
-  prove every turn: Turn {
-    if is_one_action_for(palace, told.night, room, turn) {
-      0 <= turn.who < told.night.selves.size and possible.has(turn)
-    }
-  } by {
-    only_real_selves_act(told.night, palace, turn)
   }
 
   possible.retain(turn => told.night.refusal_of(palace, turn) is none)

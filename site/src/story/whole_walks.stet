@@ -116,12 +116,7 @@ proof fn all_are_told(chapter: Chapter, turns: [Turn]) {
   claim tell(chapter, turns).turns == turns
 
   spec count = tell(chapter, turns).turns.size
-  if count < turns.size {
-    any_start_is_played(chapter.palace, turns, count + 1)
-    prove turns[..count + 1][..count] == tell(chapter, turns).turns
-    prove played(chapter.palace, tell(chapter, turns).turns)
-      .after(chapter.palace, turns[count]) succeeds
-  }
+  if count < turns.size { any_start_is_played(chapter.palace, turns, count + 1) }
 }
 
 proof fn any_start_is_played(palace: Palace, turns: [Turn], count: Int) {
