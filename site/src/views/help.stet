@@ -22,7 +22,13 @@ pub view Help(on.close) {
     <p>
       <b>"In the palace, "</b>
       "a star is a memory that nobody has found. A blue stair is hidden, and only a self who has "
-      "come down it can go back up. Click on a room to walk there."
+      "come down it can go back up."
+    </p>
+    <p>
+      <b>"Click on a room to walk there, "</b>
+      "however far it is, at one wax for each door or stair. A self next door goes first, then the "
+      "one who acted last, then the nearest. Point at the room to see who would go. If the wax won’t "
+      "cover the whole walk, nobody moves. Straight after the click, Turn back undoes all of it."
     </p>
     <p>
       <b>"In a dream, "</b>

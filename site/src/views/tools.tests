@@ -158,6 +158,7 @@ test "keys do nothing to the night while the help is open" {
   tab.press("z")
   expect tab.has_text(role(:dialog), "You all burn one candle.")
   expect tab.has_text(role(:dialog), "In a dream, the palace rearranges itself")
+  expect tab.has_text(role(:dialog), "Click on a room to walk there, however far it is")
   tab.click("Close")
   expect tab.count(role(:dialog)) == 0 and wax(tab) == "18 of 20 wax"
 }
