@@ -4,7 +4,7 @@ import widgets/shortcuts
 import ./tools { commands }
 
 pub view Help(on.close) {
-  <Dialog aria-label="How to play" on.close={on.close()}>
+  <Dialog class="help" aria-label="How to play" on.close={on.close()}>
     <h2 tabindex="-1" autofocus>"How to play"</h2>
     <p>
       <b>"Step both ways at a mirror, "</b>

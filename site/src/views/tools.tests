@@ -163,6 +163,13 @@ test "keys do nothing to the night while the help is open" {
   expect tab.count(role(:dialog)) == 0 and wax(tab) == "18 of 20 wax"
 }
 
+test "all of the help fits in a desktop's window, down to its Close button" {
+  tab = open_page()
+  tab.click("How to play")
+  (help, close) = (tab.bounding_box(role(:dialog)), tab.bounding_box("Close"))
+  expect close.y + close.height <= help.y + help.height <= 800.0
+}
+
 test "nothing that's pressed at random breaks the page" {
   set_time_limit(2m)
   open_page().run_random_steps(80)
