@@ -161,6 +161,27 @@ test "a far click leaves the same save and the same page as taking its doors one
   expect (tab.stored(:local, "one-candle"), tab.screen()) == by_hand
 }
 
+test "ten doors round three sides of a dream are one click, and one press to undo" {
+  set_time_limit(2m)
+  (tab, palace) = (open_still(), dream(274).palace)
+  pick_dream(tab, "274")
+  act(tab, "amber", ["Step left", "Go to the Music Room"])
+  expect tip_of(tab, palace, :ballroom) == "Go to the Ballroom (10 wax)"
+  click_room(tab, palace, :ballroom)
+  expect headings(tab) == ["You in the Ballroom"] and saved_turns(tab).size == 12
+  tab.press("z")
+  expect headings(tab) == ["You in the Music Room"] and saved_turns(tab).size == 2
+}
+
+test "a double click on a far room sends one self, and not two" {
+  set_time_limit(2m)
+  tab = open_still()
+  tab.click("Step both ways")
+  expect tip_of(tab, first_palace, :hall) is not none
+  tab.double_click(css("#palace"))
+  expect headings(tab) == ["Amber in the Gate Hall", "Rose in the Library"]
+}
+
 fn open_phone() -> BrowserTab {
   tab = open_blank_tab()
   tab.add_touch_screen()
