@@ -155,6 +155,14 @@ numbers.stet.
   conflict. Any other offer has an obstacle.
 - A refused reunion gets a sentence for every conflict, with the right name beside each belonging or
   promise, and no other sentence. "At odds with" names just the selves who are.
+- A click on a room is one action just when some self can walk in from next door, or step both ways
+  there. Any other click that sends a self sends the one who acted last if a route was found for it, and
+  otherwise the one whose route is shortest, and of those the leftmost. A walk is called too far just
+  when it has more doors than there's wax. That a route is found whenever there is one, and that it's
+  the shortest, is only tested.
+- The rules take every door of a far click's walk, and the night that's then told is just the one that
+  taking them one by one gives. The self ends in that room, for one wax a door, with the same belongings,
+  promises and memories. No other self changes, and nobody divides, merges or leaves.
 - Recording a night's progress changes nothing if its saved turns aren't the ones that the tab had
   read. Otherwise it keeps the new turns and the better count of flames. It changes no other night or
   dream, and no dream shares its number in the save with a night or another dream.
@@ -207,8 +215,16 @@ a page.
 - The page offers a way back at a dead end, and taking it lands on the latest position with a way out.
   That's tried on dead ends drawn at random from every night, and while the reader or another tab moves
   on during the search.
-- No click or held key erases more than one action unasked. Each shortcut, and each button outside the
-  columns and dialogs, is tried in the middle of a night, with nobody able to act, and at both endings.
+- A route is the shortest that the self is allowed, and takes the higher offer at a tie. In every night
+  and dream, at three positions drawn at random, it's compared with all the ways that the offers give.
+- A far room's tip and light, that the page saves all of a walk or none, and that a tap only brings up a
+  column that has slid off.
+- Turning back straight after a walk, and after a reload, another action, another night or another tab's
+  turn, and in a tab that slept.
+- A figure goes by each room of its walk, from positions drawn at random in nights and dreams.
+- No click or held key erases more than one action unasked, apart from a walk just taken. Each shortcut,
+  and each button outside the columns and dialogs, is tried in the middle of a night, with nobody able
+  to act, and at both endings.
 - A click on the palace scrolls only sideways, in four sizes of window.
 - A refusal, the flame's answer and an ending's heading come into view in a short window, and the flame
   answers even if its worker can't be loaded.
@@ -229,10 +245,10 @@ To check it all, run `stet prove --thorough` and `stet test --thorough --scripts
 
 | In site/src | What it has |
 |-|-|
-| rules/ | Selves, the palace and the night, with their claims. `Night.act` is the only way to change a night |
+| rules/ | Selves, the palace, routes and the night, with their claims. `Night.act` is the only way to change a night |
 | nights/ | The five nights, as data. One that's added to nights.stet is checked by the same tests |
 | dreams/ | What grows a dream from its seeds: a plan, then a puzzle, then the words. year.stet has the seeds, which slow/sieve chose. **Any change to how the dice are thrown here changes the dreams** |
-| story/ | The prose, the offers and the closing braid, all worked out from the list of turns |
+| story/ | The prose, the offers, what a click means and the closing braid, all worked out from the list of turns |
 | search/ | The search behind the flame's advice |
 | paint/ | The canvas |
 | views/, game.stet, save.stet, numbers.stet | The markup and the state |
@@ -241,4 +257,5 @@ The page uses Stet's look, icons, dialogs, tooltips and shortcuts. It leaves out
 night is saved as its list of turns and undoing is dropping the last one. It leaves out extra/panes and
 widgets/tabs, because the columns come and go with the selves and are meant to be read side by side.
 The dream's number is a plain field and not a combobox, since it's typed and not looked up.
-The tips on a room and on a memory are plain `title`s, since they repeat what's in the columns.
+The tip on a memory is a plain `title`, since it repeats what's in the column. So is a room's, since
+widgets/tooltips puts a tip beside its element, and all the rooms are one canvas.
