@@ -140,14 +140,14 @@ night holds in them.
 - What one self does alone changes no other, and no self ever contradicts itself.
 - No action loses a memory. A single self at the gate can leave with as many memories as the night asks
   for, which is at least two, and nobody else can.
-- The list of moves to try, from which the offers and the plain search start, has every allowed move.
+- The list of moves from which the offers are made has every allowed move.
 - A position counts as a dead end just when the guest hasn't left and the rules refuse every turn.
 
 **So are these,** about what the page is given to show, by the claims in site/src/story/, save.stet and
 numbers.stet.
 
-- The night that's told is the one that the rules give for its turns. The telling stops early only at a
-  turn that the rules refuse.
+- The story follows the saved turns exactly as the rules play them, and stops early only at a turn that
+  the rules refuse.
 - There's one column for each self, under a name that no other has. A self who has no part in a turn
   keeps its name and its column. The left half at a mirror keeps its name, and so does the earlier of
   two who merge.
@@ -156,16 +156,16 @@ numbers.stet.
 - A refused reunion gets a sentence for every conflict, with the right name beside each belonging or
   promise, and no other sentence. "At odds with" names just the selves who are.
 - A click on a room is one action just when some self can walk in from next door, or step both ways
-  there. Any other click that sends a self sends the one who acted last if a route was found for it, and
-  otherwise the one whose route is shortest, and of those the leftmost. A walk is called too far just
-  when it has more doors than there's wax. That a route is found whenever there is one, and that it's
-  the shortest, is only tested.
-- The rules take every door of a far click's walk, and the night that's then told is just the one that
-  taking them one by one gives. The self ends in that room, for one wax a door, with the same belongings,
-  promises and memories. No other self changes, and nobody divides, merges or leaves.
-- Recording a night's progress changes nothing if its saved turns aren't the ones that the tab had
-  read. Otherwise it keeps the new turns and the better count of flames. It changes no other night or
-  dream, and no dream shares its number in the save with a night or another dream.
+  there. Who takes it, when several could, is only tested.
+- A click on a far room sends the self who acted last, if a route was found for it. Otherwise it sends
+  the one with the shortest route, and of those the leftmost. Keeping track of who acted last is only
+  tested, and so is finding each self's shortest route.
+- A walk is called too far just when it has more doors than there's wax.
+- Any other far walk is taken whole, and leaves the night just as taking its doors one by one would. The
+  self ends in that room, for one wax a door, with the same belongings, promises and memories. No other
+  self changes, and nobody divides, merges or leaves.
+- A tab saves nothing in a night if it has missed turns in that same night. Otherwise the save keeps the
+  new turns and the better count of flames. Saving one night or dream never changes another.
 - Opening a night or a dream changes no place and no flame, and only opening a dream changes which one
   was last opened.
 - The dream that's found for "Dream on" is the lowest-numbered with no flame, and there's none only if
@@ -186,8 +186,9 @@ a page.
   none has a room twice or two doors between the same rooms.
 - A hidden stair is known by the room at its top, so if a room had two, coming down one would open
   both. A test checks that no night or dream has such a room.
-- Apart from that one claim, they end at game.stet. That it hands these functions the right night and
-  turns, and that the views draw what comes back, is only tested.
+- Apart from the claim on relighting, they don't cover the page itself (game.stet and views/). That it
+  finds the room under the pointer, hands the rules the right night and turns, and draws what comes
+  back, is only tested.
 
 **These are only tested.**
 
