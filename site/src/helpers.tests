@@ -120,9 +120,11 @@ pub Offline is Searcher {
   fn search(self, _night_number: Int, _turns: [Turn]) -> Searcher.search { :no_worker }
 }
 
-// The labels of the offers to turn back. The tool of that name has no number after it.
+pub fn turn_back_tool() -> Text { css(".tools [data-tip-keys=Z]") }
+
+// The labels of the offers to turn back, leaving out the tool of that name.
 pub fn ways_back(tab: BrowserTab) -> List<Text> {
-  tab.texts(css("button")).filter(label => label.starts_with("Turn back "))
+  tab.texts(css("button:not(.tools *)")).filter(label => label.starts_with("Turn back "))
 }
 
 // Takes the way back that the page offers from these turns. It has to erase as many as it says, and
@@ -130,7 +132,7 @@ pub fn ways_back(tab: BrowserTab) -> List<Text> {
 pub fn check_the_way_back(tab: BrowserTab, night_number: Int, turns: [Turn]) {
   expect becomes_true(5s, () => ways_back(tab).size == 1)
   label = ways_back(tab)[0]
-  tab.click(label)
+  tab.click(css("button:not(.tools *)", text: label))
   (chapter, kept) = (chapters[night_number], saved_turns(tab))
   expect label == "Turn back {(turns.size - kept.size).with_noun("action", "actions")}"
   expect kept == turns[..kept.size] and ways_back(tab).is_empty()

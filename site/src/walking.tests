@@ -4,7 +4,7 @@ import test_tabs { BrowserTab, TestColor, becomes_true, css, open_blank_tab, wai
 import ./dreams/year { dream }
 import ./helpers {
   act, check_the_way_back, divide_in_four, go_to, headings, paced_until_dark, pick_dream,
-  pick_night, saved_turns, wax, ways_back,
+  pick_night, saved_turns, turn_back_tool, wax, ways_back,
 }
 import ./nights/nights { chapters }
 import ./paint/plan { Plan }
@@ -359,4 +359,55 @@ test "when a walk burns the last wax, Z undoes it, and the ending's offer takes 
   expect turning_back(tab, 1) == [2]
   click_room(tab, first_palace, :nursery)
   check_the_way_back(tab, 0, saved_turns(tab))
+}
+
+test "the tool says how many actions it would erase, until a press or a reload" {
+  set_time_limit(2m)
+  (tab, palace, tool) = (open_still(), dream(274).palace, turn_back_tool())
+  pick_dream(tab, "274")
+  act(tab, "amber", ["Step left", "Go to the Music Room"])
+  expect wax(tab).starts_with("31 of") and tab.texts(tool) == ["Turn back"]
+  click_room(tab, palace, :ballroom)
+  expect wax(tab).starts_with("21 of") and tab.texts(tool) == ["Turn back 10 actions"]
+  tab.click("Ask the flame")
+  expect becomes_true(5s, () => ways_back(tab) == ["Turn back 12 actions"])
+  expect tab.texts(tool) == ["Turn back 10 actions"]
+  expect turning_back(tab, 1) == [31] and tab.texts(tool) == ["Turn back"]
+  click_room(tab, palace, :ballroom)
+  tab.reload()
+  expect tab.texts(tool) == ["Turn back"]
+  tab.click(tool)
+  expect wax(tab).starts_with("22 of")
+}
+
+test "on a phone, the number shows on the tool's icon, and moves nothing" {
+  set_time_limit(2m)
+  (tab, tool) = (open_phone(), turn_back_tool())
+  pick_night(tab, "The Last Dance")
+  tab.click("Step both ways")
+  before = tab.bounding_boxes(css("#palace, .tools button"))
+  tap_room(tab, chapters[1].palace, :hall)
+  expect wax(tab) == "22 of 28 wax" and tab.name_of(tool) == "Turn back 4 actions"
+  expect tab.texts(css(".tools b")) == ["4"]
+  expect tab.bounding_box(css(".tools b")).overlaps(tab.bounding_box(tool))
+  expect tab.bounding_boxes(css("#palace, .tools button")) == before
+  expect before.size == 5 and before.all(box => 0.0 <= box.x and box.x + box.width <= 390.0)
+  act(tab, "amber", ["Go to the Cloakroom"])
+  expect tab.name_of(tool) == "Turn back" and tab.count(css(".tools b")) == 0
+  tab.tap(tool)
+  expect wax(tab) == "22 of 28 wax"
+}
+
+test "when a walk puts the candle out, the tool and the ending each have their own number" {
+  set_time_limit(2m)
+  tab = open_still()
+  tab.click("Step left")
+  for _ in 0..8 {
+    act(tab, "amber", ["Go to the Cloakroom", "Go to the Nursery"])
+  }
+
+  click_room(tab, first_palace, :pantry)
+  expect becomes_true(5s, () => ways_back(tab) == ["Turn back 20 actions"])
+  expect tab.texts(turn_back_tool()) == ["Turn back 3 actions"]
+  expect turning_back(tab, 1) == [3] and headings(tab) == ["You in the Nursery"]
 }
