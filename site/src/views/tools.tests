@@ -1,10 +1,16 @@
 import json
+import random
 import test_tabs { BrowserTab, becomes_true, css, role, wait }
 import ../helpers {
   act, go_to, headings, into_the_cistern, make_up, meet_with_two_keys, open_page, paced_until_dark,
-  pick_night, wax,
+  pick_night, saved_turns, turn_back_tool, wax,
 }
+import ../numbers { chapter_at, number_of }
 import ../save { Save }
+import ../story/chronicle { tell }
+import ../story/clicks { click_on }
+import ../story/crowd { wander }
+import ./stage { click_room, open_still }
 
 with test_tabs
 
@@ -84,6 +90,56 @@ test "no click or held key erases more than one action, unless its button says h
       expect erased_by(tab, () => hold(tab, key)) == clicked
     }
   }
+}
+
+// The number in a button's name, as a screen reader hears it.
+fn number_on(tab: BrowserTab, button: Str) -> Int? {
+  tab.name_of(button).words().list().filter_map(word => word.to_int()).first()
+}
+
+// This clicks a room that someone would walk to from afar, if there is one.
+fn walk_far(tab: BrowserTab, number: Int, edit dice: random.Rng) {
+  chapter = chapter_at(number)
+  told = tell(chapter, saved_turns(tab))
+  far = chapter.palace.places.filter(it => click_on(chapter.palace, told, it.room) is some(:far(_)))
+  if not far.is_empty() {
+    click_room(tab, chapter.palace, far[dice.below(far.size)].room)
+  }
+}
+
+type Step = walk | ask | reload | press_z | click_the_tool | enter_on_the_tool
+
+test "all through a night that's played at random, a press erases just what its button says" {
+  set_time_limit(2m)
+  (number, width) = each((1, 1280), (3, 1024), (number_of(274), 1280))
+  (tab, tool) = (open_still(), turn_back_tool())
+  tab.resize(width, 800)
+  var dice = random.new(number), most_erased = 0
+  for _ in 0..10 {
+    go_to(tab, number, wander(chapter_at(number).palace, edit dice))
+    walk_far(tab, number, edit dice)
+    for _ in 0..3 {
+      if tab.is_disabled(tool) { break }
+      (before, said) = (saved_turns(tab), number_on(tab, tool) else 1)
+      step = Step.all[dice.below(Step.all.size)]
+      wait(600ms)
+      match step {
+        :walk => walk_far(tab, number, edit dice)
+        :ask => tab.press("a")
+        :reload => tab.reload()
+        :press_z => hold(tab, "z")
+        :click_the_tool => tab.click(tool)
+        :enter_on_the_tool => tab.press_in(tool, "enter")
+      }
+
+      erased = max(before.size - saved_turns(tab).size, 0)
+      expect erased
+        == if step is :press_z | :click_the_tool | :enter_on_the_tool { said } else { 0 }
+      most_erased = max(most_erased, erased)
+    }
+  }
+
+  expect most_erased > 1
 }
 
 test "where the tools are only icons, the keyboard can find out which is which" {
