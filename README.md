@@ -24,10 +24,11 @@ It's a web page written in Stet, whose pages are experimental. It has been tried
 - An offer to turn back is always about the night and the position on the screen. It takes back the
   fewest actions that bring back a position from which the guest can still leave.
 - **Turn back** (Z) takes back one action, however long the key is held. Straight after a click on a far
-  room, it takes back that whole walk.
+  room, it takes back that whole walk, and says so, as in "Turn back 10 actions". Where the tool is only an
+  icon, the number sits on it. The count's coming and going never moves the palace.
 - **Relight** (R) asks, and then starts the night again. So do an ending's "Light a new candle" and "Play
-  this night again". No single click or press of a key erases more than one action, or the walk that one
-  click has just made, unless its button says how many or you've said yes to that question.
+  this night again". No single click or press of a key erases more than one action, unless its button
+  says just how many or you've said yes to that question.
 - A screen reader is told each occupied room once, in the order of the columns, or that you have left.
 - A night earns one flame for getting out, two with every memory, and three on the least possible wax.
 - The nights can be played in any order. The browser keeps your place in each.
@@ -70,8 +71,8 @@ mirror. Any other click sends a self all the way there, in a night or a dream.
   another is nearer, and the tip reads "There isn’t enough wax."
 - If the columns of everyone in a far room have slid off the screen, even partly, a click only brings up
   the first of them.
-- Straight after the click, one press of Turn back or Z undoes the walk. After a reload or another
-  action, turning back goes door by door.
+- Straight after the click, one press of Turn back or Z undoes the walk, and the tool says how many
+  actions that is. After a reload or another action, turning back goes door by door.
 
 Where the ticket was silent, the page decides as follows.
 
@@ -223,9 +224,10 @@ a page.
 - Turning back straight after a walk, and after a reload, another action, another night or another tab's
   turn, and in a tab that slept.
 - A figure goes by each room of its walk, from positions drawn at random in nights and dreams.
-- No click or held key erases more than one action unasked, apart from a walk just taken. Each shortcut,
+- No click or held key erases more than one action, unless its button says just how many. Each shortcut,
   and each button outside the columns and dialogs, is tried in the middle of a night, with nobody able
-  to act, and at both endings.
+  to act, and at both endings. Turn back and Z are also tried after walks that are drawn at random.
+- Turn back's count doesn't move the palace, in nine widths of window.
 - A click on the palace scrolls only sideways, in four sizes of window.
 - A refusal, the flame's answer and an ending's heading come into view in a short window, and the flame
   answers even if its worker can't be loaded.

@@ -42,6 +42,13 @@ pub live hint: Advice? = match @unasked {
   else => @asked_for
 }
 
+// The Turn back tool takes back the last action, or all of a walk that was just taken. A tab that
+// had missed another's turns didn't take its walk, and so isn't where that would have led.
+pub live actions_to_undo = match @just_walked {
+  some(walk) if walk.night_number == @night_number and walk.turns == @told.turns => walk.doors
+  else => 1
+}
+
 pub live is_flame_thinking = ask_the_flame.running or (@is_dead_end and @hint is none)
 
 pub fn flames_earned(number: Int) -> Int { @saved.value.progress(number).flames }
@@ -68,15 +75,6 @@ pub fn take_walk(walk: Walk) {
   (number, turns) = (@night_number, @told.turns + walk.turns())
   set_turns(turns)
   @just_walked = Arrival { night_number: number, turns, doors: walk.rooms.size }
-}
-
-// Takes back the last action, or all of a walk that was just taken. A tab that had missed another's
-// turns didn't take its walk, and so isn't where that would have led.
-pub fn undo() {
-  turn_back(match @just_walked {
-    some(walk) if walk.night_number == @night_number and walk.turns == @told.turns => walk.doors
-    else => 1
-  })
 }
 
 pub fn turn_back(count: Int) { set_turns(@told.turns[..max(@told.turns.size - count, 0)]) }

@@ -155,7 +155,9 @@ test "a far click leaves the same save and the same page as taking its doors one
     act(tab, "amber", ["Go to the {room}"])
   }
 
-  by_hand = (tab.stored(:local, "one-candle"), tab.screen())
+  // Only the tool differs, since it can take back all four.
+  screen = tab.screen().replace("[Turn back]", "[Turn back 4 actions]")
+  by_hand = (tab.stored(:local, "one-candle"), screen)
   go_to(tab, 1, [Turn { who: 0, move: :step_both_ways }])
   click_room(tab, chapters[1].palace, :hall)
   expect (tab.stored(:local, "one-candle"), tab.screen()) == by_hand
@@ -271,7 +273,7 @@ test "one press of Turn back or Z undoes a walk, and no more, however long it's 
   set_time_limit(2m)
   tab = open_still()
   walk_to_the_gate(tab)
-  tab.click("Turn back")
+  tab.click("Turn back 2 actions")
   expect headings(tab)[0] == "Amber in the Nursery" and wax(tab) == "18 of 20 wax"
   act(tab, "amber", ["Go to the Cloakroom", "Go to the Gate Hall", "Go to the Pantry"])
   click_room(tab, first_palace, :nursery)
@@ -410,4 +412,21 @@ test "when a walk puts the candle out, the tool and the ending each have their o
   expect becomes_true(5s, () => ways_back(tab) == ["Turn back 20 actions"])
   expect tab.texts(turn_back_tool()) == ["Turn back 3 actions"]
   expect turning_back(tab, 1) == [3] and headings(tab) == ["You in the Nursery"]
+}
+
+// The third night has the longest title, and the tools have their names above 1216 pixels.
+test "in any width of window, the count shows once, and its coming and going moves no palace" {
+  set_time_limit(2m)
+  (tab, tool) = (open_still(), turn_back_tool())
+  go_to(tab, 2, [Turn { who: 0, move: :step_both_ways }])
+  for width in [320, 560, 704, 705, 800, 993, 1216, 1217, 1280] {
+    tab.resize(width, 800)
+    before = tab.bounding_box(css("#palace"))
+    click_room(tab, chapters[2].palace, :jetty)
+    expect tab.name_of(tool) == "Turn back 2 actions" and tab.bounding_box(css("#palace")) == before
+    expect tab.is_visible(css(".tools b")) == (width <= 1216)
+    expect not tab.overflows_horizontally(css("html"))
+    tab.press("z")
+    expect tab.name_of(tool) == "Turn back" and tab.bounding_box(css("#palace")) == before
+  }
 }

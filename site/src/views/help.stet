@@ -28,7 +28,8 @@ pub view Help(on.close) {
       <b>"Click on a room to walk there, "</b>
       "however far it is, at one wax for each door or stair. A self next door goes first, then the "
       "one who acted last, then the nearest. Point at the room to see who would go. If the wax won’t "
-      "cover the whole walk, nobody moves. Straight after the click, Turn back undoes all of it."
+      "cover the whole walk, nobody moves. Straight after the click, Turn back undoes all of it, "
+      "and says how many actions that is."
     </p>
     <p>
       <b>"In a dream, "</b>

@@ -1,7 +1,7 @@
 // The bar along the top: the night, the wax and the reader's tools.
 import icons { Icon }
 import ../game
-import ./tools { Tool, commands, is_usable, use_tool }
+import ./tools { Tool, commands, count_on, is_usable, use_tool }
 import ./night_list { NightChooser }
 
 pub view Masthead() {
@@ -14,15 +14,18 @@ pub view Masthead() {
     </p>
     <div class="tools">
       for command in commands key command.id {
+        count = count_on(command.id)
+        label = count.map(actions => "{command.label} {actions} actions") else command.label
         <button
           class="ghost"
-          data-tip={command.label}
+          data-tip={label}
           data-tip-keys={command.keys.upper_ascii()}
           disabled={not is_usable(command.id)}
           on.click={use_tool(command.id)}
         >
           <ToolIcon tool={command.id}/>
-          <span>{command.label}</span>
+          <span>{label}</span>
+          if count is some(actions) { <b aria-hidden="true">"{actions}"</b> }
         </button>
       }
     </div>

@@ -24,11 +24,16 @@ pub fn is_usable(tool: Tool) -> Bool {
   }
 }
 
+// How many actions a press would erase without asking, if that's more than one.
+pub fn count_on(tool: Tool) -> Int? {
+  if tool == :turn_back and game.actions_to_undo > 1 { game.actions_to_undo } else { none }
+}
+
 pub fn use_tool(tool: Tool) {
   if not is_usable(tool) { return }
   match tool {
     :ask => game.ask_the_flame()
-    :turn_back => game.undo()
+    :turn_back => game.turn_back(game.actions_to_undo)
     :relight => relight_if_sure()
     :help => @is_help_open = true
   }

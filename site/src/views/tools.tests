@@ -113,6 +113,7 @@ test "all through a night that's played at random, a press erases just what its 
   set_time_limit(2m)
   (number, width) = each((1, 1280), (3, 1024), (number_of(274), 1280))
   (tab, tool) = (open_still(), turn_back_tool())
+  tab.set_frame_rate(1)
   tab.resize(width, 800)
   var dice = random.new(number), most_erased = 0
   for _ in 0..10 {
