@@ -16,6 +16,15 @@ pub fn open_page() -> BrowserTab {
   tab
 }
 
+pub fn open_phone() -> BrowserTab {
+  tab = open_blank_tab()
+  tab.add_touch_screen()
+  tab.set_frame_rate(4)
+  tab.resize(390, 740)
+  tab.visit("/")
+  tab
+}
+
 pub fn offer(voice: Str, label: Str) -> Text { css("#self-{voice} button[aria-label=\"{label}\"]") }
 
 // Takes each of these offers in turn, in one self's column.
@@ -148,4 +157,12 @@ pub fn is_on_screen(tab: BrowserTab, target: Str) -> Bool {
   (box, page) = (tab.bounding_box(target), tab.bounding_box(css("html")))
   (0.0 <= box.x.round() and (box.x + box.width).round() <= page.width)
     and (0.0 <= box.y.round() and (box.y + box.height).round() <= F64(short_window))
+}
+
+// Whether all of it is in a window of that height, and none is scrolled out of the box that it's in.
+pub fn shows_whole(tab: BrowserTab, target: Str, inside: Str, height: Int = 740) -> Bool {
+  (box, frame) = (tab.bounding_box(target), tab.bounding_box(inside))
+  (top, bottom) = (max(frame.y, 0.0), min(frame.y + frame.height, F64(height)))
+  (frame.x - box.x < 1.0 and box.x + box.width - frame.x - frame.width < 1.0)
+    and (top - box.y < 1.0 and box.y + box.height - bottom < 1.0)
 }

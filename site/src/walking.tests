@@ -1,9 +1,9 @@
 // Walking to a far room with one click, in a window of 1280 by 800 unless a test resizes it.
 import json
-import test_tabs { BrowserTab, TestColor, becomes_true, css, open_blank_tab, wait }
+import test_tabs { BrowserTab, TestColor, becomes_true, css, wait }
 import ./dreams/year { dream }
 import ./helpers {
-  act, check_the_way_back, divide_in_four, go_to, headings, paced_until_dark, pick_dream,
+  act, check_the_way_back, divide_in_four, go_to, headings, open_phone, paced_until_dark, pick_dream,
   pick_night, saved_turns, turn_back_tool, wax, ways_back,
 }
 import ./nights/nights { chapters }
@@ -184,16 +184,7 @@ test "a double click on a far room sends one self, and not two" {
   expect headings(tab) == ["Amber in the Gate Hall", "Rose in the Library"]
 }
 
-fn open_phone() -> BrowserTab {
-  tab = open_blank_tab()
-  tab.add_touch_screen()
-  tab.set_frame_rate(4)
-  tab.resize(390, 740)
-  tab.visit("/")
-  tab
-}
-
-fn tap_room(tab: BrowserTab, palace: Palace, room: Room) {
+pub fn tap_room(tab: BrowserTab, palace: Palace, room: Room) {
   wait(1s)
   spot = middle_of(tab, palace, room)
   tab.finger_down(css("#palace"), spot.x, spot.y)

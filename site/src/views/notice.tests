@@ -2,12 +2,13 @@ import random
 import test_tabs { BrowserTab, becomes_true, css, wait }
 import ../helpers {
   Offline, act, check_the_way_back, go_to, headings, into_the_cistern, is_on_screen, short_window,
-  meet_with_two_keys, open_page, pick_night, wax,
+  meet_with_two_keys, open_page, open_phone, pick_night, shows_whole, wax,
 }
 import ../nights/nights { chapters }
 import ../search/searcher { Searcher }
 import ../story/chronicle { tell }
 import ../story/crowd { play_out }
+import ../walking { tap_room }
 
 with test_tabs
 
@@ -186,4 +187,44 @@ test "the way back comes into view when the reader has scrolled down to take the
   act(tab, "amber", into_the_cistern[4..])
   wait(1s)
   expect is_on_screen(tab, css(".hint"))
+}
+
+fn check_advice_on_a_phone(tab: BrowserTab, label: Str, name: Str) {
+  ask(tab)
+  expect tab.texts(css(".hint")) == ["The flame leans toward “{label}” for {name}."]
+  expect shows_whole(tab, css(".advised"), css(".selves"))
+  expect shows_whole(tab, css(".hint"), css("main"))
+}
+
+test "on a phone, the advised offer shows whole when another's column was in the middle" {
+  set_time_limit(2m)
+  tab = open_phone()
+  pick_night(tab, "Ilse")
+  act(tab, "amber", ["Step both ways", "Put on the sun mask", "Go to the Dressing Room"])
+  act(tab, "amber", ["Step left", "Promise to stay", "Go to the Music Room"])
+  act(tab, "amber", ["Sit with the Harpist"])
+  act(tab, "rose", ["Put on the moon mask", "Go to the Gallery", "Step both ways"])
+  act(tab, "rose", ["Play the Moon", "Give back the moon mask"])
+  check_advice_on_a_phone(tab, "Go to the Cloakroom", "Amber")
+}
+
+test "so it does after a tap on the palace has brought up another column" {
+  set_time_limit(2m)
+  tab = open_phone()
+  act(tab, "amber", ["Step both ways", "Borrow the brass key", "Wind the music box"])
+  act(tab, "amber", ["Go to the Cloakroom", "Give back the brass key"])
+  tap_room(tab, chapters[0].palace, :library)
+  check_advice_on_a_phone(tab, "Go to the Gate Hall", "Amber")
+}
+
+test "so it does after the flame has been followed for twenty actions" {
+  set_time_limit(2m)
+  tab = open_phone()
+  pick_night(tab, "Cold Iron")
+  for _ in 0..20 {
+    ask(tab)
+    tab.tap(css(".advised"))
+  }
+
+  check_advice_on_a_phone(tab, "Go to the Ballroom", "Rose")
 }
