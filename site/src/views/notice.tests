@@ -6,6 +6,7 @@ import ../helpers {
 }
 import ../nights/nights { chapters }
 import ../search/searcher { Searcher }
+import ../search/way_out { best_way_out }
 import ../story/chronicle { tell }
 import ../story/crowd { play_out }
 import ../walking { tap_room }
@@ -227,4 +228,31 @@ test "so it does after the flame has been followed for twenty actions" {
   }
 
   check_advice_on_a_phone(tab, "Go to the Ballroom", "Rose")
+}
+
+// The positions are from the best way through the last night, while there are several selves.
+test "wherever anything has scrolled to, the advised offer shows, and its sentence if both fit" {
+  set_time_limit(2m)
+  (width, height) = each((390, 740), (320, 260), (740, short_window), (600, 480))
+  chapter = chapters[4]
+  way = best_way_out(chapter.palace, tell(chapter, []).night) else panic("there's no way out")
+  tab = open_phone()
+  tab.set_frame_rate(1)
+  tab.resize(width, height)
+  var dice = random.new(width)
+  (row, hint, advised) = (css(".selves"), css(".hint"), css(".advised"))
+  for taken in 12..way.turns.size - 4 by 2 {
+    go_to(tab, 4, way.turns[..taken])
+    tab.scroll_by(row, F64(dice.below(1200) - 600), F64(dice.below(400) - 200))
+    tab.scroll_by(css("#palace"), 0.0, F64(dice.below(800) - 400))
+    tab.press("a")
+    expect becomes_true(5s, () => tab.count(hint) == 1)
+    expect shows_whole(tab, advised, row, height: height)
+    if shows_whole(tab, hint, css("main"), height: height) { continue }
+
+    // The two are never closer than when the columns are scrolled to their foot.
+    tab.scroll_by(advised, 0.0, 1000.0)
+    offer = tab.bounding_box(advised)
+    expect offer.y + offer.height - tab.bounding_box(hint).y > F64(height)
+  }
 }
