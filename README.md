@@ -16,7 +16,8 @@ It's a web page written in Stet, whose pages are experimental. It has been tried
 - Choose an action in any self's column, or click on a room to walk there, however far it is. A click on
   the palace slides the columns sideways to the self concerned, and never scrolls the page up or down. A
   refusal, the flame's answer and an ending do come into view, whatever led to them.
-- **Ask the flame** (A) gives the best next action, or says how far to turn back if the night is lost.
+- **Ask the flame** (A) gives the best next action, or says how far to turn back if the night is lost. All
+  of the advised offer comes into view, and so does the flame's sentence if the window has room for both.
 - When the rules allow no self any action, the flame says how far to turn back without being asked. A
   lost night in which somebody can still act stays quiet, since noticing is part of the puzzle.
 - When the candle goes out, the ending appears at once, and offers to turn back as soon as it knows how
@@ -231,6 +232,8 @@ a page.
 - A click on the palace scrolls only sideways, in four sizes of window.
 - A refusal, the flame's answer and an ending's heading come into view in a short window, and the flame
   answers even if its worker can't be loaded.
+- The advised offer shows whole, with its sentence if both fit, after scrolls that are drawn at random in
+  five sizes of window.
 - The palace's label, all through the last two nights.
 - Saving, two tabs at once, a tab that slept, and damaged saves. A browser has no lock on its storage, so
   of two tabs that save within a few milliseconds, one can still lose its turn.

@@ -28,6 +28,20 @@ pub action slide_to(voice: Voice) {
   row.scroll_by(left: distance)
 }
 
+// Brings all of the advised offer into view, and keeps the notice there if both can fit.
+// The offer takes the focus, but that doesn't scroll to one that's partly in the window.
+pub fn show_advised(voice: Voice) {
+  // The row would snap back from a slide that went only as far as the offer.
+  if slide_needed(voice) is some((row, distance)) { row.scroll_by(left: distance) }
+
+  offer = document.get_element_by_id("advised") else return
+  notice = document.get_element_by_id("notice") else return
+  both = offer.get_bounding_client_rect().bottom - notice.get_bounding_client_rect().top
+  excess = both - F64(Window.size().1)
+  if excess > 0.0 and offer.closest(".selves") is some(row) { row.scroll_by(top: excess.ceil()) }
+  Window.scroll_into_view("advised")
+}
+
 // Whether any part of this column is past the side of the screen.
 pub fn has_slid_off(voice: Voice) -> Bool { slide_needed(voice) is not none }
 

@@ -2,6 +2,7 @@
 import ../game
 import ../search/advice { Advice }
 import ../story/offers { label }
+import ./columns
 
 pub view Notice() {
   <div id="notice" class="notice" aria-live="polite">
@@ -25,9 +26,9 @@ pub view Notice() {
 pub fn show_notice() { Window.scroll_into_view("notice") }
 
 view Hint(advice: Advice) {
-  // The advised offer takes the focus, but that doesn't scroll to one that's partly in the window.
   fn come_into_view() {
-    if advice is :next(_, _) { Window.scroll_into_view("advised") } else { show_notice() }
+    show_notice()
+    if advice is :next(turn, _) { columns.show_advised(game.told.columns[turn.who].voice) }
   }
 
   <p class="hint" on.mount={come_into_view()}>

@@ -233,7 +233,7 @@ test "so it does after the flame has been followed for twenty actions" {
 // The positions are from the best way through the last night, while there are several selves.
 test "wherever anything has scrolled to, the advised offer shows, and its sentence if both fit" {
   set_time_limit(2m)
-  (width, height) = each((390, 740), (320, 260), (740, short_window), (600, 480))
+  (width, height) = each((390, 740), (320, 260), (740, short_window), (320, 200), (600, 480))
   chapter = chapters[4]
   way = best_way_out(chapter.palace, tell(chapter, []).night) else panic("there's no way out")
   tab = open_phone()
