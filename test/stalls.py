@@ -1,0 +1,134 @@
+#!/usr/bin/env python3
+"""Asks the flame in the built site, from a server that can leave requests unanswered.
+
+A page test has no real worker, and its fakes can't keep the page waiting.
+"""
+import functools
+import http.server
+import json
+import os
+import shutil
+import subprocess
+import sys
+import tempfile
+import threading
+import time
+
+# A stall may cost five seconds, and these searches take well under one more.
+PATIENCE = 6
+
+CHROMIUM = os.environ.get("CHROME") or os.environ.get("CHROME_PATH") or shutil.which("chromium")
+
+
+class Site(http.server.SimpleHTTPRequestHandler):
+    is_stalled = False
+
+    def do_GET(self):
+        if Site.is_stalled:
+            self.rfile.read()  # This lasts until the browser gives up.
+        else:
+            super().do_GET()
+
+    def end_headers(self):
+        self.send_header("Cache-Control", "no-store")
+        super().end_headers()
+
+    def log_message(self, *_):
+        pass
+
+
+class Tab:
+    """One tab of Chromium, driven by the DevTools protocol over a pipe."""
+
+    def __init__(self, address, profile):
+        flags = ["--headless", "--no-sandbox", "--remote-debugging-pipe", f"--user-data-dir={profile}"]
+        self.browser = subprocess.Popen(
+            ["sh", "-c", 'exec "$@" 3<&0 4>&1 >/dev/null 2>&1', "sh", CHROMIUM, *flags],
+            stdin=subprocess.PIPE,
+            stdout=subprocess.PIPE,
+        )
+        self.address, self.session = address, {}
+        target = self.call("Target.createTarget", url="about:blank")
+        self.session = self.call("Target.attachToTarget", flatten=True, **target)
+
+    def call(self, method, **params):
+        request = {"id": 1, "method": method, "params": params, **self.session}
+        self.browser.stdin.write(json.dumps(request).encode() + b"\0")
+        self.browser.stdin.flush()
+        while True:
+            text = b""
+            while (byte := self.browser.stdout.read(1)) != b"\0":
+                assert byte, "Chromium has gone"
+                text += byte
+            if "id" in (reply := json.loads(text)):
+                return reply.get("result", {})
+
+    def close(self):
+        self.session = {}
+        self.call("Browser.close")
+        self.browser.wait()
+
+    def run(self, script):
+        return self.call("Runtime.evaluate", expression=script).get("result", {}).get("value")
+
+    def open(self, night):
+        """Loads the page on a good connection, at the start of that night."""
+        Site.is_stalled = False
+        self.call("Page.navigate", url=f"{self.address}/candle.svg")
+        self.run(f"localStorage['one-candle'] = JSON.stringify({{night_number: {night - 1}}})")
+        self.call("Page.navigate", url=self.address)
+        self.expect("Leave by the gate", within=30)
+
+    def press(self, *labels):
+        for label in labels:
+            found = self.run(f"""(button => (button?.click(), !!button))(
+                [...document.querySelectorAll("button")].find(
+                    it => (it.ariaLabel ?? it.textContent) == {json.dumps(label)}))""")
+            assert found, f"there's no button for {label}"
+
+    def expect(self, text, within=PATIENCE):
+        """Waits for the page to show the text, and returns how many seconds that took."""
+        start = time.monotonic()
+        while text not in (self.run("document.body?.innerText") or ""):
+            assert time.monotonic() - start < within, f"no “{text}” after {within} seconds"
+            time.sleep(0.05)
+        return time.monotonic() - start
+
+
+def stalled_from_the_start(tab):
+    tab.open(night=1)
+    Site.is_stalled = True
+    tab.press("Ask the flame")
+    tab.expect("The flame leans toward “Step both ways”.")
+    tab.press("Step left", "Go to the Cloakroom", *["Go to the Nursery", "Go to the Cloakroom"] * 9)
+    tab.expect("Turn back 20 actions")
+
+
+CASES = [stalled_from_the_start]
+
+
+def main():
+    if not CHROMIUM:
+        with open(os.environ["SKIP_FILE"], "w") as reason:
+            reason.write("Chromium wasn't found")
+        return 0
+
+    handler = functools.partial(Site, directory=os.environ["SITE"])
+    server = http.server.ThreadingHTTPServer(("127.0.0.1", 0), handler)
+    threading.Thread(target=server.serve_forever, daemon=True).start()
+    failures = 0
+    with tempfile.TemporaryDirectory(ignore_cleanup_errors=True) as profile:
+        tab = Tab(f"http://127.0.0.1:{server.server_port}", profile)
+        try:
+            for case in CASES:
+                try:
+                    case(tab)
+                except AssertionError as failure:
+                    print(f"{case.__name__}: {failure}")
+                    failures += 1
+        finally:
+            tab.close()
+    return failures
+
+
+sys.exit(main())
