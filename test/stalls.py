@@ -104,7 +104,61 @@ def stalled_from_the_start(tab):
     tab.expect("Turn back 20 actions")
 
 
-CASES = [stalled_from_the_start]
+def stalled_after_a_search_was_dropped(tab):
+    """Stopping a search ends its worker, so the script is needed again."""
+    tab.open(night=5)
+    tab.press("Ask the flame")
+    time.sleep(0.3)
+    Site.is_stalled = True
+    tab.press("Night 5: Ilse", "The Two Keys, 0 of 3 flames", "Step left", "Ask the flame")
+    tab.expect("There is no way out from here. Turn back 1 action")
+
+
+def asked_while_looking_unasked(tab):
+    """Asking mustn't put off an answer that's already on its way."""
+    tab.open(night=3)
+    Site.is_stalled = True
+    tab.press("Step left", "Pay the Sibyl", "Go to the Orangery", "Go to the Jetty", "Go to the Cistern")
+    time.sleep(3)
+    tab.press("Ask the flame")
+    tab.expect("Turn back 5 actions", within=PATIENCE - 3)
+
+
+def thinking_for_long(tab):
+    """A slow search isn't a stall. The page has to wait for it, and not stand still to do it over."""
+    # Only a search has so much to tell its worker.
+    tab.run(f"""{{
+        const post = Worker.prototype.postMessage
+        Worker.prototype.postMessage = function (...job) {{
+            setTimeout(() => post.apply(this, job), JSON.stringify(job).length > 200 ? {PATIENCE + 1}000 : 0)
+        }}
+    }}""")
+    tab.press("Step both ways", "Borrow the brass key", "Wind the music box", "Ask the flame")
+    seconds = tab.expect("The flame leans toward", within=30)
+    assert seconds > PATIENCE, "the answer didn't come from the worker"
+
+
+def slow_on_a_good_connection(tab):
+    tab.open(night=1)
+    thinking_for_long(tab)
+
+
+def slow_once_a_stall_is_over(tab):
+    tab.open(night=1)
+    Site.is_stalled = True
+    tab.press("Ask the flame")
+    tab.expect("The flame leans toward")
+    Site.is_stalled = False
+    thinking_for_long(tab)
+
+
+CASES = [
+    stalled_from_the_start,
+    stalled_after_a_search_was_dropped,
+    asked_while_looking_unasked,
+    slow_on_a_good_connection,
+    slow_once_a_stall_is_over,
+]
 
 
 def main():
