@@ -18,6 +18,9 @@ It's a web page written in Stet, whose pages are experimental. It has been tried
   refusal, the flame's answer and an ending do come into view, whatever led to them.
 - **Ask the flame** (A) gives the best next action, or says how far to turn back if the night is lost. All
   of the advised offer comes into view, and so does the flame's sentence if the window has room for both.
+- The flame thinks in a worker, so the page stays usable for as long as that takes. If the worker can't be
+  loaded, or hasn't started after four seconds, the page finds the same answer itself, and stands still
+  while it does. It tries for a worker again at the next answer.
 - When the rules allow no self any action, the flame says how far to turn back without being asked. A
   lost night in which somebody can still act stays quiet, since noticing is part of the puzzle.
 - When the candle goes out, the ending appears at once, and offers to turn back as soon as it knows how
@@ -232,6 +235,8 @@ a page.
 - A click on the palace scrolls only sideways, in four sizes of window.
 - A refusal, the flame's answer and an ending's heading come into view in a short window, and the flame
   answers even if its worker can't be loaded.
+- A stalled connection delays an answer, asked for or not, by under five seconds, and a long search isn't
+  taken for a stall. test/stalls.py tries those on the built site, in real time.
 - The advised offer shows whole, with its sentence if both fit, after scrolls that are drawn at random in
   five sizes of window.
 - The palace's label, all through the last two nights.

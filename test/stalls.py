@@ -3,6 +3,7 @@
 
 A page test has no real worker, and its fakes can't keep the page waiting.
 """
+import contextlib
 import functools
 import http.server
 import json
@@ -19,14 +20,14 @@ PATIENCE = 6
 
 CHROMIUM = os.environ.get("CHROME") or os.environ.get("CHROME_PATH") or shutil.which("chromium")
 
+# Every request waits while this is clear.
+connection = threading.Event()
+
 
 class Site(http.server.SimpleHTTPRequestHandler):
-    is_stalled = False
-
     def do_GET(self):
-        if Site.is_stalled:
-            self.rfile.read()  # This lasts until the browser gives up.
-        else:
+        connection.wait()
+        with contextlib.suppress(ConnectionError):  # The browser may have given up by now.
             super().do_GET()
 
     def end_headers(self):
@@ -73,7 +74,7 @@ class Tab:
 
     def open(self, night):
         """Loads the page on a good connection, at the start of that night."""
-        Site.is_stalled = False
+        connection.set()
         self.call("Page.navigate", url=f"{self.address}/candle.svg")
         self.run(f"localStorage['one-candle'] = JSON.stringify({{night_number: {night - 1}}})")
         self.call("Page.navigate", url=self.address)
@@ -97,7 +98,7 @@ class Tab:
 
 def stalled_from_the_start(tab):
     tab.open(night=1)
-    Site.is_stalled = True
+    connection.clear()
     tab.press("Ask the flame")
     tab.expect("The flame leans toward “Step both ways”.")
     tab.press("Step left", "Go to the Cloakroom", *["Go to the Nursery", "Go to the Cloakroom"] * 9)
@@ -109,7 +110,7 @@ def stalled_after_a_search_was_dropped(tab):
     tab.open(night=5)
     tab.press("Ask the flame")
     time.sleep(0.3)
-    Site.is_stalled = True
+    connection.clear()
     tab.press("Night 5: Ilse", "The Two Keys, 0 of 3 flames", "Step left", "Ask the flame")
     tab.expect("There is no way out from here. Turn back 1 action")
 
@@ -117,7 +118,7 @@ def stalled_after_a_search_was_dropped(tab):
 def asked_while_looking_unasked(tab):
     """Asking mustn't put off an answer that's already on its way."""
     tab.open(night=3)
-    Site.is_stalled = True
+    connection.clear()
     tab.press("Step left", "Pay the Sibyl", "Go to the Orangery", "Go to the Jetty", "Go to the Cistern")
     time.sleep(3)
     tab.press("Ask the flame")
@@ -126,14 +127,15 @@ def asked_while_looking_unasked(tab):
 
 def thinking_for_long(tab):
     """A slow search isn't a stall. The page has to wait for it, and not stand still to do it over."""
-    # Only a search has so much to tell its worker.
+    # The first job only finds out whether there's a worker, so this holds back the others.
     tab.run(f"""{{
         const post = Worker.prototype.postMessage
+        let jobs = 0
         Worker.prototype.postMessage = function (...job) {{
-            setTimeout(() => post.apply(this, job), JSON.stringify(job).length > 200 ? {PATIENCE + 1}000 : 0)
+            setTimeout(() => post.apply(this, job), jobs++ ? {PATIENCE + 1}000 : 0)
         }}
     }}""")
-    tab.press("Step both ways", "Borrow the brass key", "Wind the music box", "Ask the flame")
+    tab.press("Step both ways", "Ask the flame")
     seconds = tab.expect("The flame leans toward", within=30)
     assert seconds > PATIENCE, "the answer didn't come from the worker"
 
@@ -145,10 +147,10 @@ def slow_on_a_good_connection(tab):
 
 def slow_once_a_stall_is_over(tab):
     tab.open(night=1)
-    Site.is_stalled = True
+    connection.clear()
     tab.press("Ask the flame")
     tab.expect("The flame leans toward")
-    Site.is_stalled = False
+    connection.set()
     thinking_for_long(tab)
 
 

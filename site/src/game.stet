@@ -49,7 +49,8 @@ pub live actions_to_undo = match @just_walked {
   else => 1
 }
 
-pub live is_flame_thinking = ask_the_flame.running or (@is_dead_end and @hint is none)
+live is_looking_unasked = @is_dead_end and @hint is none
+pub live is_flame_thinking = ask_the_flame.running or @is_looking_unasked
 
 pub fn flames_earned(number: Int) -> Int { @saved.value.progress(number).flames }
 
@@ -86,12 +87,15 @@ pub action ask_the_flame() {
 
   if @told.night.is_over() { return }
   @refused = none
+
+  // The answer is already on its way, and a second search would need a second worker.
+  if @is_looking_unasked { return }
   @asked_for = none
   @asked_for = await find_advice(@night_number, @told.turns)
 }
 
 task look_for_a_way_back {
-  run while @is_dead_end
+  run while @is_looking_unasked
   restart on @night_number, @told.turns
 
   (number, turns) = (@night_number, @told.turns)

@@ -159,7 +159,8 @@ pub fn is_on_screen(tab: BrowserTab, target: Str) -> Bool {
     and (0.0 <= box.y.round() and (box.y + box.height).round() <= F64(short_window))
 }
 
-// Whether all of it is in a window of that height, and none is scrolled out of the box that it's in.
+// Whether all of it is in a window of that height, and none is scrolled out of the box that it's
+// in.
 pub fn shows_whole(tab: BrowserTab, target: Str, inside: Str, height: Int = 740) -> Bool {
   (box, frame) = (tab.bounding_box(target), tab.bounding_box(inside))
   (top, bottom) = (max(frame.y, 0.0), min(frame.y + frame.height, F64(height)))

@@ -3,8 +3,8 @@ import json
 import test_tabs { BrowserTab, TestColor, becomes_true, css, wait }
 import ./dreams/year { dream }
 import ./helpers {
-  act, check_the_way_back, divide_in_four, go_to, headings, open_phone, paced_until_dark, pick_dream,
-  pick_night, saved_turns, turn_back_tool, wax, ways_back,
+  act, check_the_way_back, divide_in_four, go_to, headings, open_phone, paced_until_dark,
+  pick_dream, pick_night, saved_turns, turn_back_tool, wax, ways_back,
 }
 import ./nights/nights { chapters }
 import ./paint/plan { Plan }

@@ -4,10 +4,24 @@ import ../numbers { chapter_at }
 import ../rules/night { Turn }
 import ./advice { Advice, advise }
 
-// A worker's script is fetched when it's first needed, by which time the reader may be offline.
-// This is a port so that a test can have that happen.
+// A worker's script is fetched when it's needed, by which time the reader may be offline, or the
+// connection may have stalled. This is a port so that a test can go without a worker.
 pub port Searcher {
   search(night_number: Int, turns: [Turn]) within forever -> found(Advice) | no_worker
+}
+
+const longest_wait_for_a_worker = 4s
+
+// Whether a worker answers an empty job in time. It's then free for the search, which has no time
+// limit, so that a long search is never taken for a stall.
+fn has_worker() -> Bool {
+  await race(
+    () => await worker.run(() => true) else false,
+    () => {
+      await sleep(longest_wait_for_a_worker)
+      false
+    },
+  )
 }
 
 pub data InWorker {}
@@ -15,6 +29,7 @@ pub data InWorker {}
 pub InWorker is Searcher {
   fn search(self, night_number: Int, turns: [Turn]) -> Searcher.search {
     taken = turns.list()
+    if not await has_worker() { return :no_worker }
     :found(await worker.run(() => advise(chapter_at(night_number), taken)) else return :no_worker)
   }
 }
