@@ -20,13 +20,13 @@ with test_tabs
 const first_palace = chapters[0].palace
 
 // Points at the room, and reads its tip.
-fn tip_of(tab: BrowserTab, palace: Palace, room: Room) -> Text? {
+pub fn tip_of(tab: BrowserTab, palace: Palace, room: Room) -> Text? {
   spot = middle_of(tab, palace, room)
   tab.point_at(css("#palace"), spot.x, spot.y)
   tab.attribute(css("div:has(> #palace)"), "title")
 }
 
-fn outline_of(tab: BrowserTab, palace: Palace, room: Room) -> TestColor {
+pub fn outline_of(tab: BrowserTab, palace: Palace, room: Room) -> TestColor {
   box = tab.bounding_box(css("#palace"))
   place = palace.place(room) else panic("{room.name} has no place")
   frame = Plan(palace, box.width, box.height).frame(place)
