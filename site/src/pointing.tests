@@ -1,8 +1,12 @@
 // A room's tip and light, when the palace changes under a pointer that rests.
+import random
 import test_tabs { BrowserTab, css, wait }
-import ./helpers { make_up, meet_with_two_keys, pick_night }
+import ./helpers { go_to, make_up, meet_with_two_keys, pick_night, saved_turns }
 import ./nights/nights { chapters }
-import ./views/stage { amber, open_still }
+import ./paint/plan { Plan }
+import ./rules/night { Turn }
+import ./story/crowd { wander }
+import ./views/stage { amber, open_still, rose }
 import ./walking { outline_of, tip_of }
 
 with test_tabs
@@ -50,4 +54,81 @@ test "nor with a room of the night before" {
   expect tip_of(tab, chapters[0].palace, :hall) is none
   tab.press_in("The next night", "enter")
   expect tip_now(tab) is none | some("Go to the Ballroom (2 wax)")
+}
+
+// What the tip should have said of a click that took these turns.
+fn tip_for(turns: [Turn]) -> Text {
+  match turns.last()?.move {
+    none => "There isn’t enough wax."
+    some(:walk(room)) if turns.size == 1 => "Go to the {room.title}"
+    some(:walk(room)) => "Go to the {room.title} ({turns.size} wax)"
+    else => "Step both ways"
+  }
+}
+
+// Clicks without moving the pointer, unless nothing is promised. It returns whether it clicked.
+fn check_the_promise(tab: BrowserTab) -> Bool {
+  (promised, before) = (tip_now(tab), saved_turns(tab))
+  has_hand = tab.count(css(".inviting")) == 1
+  if promised is none and not has_hand { return false }
+  tab.pointer_down()
+  tab.pointer_up()
+  taken = saved_turns(tab)[before.size..].list()
+  expect promised == tip_for(taken) and has_hand != taken.is_empty()
+  true
+}
+
+type Meanwhile = nothing | a_scroll | a_resize | another_night | another_tabs_turns | a_turn_back
+
+// The first three nights have no self but Amber and Rose.
+test "whatever happens while the pointer rests, a tip, a hand or a light is true of the click" {
+  set_time_limit(2m)
+  meanwhile = each(Meanwhile.all)
+  tab = open_still()
+  tab.set_frame_rate(2)
+  var dice = random.new(7), clicks = 0
+  for round in 0..6 {
+    var number = round % 3
+    tab.resize(560, 500)
+    turns = wander(chapters[number].palace, edit dice)
+    go_to(tab, number, turns[..min(turns.size, 6)])
+    tab.scroll_by(css("#palace"), 0.0, -1000.0)
+    places = chapters[number].palace.places
+    room = places[dice.below(places.size)].room
+    _ = tip_of(tab, chapters[number].palace, room)
+    match meanwhile {
+      :nothing => {}
+      :a_scroll => tab.scroll_by(css("#palace"), 0.0, F64(20 + dice.below(60)))
+      :a_resize => tab.resize(600 + dice.below(600), 500)
+      :another_night => {
+        number = (number + 1) % 3
+        go_to(tab, number, [Turn { who: 0, move: :step_both_ways }])
+      }
+      :another_tabs_turns => go_to(tab, number, turns)
+      :a_turn_back => tab.press("z")
+    }
+
+    palace = chapters[number].palace
+    if palace.place(room) is not none and [amber, rose].has(outline_of(tab, palace, room)) {
+      tip = tip_now(tab) else ""
+      expect tip.contains(room.title) or not (tip.is_empty() or tip.starts_with("Go to"))
+    }
+
+    if check_the_promise(tab) { clicks += 1 }
+  }
+
+  expect clicks > 0 or meanwhile != :nothing
+}
+
+// A browser says where the pointer has moved to more finely than where it has clicked.
+test "the tip is true of a click within a pixel of a wall" {
+  set_time_limit(2m)
+  (tab, palace) = (open_still(), chapters[0].palace)
+  box = tab.bounding_box(css("#palace"))
+  wall = Plan(palace, box.width, box.height).cell(1, 1)
+  for quarters in -4..=4 {
+    go_to(tab, 0, [Turn { who: 0, move: :step_both_ways }])
+    tab.point_at(css("#palace"), wall.x + F64(quarters) / 4.0, wall.y + 50.0)
+    expect check_the_promise(tab)
+  }
 }
