@@ -83,6 +83,8 @@ Where the ticket was silent, the page decides as follows.
 - A room that's too far for the wax still lights, to show whose walk that is, but the pointer isn't a
   hand. A room has no light and no tip once the night is over, or while a click would only bring up a
   column.
+- A tip, a light or a hand is about what a click would do now. If the palace moves under a resting pointer,
+  or another night opens, there's none until the pointer next moves.
 - Asking the flame, a refused reunion and a click that moves nobody aren't actions, so the walk can still
   be undone whole after them. It can't after opening a night or a dream, or a change from another tab.
 - An offer such as "Turn back 2 actions" takes back just that many, even if that's part of a walk.
@@ -225,6 +227,8 @@ a page.
   and dream, at three positions drawn at random, it's compared with all the ways that the offers give.
 - A far room's tip and light, that the page saves all of a walk or none, and that a tap only brings up a
   column that has slid off.
+- A tip, a light or a hand is true of the next click. That's tried beside a wall, and after a scroll, a
+  resize, another night, another tab's turns and a turn back, from positions drawn at random.
 - Turning back straight after a walk, and after a reload, another action, another night or another tab's
   turn, and in a tab that slept.
 - A figure goes by each room of its walk, from positions drawn at random in nights and dreams.

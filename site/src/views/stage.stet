@@ -4,7 +4,7 @@ import ../game
 import ../paint/brush { fit }
 import ../paint/cast { Cast }
 import ../paint/picture { paint, paint_invitation, paint_refusal }
-import ../paint/plan { Plan, Point }
+import ../paint/plan { Frame, Plan, Point }
 import ../rules/rooms { Room }
 import ../story/clicks { click_on, tip }
 import ./columns
@@ -15,17 +15,22 @@ const narrowest_canvas = 100.0
 var pointed_room: Room? = none
 var is_pointed_out_of_sight = false
 
+// The pointed room is only known to be under the pointer while the canvas is still here.
+var frame_when_pointed: Frame? = none
+
 live pointed_click = @pointed_room.map(room => {
   click_on(game.chapter.palace, game.told, room, is_out_of_sight: @is_pointed_out_of_sight)
 }) else none
 
-// Whatever a click here does, the buttons in the columns do too.
+// Whatever a click here does, the buttons in the columns do too. Each night has its own stage,
+// which begins with nothing pointed at.
 pub view Stage() {
   <div
     role="presentation"
     title={@pointed_click.map(click => tip(game.chapter.palace, game.told, click))}
     class.inviting={@pointed_click is some(:near(_) | :far(_))}
-    on.pointermove={point_at(if event.touch { none } else { room_under(event) })}
+    on.mount={point_at(none)}
+    on.pointermove={follow_pointer(event)}
     on.pointerleave={point_at(none)}
     on.click={if event.click_count <= 1 { press(event) }}
   >
@@ -38,9 +43,28 @@ pub view Stage() {
   </div>
 }
 
+// A click comes in whole pixels of the window, so a move's fractions are dropped to agree with it.
 fn room_under(event: PointerEvent) -> Room? {
   palace = game.chapter.palace
-  Plan(palace, event.width, event.height).room_at(palace, Point { x: event.x, y: event.y })
+  point = Point {
+    x: event.x - event.client_x + event.client_x.floor(),
+    y: event.y - event.client_y + event.client_y.floor(),
+  }
+
+  Plan(palace, event.width, event.height).room_at(palace, point)
+}
+
+fn follow_pointer(event: PointerEvent) {
+  @frame_when_pointed = frame_on_screen()
+  point_at(if event.touch { none } else { room_under(event) })
+}
+
+// Where the canvas is, measured from the part of the window that a pinch has zoomed in on.
+fn frame_on_screen() -> Frame? {
+  box = (try document.get_element_by_id("palace")).get_bounding_client_rect()
+  seen = try window.visual_viewport
+  (x, y) = (box.left - seen.offset_left, box.top - seen.offset_top)
+  Frame { x, y, width: box.width, height: box.height }
 }
 
 fn point_at(room: Room?) {
@@ -110,8 +134,8 @@ fn animate(canvas: HTMLCanvasElement) {
     paint(pen, plan, palace, game.told, cast, seconds)
     if game.refused is some(turn) { paint_refusal(pen, plan, palace, game.told, turn) }
 
-    // The columns can slide while the pointer rests.
-    point_at(@pointed_room)
+    // While the pointer rests, the columns can slide, and the palace can move from under it.
+    point_at(if frame_on_screen() == @frame_when_pointed { @pointed_room } else { none })
     if (@pointed_room, @pointed_click) is (some(room), some(click)) {
       paint_invitation(pen, plan, palace, room, game.told.columns[click.who()].voice)
     }
