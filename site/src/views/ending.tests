@@ -1,9 +1,11 @@
 import random
-import test_tabs { TestColor, becomes_true, css, wait }
+import test_tabs { BrowserTab, TestColor, becomes_true, css, wait }
 import ../helpers {
   Offline, act, check_the_way_back, go_to, headings, make_up, meet_with_two_keys, open_page,
-  pace_until_dark, paced_until_dark, return_the_silver_key, wax, ways_back,
+  open_phone, pace_until_dark, paced_until_dark, pick_night, return_the_silver_key, shows_whole,
+  wax, ways_back,
 }
+import ../save { every_night_won }
 import ../search/searcher { Searcher }
 import ../search/way_out { best_way_out }
 import ../story/chronicle { tell }
@@ -144,4 +146,31 @@ test "however the candle is burned out in any night, the ending has the way back
     go_to(tab, number, turns)
     check_the_way_back(tab, number, turns)
   }
+}
+
+// The ending scrolls first, and then the page.
+fn scroll_down(tab: BrowserTab) {
+  for _ in 0..2 { tab.scroll_by(css(".ending"), 0.0, 2000.0) }
+}
+
+// The ending has 20 pixels of padding above its heading.
+fn is_at_its_top(tab: BrowserTab, height: Int = 740) -> Bool {
+  (ending, heading) = (css(".ending"), css(".ending h2"))
+  (tab.bounding_box(heading).y - tab.bounding_box(ending).y).round() == 20.0
+    and shows_whole(tab, heading, ending, height: height)
+}
+
+test "on a phone, one ending after another opens at its top" {
+  set_time_limit(2m)
+  tab = open_phone()
+  tab.store(:local, "one-candle", every_night_won)
+  pick_night(tab, "Cold Iron")
+  scroll_down(tab)
+  expect not is_at_its_top(tab)
+  tab.tap("The next night")
+  expect tab.texts(css(".ending h2")) == ["One person leaves, with 5 true memories"]
+  expect is_at_its_top(tab)
+  scroll_down(tab)
+  pick_night(tab, "Cold Iron")
+  expect is_at_its_top(tab)
 }
