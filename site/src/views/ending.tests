@@ -1,11 +1,12 @@
+import json
 import random
 import test_tabs { BrowserTab, TestColor, becomes_true, css, wait }
 import ../helpers {
   Offline, act, check_the_way_back, go_to, headings, make_up, meet_with_two_keys, open_page,
-  open_phone, pace_until_dark, paced_until_dark, pick_night, return_the_silver_key, shows_whole,
-  wax, ways_back,
+  open_phone, pace_until_dark, paced_until_dark, pick_night, return_the_silver_key, short_window,
+  shows_whole, wax, ways_back,
 }
-import ../save { every_night_won }
+import ../save { Save, every_night_won }
 import ../search/searcher { Searcher }
 import ../search/way_out { best_way_out }
 import ../story/chronicle { tell }
@@ -173,4 +174,41 @@ test "on a phone, one ending after another opens at its top" {
   scroll_down(tab)
   pick_night(tab, "Cold Iron")
   expect is_at_its_top(tab)
+}
+
+type Way = the_next_night | the_list | another_tabs_night | another_tabs_turns | leaving | a_reload
+
+test "whatever leads to an ending, it opens at its top, and then stays where it's scrolled to" {
+  set_time_limit(2m)
+  (width, height) = each((390, 740), (740, short_window), (320, 340))
+  tab = open_phone()
+  tab.set_frame_rate(1)
+  tab.resize(width, height)
+  for way in Way.all {
+    var save = Save { ..json.decode<Save>(every_night_won), night_number: 0 }
+    tab.store(:local, "one-candle", json.encode(save))
+    scroll_down(tab)
+    match way {
+      :the_next_night => tab.press_in("The next night", "enter")
+      :the_list => pick_night(tab, "Ilse")
+      :another_tabs_night => go_to(tab, 3, save.progress(3).turns)
+      :another_tabs_turns => go_to(tab, 0, paced_until_dark())
+      :leaving => {
+        tab.press("z")
+        tab.click("Leave the palace")
+      }
+      :a_reload => tab.reload()
+    }
+
+    expect is_at_its_top(tab, height: height)
+
+    // A way back may arrive, and another tab saves something about another night.
+    scroll_down(tab)
+    heading = tab.bounding_box(css(".ending h2"))
+    save = json.decode<Save>(tab.stored(:local, "one-candle") else "")
+    save.nights.swap_remove(2)
+    tab.store(:local, "one-candle", json.encode(save))
+    wait(2s)
+    expect tab.bounding_box(css(".ending h2")) == heading
+  }
 }
