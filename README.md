@@ -25,6 +25,8 @@ It's a web page written in Stet, whose pages are experimental. It has been tried
   lost night in which somebody can still act stays quiet, since noticing is part of the puzzle.
 - When the candle goes out, the ending appears at once, and offers to turn back as soon as it knows how
   far. A night that was won has no such offer, even if leaving took the last wax.
+- An ending opens at its top, with all of its heading in view, and then stays where you scroll it. Choosing
+  the night that's already open doesn't open its ending again.
 - An offer to turn back is always about the night and the position on the screen. It takes back the
   fewest actions that bring back a position from which the guest can still leave.
 - **Turn back** (Z) takes back one action, however long the key is held. Straight after a click on a far
@@ -241,6 +243,8 @@ a page.
   answers even if its worker can't be loaded.
 - A stalled connection delays an answer, asked for or not, by under five seconds, and a long search isn't
   taken for a stall. test/stalls.py tries those on the built site, in real time.
+- An ending opens at its top and stays where it's scrolled, by six ways of coming to it, in three sizes of
+  window.
 - The advised offer shows whole, with its sentence if both fit, after scrolls that are drawn at random in
   five sizes of window.
 - The palace's label, all through the last two nights.

@@ -16,12 +16,24 @@ pub view Ending() {
   </section>
 }
 
+// Taking the focus doesn't scroll to a heading that's partly in the window.
+view Heading(text: Str) {
+  <h2 id="outcome" tabindex="-1" autofocus on.mount={Window.scroll_into_view("outcome")}>{text}</h2>
+}
+
+// After a reload the browser scrolls back to where the page was, which may be past the heading.
+task reload_an_ending_at_its_top {
+  restart on game.told.night.is_over()
+
+  window.history.scroll_restoration = if game.told.night.is_over() { :manual } else { :auto }
+}
+
 view Escaped() {
   live known = game.chapter.palace.memories().filter(memory => game.told.night.is_known(memory))
   live missed = game.chapter.palace.memories().size - @known.size
 
   <div class="tale">
-    <h2 tabindex="-1" autofocus>"One person leaves, with {@known.size} true memories"</h2>
+    <Heading text="One person leaves, with {@known.size} true memories"/>
     <ul class="memories">
       for memory in @known { <li><b>"{memory.title}. "</b>{memory.text}</li> }
     </ul>
@@ -73,7 +85,7 @@ view BurnedOut() {
   live selves = game.told.night.selves.size
 
   <div class="tale">
-    <h2 tabindex="-1" autofocus>"The candle goes out"</h2>
+    <Heading text="The candle goes out"/>
     <p class="moral">
       if @selves == 1 {
         "You are all in one piece, but the gate needs a light to count you by."
@@ -99,7 +111,6 @@ view Braid() {
       id="braid"
       role="img"
       aria-label="The shape of your night"
-      key={game.told.turns}
       on.mount={await keep_painted(element)}
     ></canvas>
     <figcaption>
