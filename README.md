@@ -38,10 +38,11 @@ It's a web page written in Stet, whose pages are experimental. It has been tried
 - A screen reader is told each occupied room once, in the order of the columns, or that you have left.
 - A night earns one flame for getting out, two with every memory, and three on the least possible wax.
 - The nights can be played in any order. The browser keeps your place in each.
-- All tabs show the same night. One that has missed another's turns catches up at its next action, and
-  doesn't take that action. The question about relighting goes if another tab changes the night.
-- A damaged save keeps whatever can be read of it, and isn't announced. A night is played up to its first
-  bad turn.
+- All tabs show the same night. One that has missed another's turns in that night catches up at its next
+  action, and doesn't take that action, whatever its tip or button said. The question about relighting goes
+  if another tab changes the night.
+- A damaged save keeps whatever can be read of it, unless it's cut short, and isn't announced. A night is
+  played up to its first bad turn.
 - A refused reunion doesn't happen, so it isn't an action and costs nothing.
 - A figure shows each belonging that it wears or carries. A coin that's been spent isn't carried.
 - In a laptop's window, a column's prose gives way to its offers, down to one line, and still scrolls.
@@ -122,6 +123,12 @@ night holds in them.
   night 5, and if that was the dream last opened, the list's row has Dream 1.
 - The buttons and questions that say "night" or "tonight" say so in a dream too.
 - A dream opens within a second, and the flame answers about as quickly as on night 5.
+
+## Limits
+
+- A touch screen shows no tips, so a tap that's short of wax gives no reason.
+- A save that's cut short can't be read at all, and the page starts afresh, unannounced.
+- A tab that has only missed turns in another night does take its action, and then shows the other night.
 
 ## The rules that it keeps
 
