@@ -87,7 +87,7 @@ Where the ticket was silent, the page decides as follows.
   hand. A room has no light and no tip once the night is over, or while a click would only bring up a
   column.
 - A tip, a light or a hand is about what a click would do now. If the palace moves under a resting pointer,
-  or another night opens, there's none until the pointer next moves.
+  or another night opens, there's none until the pointer next moves. A double click counts as one click.
 - Asking the flame, a refused reunion and a click that moves nobody aren't actions, so the walk can still
   be undone whole after them. It can't after opening a night or a dream, or a change from another tab.
 - An offer such as "Turn back 2 actions" takes back just that many, even if that's part of a walk.
@@ -248,7 +248,7 @@ a page.
 - A click on the palace scrolls only sideways, in four sizes of window.
 - A refusal, the flame's answer and an ending's heading come into view in a short window, and the flame
   answers even if its worker can't be loaded.
-- A stalled connection delays an answer, asked for or not, by under five seconds, and a long search isn't
+- On a stalled connection a quick answer comes within six seconds, asked for or not, and a long search isn't
   taken for a stall. test/stalls.py tries those on the built site, in real time.
 - An ending opens at its top and stays where it's scrolled, by six ways of coming to it, in three sizes of
   window.
