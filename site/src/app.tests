@@ -1,4 +1,4 @@
-import test_tabs { BrowserTab, TestColor, css, role, wait }
+import test_tabs { TestColor, css, role, wait }
 import ./helpers {
   act, divide_in_four, headings, make_up, meet_with_two_keys, offer, open_page, pick_night, pockets,
   wax,

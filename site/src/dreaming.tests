@@ -5,11 +5,10 @@ import ./dreams/year { DreamNumber, dream }
 import ./helpers {
   act, headings, open_page, pick_dream, pick_night, saved_turns, top_bar, wax, ways_back,
 }
+import ./helpers/turns { best_way }
 import ./nights/chapter { Chapter }
 import ./nights/nights { chapters }
-import ./rules/night { Night }
 import ./save { Progress, Save }
-import ./search/way_out { best_way_out }
 
 with test_tabs
 
@@ -27,9 +26,9 @@ fn stored(tab: BrowserTab) -> Save { json.decode<Save>(tab.stored(:local, "one-c
 
 // Another tab plays all but the last turn of what's on the screen, and this one leaves.
 fn win(tab: BrowserTab, chapter: Chapter) {
-  way = best_way_out(chapter.palace, Night(chapter.palace)) else panic("there's no way out")
+  way = best_way(chapter)
   var save = stored(tab)
-  save.nights[save.night_number] = Progress { turns: way.turns[..way.turns.size - 1].list() }
+  save.nights[save.night_number] = Progress { turns: way[..way.size - 1].list() }
   tab.store(:local, "one-candle", json.encode(save))
   wait(1s)
   tab.click("Leave the palace")

@@ -2,10 +2,11 @@ import json
 import sim { always }
 import test_tabs { becomes_true, css, open_blank_tab, role, wait }
 import ./helpers {
-  act, go_to, headings, make_up, meet_with_two_keys, open_page, paced_until_dark, pick_night,
-  pockets, wax, ways_back,
+  act, go_to, headings, make_up, meet_with_two_keys, open_page, pick_night, pockets, wax, ways_back,
 }
-import ./rules/night { Move }
+import ./helpers/turns {
+  at_the_jetty, in_the_cistern, paced_until_dark, paced_until_wax_is, paid_the_sibyl, turns_of,
+}
 import ./save { every_night_won }
 
 with test_tabs
@@ -88,11 +89,6 @@ test "whatever is pressed in a tab that slept, it keeps the newer save and catch
   expect wax(tab) == "9 of 42 wax"
 }
 
-fn by_amber(moves: [Move]) -> List<Turn> { moves.map(move => Turn { who: 0, move }) }
-
-const shut_in =
-  by_amber([:step(:left), :perform(0), :walk(:orangery), :walk(:jetty), :walk(:cistern)])
-
 type Meanwhile =
   | a_turn_back
   | another_night
@@ -105,17 +101,16 @@ test "a way back is about what's on the screen, whatever happens meanwhile" {
   set_time_limit(2m)
   meanwhile = each(Meanwhile.all)
   tab = open_page()
-  paced = paced_until_dark()
 
   // Here Amber gives back her key in time, and only her last three steps are hopeless.
-  later = paced[..13]
-    + by_amber([:walk(:cloakroom), :perform(3), :walk(:hall)])
-    + by_amber([:walk(:pantry), :walk(:hall), :walk(:pantry)])
+  later = paced_until_wax_is(6)
+    + turns_of([(0, :walk(:cloakroom)), (0, :perform(3)), (0, :walk(:hall))])
+    + turns_of([(0, :walk(:pantry)), (0, :walk(:hall)), (0, :walk(:pantry))])
 
   // It happens once before the first answer has come, and once after.
   for is_answered in [false, true] {
     go_to(tab, 0, [])
-    go_to(tab, 0, paced)
+    go_to(tab, 0, paced_until_dark)
     if is_answered { wait(1s) }
     expect ways_back(tab).is_empty() != is_answered
     right: List<Text> = match meanwhile {
@@ -136,12 +131,12 @@ test "a way back is about what's on the screen, whatever happens meanwhile" {
         ["Turn back 3 actions"]
       }
       :a_dead_end_another_night => {
-        go_to(tab, 2, shut_in)
+        go_to(tab, 2, in_the_cistern)
         ["Turn back 5 actions"]
       }
       :the_same_dead_end => {
         tab.press("z")
-        go_to(tab, 0, paced)
+        go_to(tab, 0, paced_until_dark)
         ["Turn back 6 actions"]
       }
     }
@@ -153,12 +148,12 @@ test "a way back is about what's on the screen, whatever happens meanwhile" {
 
 test "an answer that was asked for is dropped when another tab moves on" {
   tab = open_page()
-  go_to(tab, 2, shut_in[..4])
+  go_to(tab, 2, at_the_jetty)
   tab.press("a")
   is_answered = each(false, true)
   if is_answered { wait(1s) }
   expect ways_back(tab).is_empty() != is_answered
-  go_to(tab, 2, shut_in[..2])
+  go_to(tab, 2, paid_the_sibyl)
   always(() => ways_back(tab).is_empty(), () => wait(1s))
   tab.press("a")
   expect becomes_true(1s, () => ways_back(tab) == ["Turn back 2 actions"])
@@ -166,7 +161,7 @@ test "an answer that was asked for is dropped when another tab moves on" {
 
 test "a way back that's taken in a tab that slept erases nothing that was played since" {
   tab = open_page()
-  go_to(tab, 0, paced_until_dark())
+  go_to(tab, 0, paced_until_dark)
   expect becomes_true(2s, () => ways_back(tab) == ["Turn back 6 actions"])
   tab.store(:local, "one-candle", every_night_won, is_heard: false)
   tab.click("Turn back 6 actions")

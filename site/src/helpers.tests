@@ -2,7 +2,7 @@
 import json
 import test_tabs { BrowserTab, becomes_true, css, open_blank_tab }
 import ./nights/nights { chapters }
-import ./rules/night { Move, Turn }
+import ./rules/night { Turn }
 import ./save { Progress, Save }
 import ./search/searcher { Searcher }
 import ./search/way_out { best_way_out }
@@ -63,15 +63,6 @@ pub fn pace_until_dark(tab: BrowserTab) {
   for _ in 0..5 {
     act(tab, "amber", ["Go to the Pantry", "Go to the Gate Hall"])
   }
-}
-
-// The turns of the meeting and that pacing, of which the last six are hopeless.
-pub fn paced_until_dark() -> List<Turn> {
-  var moves: List<(Int, Move)> = [(0, :step_both_ways), (0, :perform(0)), (0, :perform(1))]
-  moves += [(1, :perform(4)), (1, :perform(5)), (0, :walk(:cloakroom)), (0, :walk(:hall))]
-  moves += [(1, :walk(:pantry)), (1, :walk(:hall))]
-  for _ in 0..5 { moves += [(0, :walk(:pantry)), (0, :walk(:hall))] }
-  moves.map(((who, move)) => Turn { who, move })
 }
 
 // After making up, this leaves one wax, at the gate.

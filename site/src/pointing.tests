@@ -2,10 +2,11 @@
 import random
 import test_tabs { BrowserTab, css, wait }
 import ./helpers { go_to, make_up, meet_with_two_keys, pick_night, saved_turns }
+import ./helpers/random_play { wander }
+import ./helpers/turns { divided }
 import ./nights/nights { chapters }
 import ./paint/plan { Plan }
 import ./rules/night { Turn }
-import ./story/crowd { wander }
 import ./views/stage { amber, open_still, rose }
 import ./walking { outline_of, tip_of }
 
@@ -102,7 +103,7 @@ test "whatever happens while the pointer rests, a tip, a hand or a light is true
       :a_resize => tab.resize(600 + dice.below(600), 500)
       :another_night => {
         number = (number + 1) % 3
-        go_to(tab, number, [Turn { who: 0, move: :step_both_ways }])
+        go_to(tab, number, divided)
       }
       :another_tabs_turns => go_to(tab, number, turns)
       :a_turn_back => tab.press("z")
@@ -127,7 +128,7 @@ test "the tip is true of a click within a pixel of a wall" {
   box = tab.bounding_box(css("#palace"))
   wall = Plan(palace, box.width, box.height).cell(1, 1)
   for quarters in -4..=4 {
-    go_to(tab, 0, [Turn { who: 0, move: :step_both_ways }])
+    go_to(tab, 0, divided)
     tab.point_at(css("#palace"), wall.x + F64(quarters) / 4.0, wall.y + 50.0)
     expect check_the_promise(tab)
   }

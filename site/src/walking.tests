@@ -3,17 +3,18 @@ import json
 import test_tabs { BrowserTab, TestColor, becomes_true, css, wait }
 import ./dreams/year { dream }
 import ./helpers {
-  act, check_the_way_back, divide_in_four, go_to, headings, open_phone, paced_until_dark,
-  pick_dream, pick_night, saved_turns, turn_back_tool, wax, ways_back,
+  act, check_the_way_back, divide_in_four, go_to, headings, open_phone, pick_dream, pick_night,
+  saved_turns, turn_back_tool, wax, ways_back,
 }
+import ./helpers/turns { both_keys_used, divided, paced_until_wax_is }
 import ./nights/nights { chapters }
 import ./paint/plan { Plan }
 import ./rules/night { Turn }
 import ./rules/palace { Palace }
 import ./rules/rooms { Room }
 import ./save { Progress, Save }
-import ./views/tools { hold }
 import ./views/stage { amber, click_room, color, is_within_width, middle_of, open_still, rose }
+import ./views/tools { hold }
 
 with test_tabs
 
@@ -150,7 +151,7 @@ test "a walk that the wax won't cover isn't begun, and one on the last wax is fi
 test "a far click leaves the same save and the same page as taking its doors one by one" {
   set_time_limit(2m)
   tab = open_still()
-  go_to(tab, 1, [Turn { who: 0, move: :step_both_ways }])
+  go_to(tab, 1, divided)
   for room in ["Gallery", "Ballroom", "Cloakroom", "Gate Hall"] {
     act(tab, "amber", ["Go to the {room}"])
   }
@@ -158,7 +159,7 @@ test "a far click leaves the same save and the same page as taking its doors one
   // Only the tool differs, since it can take back all four.
   screen = tab.screen().replace("[Turn back]", "[Turn back 4 actions]")
   by_hand = (tab.stored(:local, "one-candle"), screen)
-  go_to(tab, 1, [Turn { who: 0, move: :step_both_ways }])
+  go_to(tab, 1, divided)
   click_room(tab, chapters[1].palace, :hall)
   expect (tab.stored(:local, "one-candle"), tab.screen()) == by_hand
 }
@@ -336,17 +337,17 @@ test "a tab that slept takes no part of a walk, and then turns back only one of 
   tab = open_still()
   tab.click("Step both ways")
   var newer = Save {}
-  newer.nights[0] = Progress { turns: paced_until_dark()[..5].list() }
+  newer.nights[0] = Progress { turns: both_keys_used }
   tab.store(:local, "one-candle", json.encode(newer), is_heard: false)
   click_room(tab, first_palace, :hall)
-  expect saved_turns(tab) == paced_until_dark()[..5] and wax(tab) == "14 of 20 wax"
+  expect saved_turns(tab) == both_keys_used and wax(tab) == "14 of 20 wax"
   expect turning_back(tab, 1) == [15]
 }
 
 test "when a walk burns the last wax, Z undoes it, and the ending's offer takes back what it says" {
   set_time_limit(2m)
   tab = open_still()
-  go_to(tab, 0, paced_until_dark()[..17])
+  go_to(tab, 0, paced_until_wax_is(2))
   click_room(tab, first_palace, :nursery)
   expect tab.is_visible("The candle goes out")
   expect turning_back(tab, 1) == [2]
@@ -409,7 +410,7 @@ test "when a walk puts the candle out, the tool and the ending each have their o
 test "in any width of window, the count shows once, and its coming and going moves no palace" {
   set_time_limit(2m)
   (tab, tool) = (open_still(), turn_back_tool())
-  go_to(tab, 2, [Turn { who: 0, move: :step_both_ways }])
+  go_to(tab, 2, divided)
   for width in [320, 560, 704, 705, 800, 993, 1216, 1217, 1280] {
     tab.resize(width, 800)
     before = tab.bounding_box(css("#palace"))

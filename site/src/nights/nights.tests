@@ -1,11 +1,11 @@
 // Every night has to pass these, so a new one needs only to be listed. Dreams pass most of them
 // too.
 import ../dreams/year { every_dream }
+import ../helpers/turns { best_way }
 import ../rules/night { Night }
 import ../rules/palace { Palace, Place, first_room, gate_room }
 import ../rules/rooms { Room }
 import ../search/errands { Atlas }
-import ../search/way_out { best_way_out }
 import ../story/chronicle { tell }
 import ../story/voices { Voice }
 
@@ -15,8 +15,8 @@ fn placed(palace: Palace, room: Room) -> Place {
 
 test "every memory can be carried out on the least wax that the night names, and on no less" {
   for chapter in chapters {
-    way = best_way_out(chapter.palace, Night(chapter.palace)) else panic("there's no way out")
-    night = tell(chapter, way.turns).night
+    way = best_way(chapter)
+    night = tell(chapter, way).night
     expect (chapter.title, chapter.palace.wax - night.wax) == (chapter.title, chapter.least_wax)
     expect chapter.flames_for(night) == 3 and night.wax >= 7
   }
@@ -66,9 +66,9 @@ test "every hidden door is a stair that leads down from the room that it hides" 
 
 test "the third flame is for the least wax, and not a drop more" {
   chapter = chapters[0]
-  way = best_way_out(chapter.palace, Night(chapter.palace)) else panic("there's no way out")
-  expect chapter.flames_for(tell(chapter, way.turns[..way.turns.size - 1]).night) == 0
-  night = tell(chapter, way.turns).night
+  way = best_way(chapter)
+  expect chapter.flames_for(tell(chapter, way[..way.size - 1]).night) == 0
+  night = tell(chapter, way).night
   expect Chapter { ..chapter, least_wax: 13 }.flames_for(night) == 3
   expect Chapter { ..chapter, least_wax: 12 }.flames_for(night) == 2
 }

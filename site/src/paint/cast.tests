@@ -1,12 +1,12 @@
 import random
 import ../dreams/year { DreamNumber, dream }
+import ../helpers/random_play { wander }
 import ../nights/chapter { Chapter }
 import ../nights/nights { chapters }
 import ../nights/two_keys
 import ../rules/night { Turn }
 import ../story/chronicle { tell }
 import ../story/clicks { Walk, click_on }
-import ../story/crowd { wander }
 
 fn run(edit cast: Cast, turns: [Turn], frames: Int) {
   told = tell(two_keys.night, turns)

@@ -1,9 +1,10 @@
+import ../helpers/turns { turns_of }
 import ../nights/two_keys
 
-fn played(turns: [(Int, Move)], wax: Size = 20) -> Night {
+fn played(moves: [(Int, Move)], wax: Size = 20) -> Night {
   palace = Palace { ..two_keys.night.palace, wax }
   var night = Night(palace)
-  for (who, move) in turns { night.act(palace, Turn { who, move }) }
+  for turn in turns_of(moves) { night.act(palace, turn) }
   night
 }
 

@@ -1,12 +1,12 @@
 import random
 import ../dreams/year { dream, dream_count }
+import ../helpers/random_play { wander }
 import ../nights/chapter { Chapter }
 import ../nights/nights { chapters }
 import ../nights/two_keys
 import ../story/chronicle { tell }
-import ../story/crowd { wander }
 import ../story/offers { offers }
-import ./night { Night, Turn }
+import ./night { Turn }
 import ./palace { Door }
 
 fn with_doors(doors: List<Door>) -> Palace { Palace { ..two_keys.night.palace, doors } }

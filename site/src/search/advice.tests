@@ -1,7 +1,8 @@
 import random
 import ../dreams/year { dream }
+import ../helpers/random_play { play_out, wander }
+import ../helpers/turns { best_way }
 import ../nights/nights { chapters }
-import ../story/crowd { play_out, wander }
 import ./plain { Score, best_by_trying_everything, open_turns }
 
 fn best_after(chapter: Chapter, turns: [Turn]) -> Score? {
@@ -61,10 +62,10 @@ test "in dreams that have one mirror, the advice is as good wherever the reader 
 test "late in the last two nights, the advice is as good all the way to the end of the candle" {
   set_time_limit(2m)
   chapter = chapters[each(3..5)]
-  way = best_way_out(chapter.palace, tell(chapter, []).night) else panic("there's no way out")
+  way = best_way(chapter)
   var dice = random.new(7), answers = List<Advice>()
   for _ in 0..3 {
-    var turns = way.turns[..18].list()
+    var turns = way[..18].list()
     while not tell(chapter, turns).night.is_over() {
       answers.push(checked_advice(chapter, turns))
       open = open_turns(chapter.palace, tell(chapter, turns).night)
@@ -79,10 +80,10 @@ test "late in the last two nights, the advice is as good all the way to the end 
 test "from a dead end, with wax left or without, it turns back no further than it must" {
   set_time_limit(2m)
   chapter = chapters[each(0..3)]
-  way = best_way_out(chapter.palace, tell(chapter, []).night) else panic("there's no way out")
+  way = best_way(chapter)
   var dice = random.new(7)
-  for strays_at in 0..way.turns.size {
-    turns = play_out(chapter.palace, way.turns[..strays_at], edit dice)
+  for strays_at in 0..way.size {
+    turns = play_out(chapter.palace, way[..strays_at], edit dice)
     if tell(chapter, turns).night.has_left { continue }
     expect checked_advice(chapter, turns) is :turn_back(_)
   }

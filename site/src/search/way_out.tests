@@ -1,9 +1,10 @@
 import random
 import ../dreams/year { dream }
+import ../helpers/crowd { crowded, deed, four_meet }
+import ../helpers/turns { best_way }
 import ../nights/nights { chapters }
 import ../nights/two_keys
 import ../rules/palace { Deed }
-import ../story/crowd { crowded, deed, four_meet }
 import ./census { least_wax_by_census }
 import ./plain { Score, best_by_trying_everything, needs_its_least_wax, open_turns }
 
@@ -65,10 +66,10 @@ test "a census of every position agrees about the first four nights, and the oth
 // This follows the best way for 18 turns, so that there's little enough left to try it all.
 test "after straying late in any night, it finds what trying everything does" {
   set_time_limit(2m)
-  palace = chapters[each(1..chapters.size)].palace
-  way = best_way_out(palace, Night(palace)) else panic("there's no way out")
+  chapter = chapters[each(1..chapters.size)]
+  palace = chapter.palace
   var start = Night(palace), dice = random.new(7)
-  for turn in way.turns.first_items(18) { start.act(palace, turn) }
+  for turn in best_way(chapter).first_items(18) { start.act(palace, turn) }
   for strays in 0..24 {
     night = after_wandering(palace, start, List.filled_by(strays / 2, _ => u8(dice.below(256))))
     expect best_by_search(palace, night) == best_by_trying_everything(palace, night)

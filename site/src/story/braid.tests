@@ -1,3 +1,4 @@
+import ../helpers/turns { turns_of }
 import ../nights/two_keys
 import ../rules/night { Move }
 
@@ -13,7 +14,7 @@ test "a strand forks at the mirror, runs on while the other self acts, and close
     (1, :rejoin(0)),
   ]
 
-  stretches = braid(two_keys.night, moves.map(((who, move)) => Turn { who, move })).map(
+  stretches = braid(two_keys.night, turns_of(moves)).map(
     it => "{it.voice.name} {it.from.lane} to {it.to.lane} at {it.to.wax_burned}: {it.bead.name}"
   )
   expect stretches.size == 16

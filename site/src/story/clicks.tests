@@ -1,14 +1,10 @@
 import random
 import ../dreams/year { DreamNumber, dream }
+import ../helpers/random_play { wander }
+import ../helpers/turns { divided }
 import ../nights/chapter { Chapter }
 import ../nights/nights { chapters }
-import ../rules/night { Move }
 import ./chronicle { tell }
-import ./crowd { wander }
-
-fn after(chapter: Chapter, turns: [(Int, Move)]) -> Chronicle {
-  tell(chapter, turns.map(((who, move)) => Turn { who, move }))
-}
 
 fn with_wax(chapter: Chapter, wax: Size) -> Chapter {
   Chapter { ..chapter, palace: Palace { ..chapter.palace, wax } }
@@ -19,7 +15,7 @@ fn tip_of(chapter: Chapter, told: Chronicle, room: Room) -> Text? {
 }
 
 test "a self next door goes before the one who acted last, and only a far room's tip has a cost" {
-  told = after(chapters[0], [(0, :step_both_ways)])
+  told = tell(chapters[0], divided)
   expect click_on(chapters[0].palace, told, :pantry) == :near(Turn { who: 1, move: :walk(:pantry) })
   expect tip_of(chapters[0], told, :pantry) == "Go to the Pantry"
   expect tip_of(chapters[0], told, :hall) == "Go to the Gate Hall (2 wax)"
@@ -29,18 +25,19 @@ test "a self next door goes before the one who acted last, and only a far room's
 test "a walk that the wax won't cover isn't handed to a nearer self" {
   walk = Walk { who: 0, rooms: [:gallery, :ballroom, :cloakroom, :hall] }
   (enough, short) = (with_wax(chapters[1], 6), with_wax(chapters[1], 5))
-  expect click_on(enough.palace, after(enough, [(0, :step_both_ways)]), :hall) == :far(walk)
-  told = after(short, [(0, :step_both_ways)])
+  expect click_on(enough.palace, tell(enough, divided), :hall) == :far(walk)
+  told = tell(short, divided)
   expect click_on(short.palace, told, :hall) == :too_far(walk)
   expect tip_of(short, told, :hall) == "There isn’t enough wax."
 }
 
 test "no room means anything once the candle is out" {
   dark = with_wax(chapters[0], 2)
-  expect click_on(dark.palace, after(dark, [(0, :step_both_ways)]), each(Room.all)) is none
+  expect click_on(dark.palace, tell(dark, divided), each(Room.all)) is none
 }
 
-// Who goes is worked out here from the ticket's words. The routes have tests of their own.
+// Who goes is worked out here apart from `click_on`: the self who acted last, or else the nearest,
+// and of those the leftmost. The routes have tests of their own.
 fn check_every_room(chapter: Chapter, told: Chronicle) {
   (palace, selves) = (chapter.palace, told.night.selves)
   for room in Room.all {

@@ -1,14 +1,12 @@
 import random
+import ../helpers/crowd { crowded, four_meet }
+import ../helpers/random_play { every_move, wander }
+import ../helpers/turns { told_after }
 import ../nights/nights { chapters }
 import ../nights/two_keys
 import ./chronicle { tell }
-import ./crowd { crowded, every_move, four_meet, wander }
 
 const first_palace = two_keys.night.palace
-
-fn told(turns: [(Int, Move)]) -> Chronicle {
-  tell(two_keys.night, turns.map(((who, move)) => Turn { who, move }))
-}
 
 fn offered(chronicle: Chronicle, who: Int) -> List<Text> {
   offers(first_palace, chronicle, who).map(offer => {
@@ -17,11 +15,11 @@ fn offered(chronicle: Chronicle, who: Int) -> List<Text> {
 }
 
 test "a mirror can be passed in three ways" {
-  expect offered(told([]), 0) == ["Step both ways", "Step left", "Step right"]
+  expect offered(told_after([]), 0) == ["Step both ways", "Step left", "Step right"]
 }
 
 test "a deed that can't be done yet says what it needs" {
-  expect offered(told([(0, :step_both_ways)]), 0) == [
+  expect offered(told_after([(0, :step_both_ways)]), 0) == [
     "Borrow the brass key",
     "Wind the music box: Only for one who holds the brass key.",
     "Go to the Cloakroom",
@@ -29,7 +27,7 @@ test "a deed that can't be done yet says what it needs" {
 }
 
 test "two selves with a key each may try to rejoin, and each hears the conflict from its own side" {
-  met = told([
+  met = told_after([
     (0, :step_both_ways),
     (0, :perform(0)),
     (1, :perform(4)),

@@ -3,14 +3,14 @@ import random
 import test_tabs { BrowserTab, TestColor, becomes_true, css, wait }
 import ../helpers {
   Offline, act, check_the_way_back, go_to, headings, make_up, meet_with_two_keys, open_page,
-  open_phone, pace_until_dark, paced_until_dark, pick_night, return_the_silver_key, short_window,
-  shows_whole, wax, ways_back,
+  open_phone, pace_until_dark, pick_night, return_the_silver_key, short_window, shows_whole, wax,
+  ways_back,
 }
+import ../helpers/random_play { play_out }
+import ../helpers/turns { best_way, paced_until_dark }
 import ../save { Save, every_night_won }
 import ../search/searcher { Searcher }
-import ../search/way_out { best_way_out }
 import ../story/chronicle { tell }
-import ../story/crowd { play_out }
 
 with test_tabs
 
@@ -111,7 +111,7 @@ test "playing a night again asks first, and keeps its flames" {
 
 test "lighting a new candle asks first, and a no leaves the way back" {
   tab = open_page()
-  go_to(tab, 0, paced_until_dark())
+  go_to(tab, 0, paced_until_dark)
   wait(1s)
   tab.click("Light a new candle")
   expect tab.has_text(css("dialog"), "Start this night again?")
@@ -123,7 +123,7 @@ test "lighting a new candle asks first, and a no leaves the way back" {
 test "without a worker, the search waits until the ending is painted" with Searcher = Offline {} {
   tab = open_page()
   tab.hide()
-  go_to(tab, 0, paced_until_dark())
+  go_to(tab, 0, paced_until_dark)
   wait(2s)
   expect tab.is_visible("The candle goes out") and ways_back(tab).is_empty()
   tab.show()
@@ -135,13 +135,13 @@ test "however the candle is burned out in any night, the ending has the way back
   set_time_limit(2m)
   number = each(0..chapters.size)
   chapter = chapters[number]
-  way = best_way_out(chapter.palace, tell(chapter, []).night) else panic("there's no way out")
+  way = best_way(chapter)
   tab = open_page()
   var dice = random.new(7)
-  for strays_at in [0, way.turns.size / 2, way.turns.size - 3] {
-    var turns = way.turns
+  for strays_at in [0, way.size / 2, way.size - 3] {
+    var turns = way
     while tell(chapter, turns).night.has_left or tell(chapter, turns).night.wax > 0 {
-      turns = play_out(chapter.palace, way.turns[..strays_at], edit dice)
+      turns = play_out(chapter.palace, way[..strays_at], edit dice)
     }
 
     go_to(tab, number, turns)
@@ -192,7 +192,7 @@ test "whatever leads to an ending, it opens at its top, and then stays where it'
       :the_next_night => tab.press_in("The next night", "enter")
       :the_list => pick_night(tab, "Ilse")
       :another_tabs_night => go_to(tab, 3, save.progress(3).turns)
-      :another_tabs_turns => go_to(tab, 0, paced_until_dark())
+      :another_tabs_turns => go_to(tab, 0, paced_until_dark)
       :leaving => {
         tab.press("z")
         tab.click("Leave the palace")

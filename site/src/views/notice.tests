@@ -1,14 +1,14 @@
 import random
 import test_tabs { BrowserTab, becomes_true, css, wait }
 import ../helpers {
-  Offline, act, check_the_way_back, go_to, headings, into_the_cistern, is_on_screen, short_window,
-  meet_with_two_keys, open_page, open_phone, pick_night, shows_whole, wax,
+  Offline, act, check_the_way_back, go_to, headings, into_the_cistern, is_on_screen,
+  meet_with_two_keys, open_page, open_phone, pick_night, short_window, shows_whole, wax,
 }
+import ../helpers/random_play { play_out }
+import ../helpers/turns { best_way }
 import ../nights/nights { chapters }
 import ../search/searcher { Searcher }
-import ../search/way_out { best_way_out }
 import ../story/chronicle { tell }
-import ../story/crowd { play_out }
 import ../walking { tap_room }
 
 with test_tabs
@@ -235,14 +235,14 @@ test "wherever anything has scrolled to, the advised offer shows, and its senten
   set_time_limit(2m)
   (width, height) = each((390, 740), (320, 260), (740, short_window), (320, 200), (600, 480))
   chapter = chapters[4]
-  way = best_way_out(chapter.palace, tell(chapter, []).night) else panic("there's no way out")
+  way = best_way(chapter)
   tab = open_phone()
   tab.set_frame_rate(1)
   tab.resize(width, height)
   var dice = random.new(width)
   (row, hint, advised) = (css(".selves"), css(".hint"), css(".advised"))
-  for taken in 12..way.turns.size - 4 by 2 {
-    go_to(tab, 4, way.turns[..taken])
+  for taken in 12..way.size - 4 by 2 {
+    go_to(tab, 4, way[..taken])
     tab.scroll_by(row, F64(dice.below(1200) - 600), F64(dice.below(400) - 200))
     tab.scroll_by(css("#palace"), 0.0, F64(dice.below(800) - 400))
     tab.press("a")

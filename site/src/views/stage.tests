@@ -3,14 +3,14 @@
 import random
 import test_tabs { BrowserTab, TestColor, css, open_blank_tab, wait }
 import ../helpers {
-  act, divide_in_four, go_to, headings, into_the_cistern, is_on_screen, paced_until_dark,
-  pick_night, return_the_silver_key, short_window, make_up, meet_with_two_keys, saved_turns, wax,
+  act, divide_in_four, go_to, headings, into_the_cistern, is_on_screen, make_up, meet_with_two_keys,
+  pick_night, return_the_silver_key, saved_turns, short_window, wax,
 }
+import ../helpers/turns { best_way, divided, paced_until_wax_is, turns_of }
 import ../nights/nights { chapters }
 import ../paint/cast { standing_spot }
-import ../rules/night { Move, Turn }
+import ../rules/night { Move }
 import ../rules/palace { Palace }
-import ../search/way_out { best_way_out }
 import ../story/chronicle { tell }
 
 with test_tabs
@@ -79,35 +79,50 @@ test "each figure wears its own mask, until it's given back" {
 }
 
 // The last of the moves takes the belonging, and the color is that of its middle.
-data Worn { number: Int, moves: List<Move>, x: F64, y: F64, color: (Int, Int, Int) }
+data Worn { number: Int, moves: List<(Int, Move)>, x: F64, y: F64, color: (Int, Int, Int) }
 
 const worn: List<Worn> = [
-  Worn { number: 0, moves: [:step(:left), :perform(0)], x: -9.0, y: -14.0, color: (217, 154, 30) },
   Worn {
     number: 0,
-    moves: [:step(:right), :perform(4)],
+    moves: [(0, :step(:left)), (0, :perform(0))],
+    x: -9.0,
+    y: -14.0,
+    color: (217, 154, 30),
+  },
+  Worn {
+    number: 0,
+    moves: [(0, :step(:right)), (0, :perform(4))],
     x: -9.0,
     y: -14.0,
     color: (242, 246, 255),
   },
-  Worn { number: 3, moves: [:step(:left), :perform(0)], x: 9.0, y: -12.0, color: (102, 112, 127) },
+  Worn {
+    number: 3,
+    moves: [(0, :step(:left)), (0, :perform(0))],
+    x: 9.0,
+    y: -12.0,
+    color: (102, 112, 127),
+  },
   Worn {
     number: 2,
-    moves: [:step(:left), :perform(0), :perform(1)],
+    moves: [(0, :step(:left)), (0, :perform(0)), (0, :perform(1))],
     x: 0.0,
     y: -27.0,
     color: (255, 215, 0),
   },
   Worn {
     number: 2,
-    moves: [:step(:right), :walk(:cloakroom), :perform(4)],
+    moves: [(0, :step(:right)), (0, :walk(:cloakroom)), (0, :perform(4))],
     x: 0.0,
     y: -41.0,
     color: (13, 10, 22),
   },
   Worn {
     number: 3,
-    moves: [:step(:right), :walk(:dressing_room), :step(:left), :perform(4), :perform(5)],
+    moves: [
+      (0, :step(:right)), (0, :walk(:dressing_room)), (0, :step(:left)), (0, :perform(4)),
+      (0, :perform(5)),
+    ],
     x: -12.0,
     y: -34.0,
     color: (201, 138, 84),
@@ -119,7 +134,7 @@ test "a figure shows each other belonging while it has it, and not a coin that's
   tab = open_still()
   tab.resize(1920, 1200)
   for thing in worn {
-    turns = thing.moves.map(move => Turn { who: 0, move })
+    turns = turns_of(thing.moves)
     for has_it in [false, true] {
       go_to(tab, thing.number, if has_it { turns } else { turns[..turns.size - 1] })
       wait(1s)
@@ -146,10 +161,10 @@ test "all through a night, the label has each column's room once, in their order
   set_time_limit(2m)
   number = each(3, 4)
   chapter = chapters[number]
-  way = best_way_out(chapter.palace, tell(chapter, []).night) else panic("there's no way out")
+  way = best_way(chapter)
   tab = open_still()
-  for taken in 0..way.turns.size {
-    go_to(tab, number, way.turns[..taken])
+  for taken in 0..way.size {
+    go_to(tab, number, way[..taken])
     var rooms = List<Text>()
     for heading in headings(tab) {
       room = heading.cut_text(" the ").1 else panic("a heading names no room")
@@ -159,7 +174,7 @@ test "all through a night, the label has each column's room once, in their order
     expect tab.name_of(css("#palace")) == "The palace, with you in the {rooms.join(" and the ")}."
   }
 
-  go_to(tab, number, way.turns)
+  go_to(tab, number, way)
   expect tab.name_of(css("#palace")) == "The palace at dawn. You have left."
 }
 
@@ -286,7 +301,7 @@ test "a click on any room scrolls only sideways, and to the self that it's about
   chapter = chapters[4]
   var dice = random.new(7), most_selves = 0
   for scrolled_by in [0.0, 40.0] {
-    go_to(tab, 4, [Turn { who: 0, move: :step_both_ways }])
+    go_to(tab, 4, divided)
     act(tab, "amber", ["Put on the sun mask"])
     act(tab, "rose", ["Put on the moon mask"])
     tab.scroll_by(css("#palace"), 0.0, -1000.0)
@@ -313,7 +328,7 @@ test "a click on any room scrolls only sideways, and to the self that it's about
 test "an ending comes into view, even if a click on the palace brought it on" {
   tab = open_still()
   tab.resize(each(740, 320), short_window)
-  go_to(tab, 0, paced_until_dark()[..18])
+  go_to(tab, 0, paced_until_wax_is(1))
   click_room(tab, chapters[0].palace, :hall)
   expect is_on_screen(tab, css("h2", text: "The candle goes out"))
 }

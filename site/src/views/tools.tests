@@ -2,14 +2,15 @@ import json
 import random
 import test_tabs { BrowserTab, becomes_true, css, role, wait }
 import ../helpers {
-  act, go_to, headings, into_the_cistern, make_up, meet_with_two_keys, open_page, paced_until_dark,
-  pick_night, saved_turns, turn_back_tool, wax,
+  act, go_to, headings, into_the_cistern, make_up, meet_with_two_keys, open_page, pick_night,
+  saved_turns, turn_back_tool, wax,
 }
+import ../helpers/random_play { wander }
+import ../helpers/turns { met_with_two_keys, paced_until_dark }
 import ../numbers { chapter_at, number_of }
 import ../save { Save }
 import ../story/chronicle { tell }
 import ../story/clicks { click_on }
-import ../story/crowd { wander }
 import ./stage { click_room, open_still }
 
 with test_tabs
@@ -45,14 +46,14 @@ type Position = under_way | shut_in | burned_out | won
 fn open_at(position: Position) -> BrowserTab {
   tab = open_page()
   match position {
-    :under_way => go_to(tab, 0, paced_until_dark()[..9])
-    :burned_out => go_to(tab, 0, paced_until_dark())
+    :under_way => go_to(tab, 0, met_with_two_keys)
+    :burned_out => go_to(tab, 0, paced_until_dark)
     :shut_in => {
       pick_night(tab, "One Coin, Spent Twice")
       act(tab, "amber", into_the_cistern)
     }
     :won => {
-      go_to(tab, 0, paced_until_dark()[..9])
+      go_to(tab, 0, met_with_two_keys)
       make_up(tab)
       tab.click("Leave the palace")
     }
