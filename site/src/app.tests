@@ -1,8 +1,8 @@
 import test_tabs { TestColor, css, role, wait }
 import ./helpers {
-  act, divide_in_four, headings, make_up, meet_with_two_keys, offer, open_page, pick_night, pockets,
-  wax,
+  act, divide_in_four, headings, make_up, meet_with_two_keys, offer, pick_night, pockets, wax,
 }
+import ./helpers/tabs { open_page }
 
 with test_tabs
 

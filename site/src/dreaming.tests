@@ -1,10 +1,10 @@
 // Dreams, as they're played on the page.
 import json
-import test_tabs { BrowserTab, becomes_true, css, open_blank_tab, wait }
+import test_tabs { BrowserTab, becomes_true, css, wait }
 import ./dreams/year { DreamNumber, dream }
-import ./helpers {
-  act, headings, open_page, pick_dream, pick_night, saved_turns, top_bar, wax, ways_back,
-}
+import ./helpers { act, headings, pick_dream, pick_night, top_bar, wax, ways_back }
+import ./helpers/saves { saved_in, saved_turns, store, store_text }
+import ./helpers/tabs { open_page }
 import ./helpers/turns { best_way }
 import ./nights/chapter { Chapter }
 import ./nights/nights { chapters }
@@ -22,14 +22,12 @@ fn follow_the_flame_to_the_gate(tab: BrowserTab) {
   while advised(tab) != "Leave the palace" { tab.click(css(".advised")) }
 }
 
-fn stored(tab: BrowserTab) -> Save { json.decode<Save>(tab.stored(:local, "one-candle") else "") }
-
 // Another tab plays all but the last turn of what's on the screen, and this one leaves.
 fn win(tab: BrowserTab, chapter: Chapter) {
   way = best_way(chapter)
-  var save = stored(tab)
+  var save = saved_in(tab)
   save.nights[save.night_number] = Progress { turns: way[..way.size - 1].list() }
-  tab.store(:local, "one-candle", json.encode(save))
+  store(tab, save)
   wait(1s)
   tab.click("Leave the palace")
   wait(1s)
@@ -83,7 +81,7 @@ test "dreaming on opens the lowest dream that has no flame, from night 5 too" {
 test "when the last dream of the year is won, there's no dreaming on" {
   tab = open_page()
   nights = Map.of(List.filled_by(364, at => 1001 + at), number => (number, Progress { flames: 1 }))
-  tab.store(:local, "one-candle", json.encode(Save { night_number: 1365, nights }))
+  store(tab, Save { night_number: 1365, nights })
   win(tab, dream(365))
   expect tab.texts(css(".ending button")) == ["Play this night again"]
   expect list_shows(tab, ["365 of 365 dreams won"])
@@ -107,9 +105,7 @@ test "each dream keeps its own place, and is the same in another browser" {
   tab.click("Relight")
   expect saved_turns(tab).size == 2
   tab.click("Start again")
-  friend = open_blank_tab(browser: "friend")
-  friend.set_frame_rate(4)
-  friend.visit("/")
+  friend = open_page(browser: "friend")
   pick_dream(friend, "17")
   expect tab.screen() == friend.screen()
 
@@ -156,7 +152,7 @@ test "when another tab opens another dream, the question and the advice go, and 
   pick_dream(other, "18")
   wait(1s)
   expect top_bar(tab) == "Dream 18" and tab.count(css("dialog, .hint, .advised")) == 0
-  expect stored(tab).progress(1017).turns.size == 1
+  expect saved_in(tab).progress(1017).turns.size == 1
 }
 
 // The page before dreams wrote this, with three flames on night 1 and night 3 in the Cistern.
@@ -165,7 +161,7 @@ const shut_in_before_dreams: Str = embed "old_saves/shut_in_before_dreams.json"
 test "a save from before dreams opens as it was, and winning a dream leaves it so" {
   set_time_limit(2m)
   tab = open_page()
-  tab.store(:local, "one-candle", shut_in_before_dreams)
+  store_text(tab, shut_in_before_dreams)
   tab.reload()
   for _ in 0..2 {
     expect headings(tab) == ["You in the Cistern"] and wax(tab) == "25 of 30 wax"
@@ -184,12 +180,12 @@ test "a save that names no real dream keeps whatever else it has" {
   save.night_number = each(1000, 1366)
   save.nights[save.night_number] = Progress { flames: 3 }
   save.last_dream = save.night_number - 1000
-  tab.store(:local, "one-candle", json.encode(save))
+  store(tab, save)
   tab.reload()
   expect top_bar(tab) == "Night 5: Ilse"
   expect list_shows(tab, ["Dream 1, 0 of 3 flames", "1 of 365 dreams won"])
   pick_night(tab, "One Coin, Spent Twice")
-  expect wax(tab) == "25 of 30 wax" and stored(tab).nights == save.nights
+  expect wax(tab) == "25 of 30 wax" and saved_in(tab).nights == save.nights
 }
 
 test "a column says where to give up what its self has just taken" {

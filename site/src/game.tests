@@ -1,13 +1,12 @@
 import json
 import sim { always }
-import test_tabs { becomes_true, css, open_blank_tab, role, wait }
-import ./helpers {
-  act, go_to, headings, make_up, meet_with_two_keys, open_page, pick_night, pockets, wax, ways_back,
-}
+import test_tabs { becomes_true, css, role, wait }
+import ./helpers { act, headings, make_up, meet_with_two_keys, pick_night, pockets, wax, ways_back }
+import ./helpers/saves { every_night_won, go_to, saved_in, store_text }
+import ./helpers/tabs { open_page }
 import ./helpers/turns {
   at_the_jetty, in_the_cistern, paced_until_dark, paced_until_wax_is, paid_the_sibyl, turns_of,
 }
-import ./save { every_night_won }
 
 with test_tabs
 
@@ -72,7 +71,7 @@ test "two tabs play the same night, and one's turn clears the other's refusal" {
 test "a tab that slept through a night's ending doesn't put the night back as it was" {
   tab = open_page()
   tab.click("Step both ways")
-  tab.store(:local, "one-candle", every_night_won, is_heard: false)
+  store_text(tab, every_night_won, is_heard: false)
   act(tab, "amber", ["Borrow the brass key"])
   pick_night(tab, "The Two Keys")
   expect wax(tab) == "7 of 20 wax"
@@ -81,11 +80,10 @@ test "a tab that slept through a night's ending doesn't put the night back as it
 test "whatever is pressed in a tab that slept, it keeps the newer save and catches up with it" {
   tab = open_page()
   act(tab, "amber", ["Step both ways", "Borrow the brass key"])
-  tab.store(:local, "one-candle", every_night_won, is_heard: false)
+  store_text(tab, every_night_won, is_heard: false)
   presses: List<Text> = each(["Wind the music box"], ["Turn back"], ["Relight", "Start again"])
   for label in presses { tab.click(label) }
-  expect json.decode<Save>(tab.stored(:local, "one-candle") else "")
-    == json.decode<Save>(every_night_won)
+  expect saved_in(tab) == json.decode<Save>(every_night_won)
   expect wax(tab) == "9 of 42 wax"
 }
 
@@ -163,17 +161,14 @@ test "a way back that's taken in a tab that slept erases nothing that was played
   tab = open_page()
   go_to(tab, 0, paced_until_dark)
   expect becomes_true(2s, () => ways_back(tab) == ["Turn back 6 actions"])
-  tab.store(:local, "one-candle", every_night_won, is_heard: false)
+  store_text(tab, every_night_won, is_heard: false)
   tab.click("Turn back 6 actions")
-  expect json.decode<Save>(tab.stored(:local, "one-candle") else "")
-    == json.decode<Save>(every_night_won)
+  expect saved_in(tab) == json.decode<Save>(every_night_won)
   expect wax(tab) == "9 of 42 wax" and ways_back(tab).is_empty()
 }
 
 test "the page finds an old save, and shows the night that it was left on" {
-  tab = open_blank_tab()
-  tab.store(:local, "one-candle", every_night_won)
-  tab.visit("/")
+  tab = open_page(saved: every_night_won)
   expect tab.texts(css("#tonight")) == ["Night 5: Ilse"] and wax(tab) == "9 of 42 wax"
   expect tab.count(css(".honors .won")) == 3
   tab.click(css("#tonight"))
@@ -181,21 +176,17 @@ test "the page finds an old save, and shows the night that it was left on" {
 }
 
 test "a damaged save is played as far as it makes sense" {
-  tab = open_blank_tab()
   turns = `[{"who":0,"move":"step_both_ways"},{"who":7,"move":"leave"}]`
-  tab.store(:local, "one-candle", `{"night_number":-4,"nights":[[0,{"turns":` + turns + `}]]}`)
-  tab.visit("/")
+  tab = open_page(saved: `{"night_number":-4,"nights":[[0,{"turns":` + turns + `}]]}`)
   act(tab, "rose", ["Go to the Pantry"])
   expect wax(tab) == "17 of 20 wax"
-  tab.store(:local, "one-candle", "not a save")
+  store_text(tab, "not a save")
   tab.reload()
   expect wax(tab) == "20 of 20 wax"
 }
 
 test "a room that the page doesn't know, in one night, costs no flame and no other night" {
-  tab = open_blank_tab()
-  tab.store(:local, "one-candle", every_night_won.replace("jetty", "boathouse"))
-  tab.visit("/")
+  tab = open_page(saved: every_night_won.replace("jetty", "boathouse"))
   pick_night(tab, "The Two Keys")
   tab.reload()
   expect wax(tab) == "7 of 20 wax"

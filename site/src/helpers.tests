@@ -1,29 +1,10 @@
 // Steps and readings that the page's tests share.
-import json
-import test_tabs { BrowserTab, becomes_true, css, open_blank_tab }
+import test_tabs { BrowserTab, becomes_true, css }
+import ./helpers/saves { saved_turns }
 import ./nights/nights { chapters }
 import ./rules/night { Turn }
-import ./save { Progress, Save }
-import ./search/searcher { Searcher }
 import ./search/way_out { best_way_out }
 import ./story/chronicle { tell }
-
-// Painting is most of a test's time, so this tab has few frames.
-pub fn open_page() -> BrowserTab {
-  tab = open_blank_tab()
-  tab.set_frame_rate(4)
-  tab.visit("/")
-  tab
-}
-
-pub fn open_phone() -> BrowserTab {
-  tab = open_blank_tab()
-  tab.add_touch_screen()
-  tab.set_frame_rate(4)
-  tab.resize(390, 740)
-  tab.visit("/")
-  tab
-}
 
 pub fn offer(voice: Str, label: Str) -> Text { css("#self-{voice} button[aria-label=\"{label}\"]") }
 
@@ -100,25 +81,6 @@ pub fn top_bar(tab: BrowserTab) -> Text { tab.texts(css("#tonight")).join("") }
 pub const into_the_cistern: List<Text> = [
   "Step left", "Pay the Sibyl", "Go to the Orangery", "Go to the Jetty", "Go to the Cistern",
 ]
-
-// The page comes to this position as it would if another tab had played it.
-pub fn go_to(tab: BrowserTab, night_number: Int, turns: [Turn]) {
-  var save = Save { night_number }
-  save.nights[night_number] = Progress { turns: turns.list() }
-  tab.store(:local, "one-candle", json.encode(save))
-}
-
-pub fn saved_turns(tab: BrowserTab) -> List<Turn> {
-  save = json.decode<Save>(tab.stored(:local, "one-candle") else panic("nothing is saved"))
-  save.progress(save.night_number).turns
-}
-
-// This is a browser that can't fetch the worker's script.
-pub data Offline {}
-
-pub Offline is Searcher {
-  fn search(self, _night_number: Int, _turns: [Turn]) -> Searcher.search { :no_worker }
-}
 
 pub fn turn_back_tool() -> Text { css(".tools [data-tip-keys=Z]") }
 

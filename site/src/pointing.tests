@@ -1,13 +1,15 @@
 // A room's tip and light, when the palace changes under a pointer that rests.
 import random
 import test_tabs { BrowserTab, css, wait }
-import ./helpers { go_to, make_up, meet_with_two_keys, pick_night, saved_turns }
+import ./helpers { make_up, meet_with_two_keys, pick_night }
 import ./helpers/random_play { wander }
+import ./helpers/saves { go_to, saved_turns }
+import ./helpers/tabs { open_page }
 import ./helpers/turns { divided }
 import ./nights/nights { chapters }
 import ./paint/plan { Plan }
 import ./rules/night { Turn }
-import ./views/stage { amber, open_still, rose }
+import ./views/stage { amber, rose }
 import ./walking { outline_of, tip_of }
 
 with test_tabs
@@ -19,7 +21,7 @@ fn tip_now(tab: BrowserTab) -> Text? {
 
 test "a tip doesn't stay with a room that has scrolled away from the pointer" {
   set_time_limit(2m)
-  (tab, palace) = (open_still(), chapters[3].palace)
+  (tab, palace) = (open_page(is_still: true), chapters[3].palace)
   tab.resize(560, 500)
   pick_night(tab, "Cold Iron")
   tab.click("Step both ways")
@@ -35,7 +37,7 @@ test "a tip doesn't stay with a room that has scrolled away from the pointer" {
 
 test "nor with one that a narrower window has moved" {
   set_time_limit(2m)
-  tab = open_still()
+  tab = open_page(is_still: true)
   pick_night(tab, "The Last Dance")
   tab.click("Step both ways")
   expect tip_of(tab, chapters[1].palace, :ballroom) == "Go to the Ballroom (2 wax)"
@@ -45,7 +47,7 @@ test "nor with one that a narrower window has moved" {
 
 test "nor with a room of the night before" {
   set_time_limit(2m)
-  tab = open_still()
+  tab = open_page(is_still: true)
   pick_night(tab, "The Last Dance")
   tab.click("Step both ways")
   pick_night(tab, "The Two Keys")
@@ -85,7 +87,7 @@ type Meanwhile = nothing | a_scroll | a_resize | another_night | another_tabs_tu
 test "whatever happens while the pointer rests, a tip, a hand or a light is true of the click" {
   set_time_limit(2m)
   meanwhile = each(Meanwhile.all)
-  tab = open_still()
+  tab = open_page(is_still: true)
   tab.set_frame_rate(2)
   var dice = random.new(7), clicks = 0
   for round in 0..6 {
@@ -124,7 +126,7 @@ test "whatever happens while the pointer rests, a tip, a hand or a light is true
 // A browser says where the pointer has moved to more finely than where it has clicked.
 test "the tip is true of a click within a pixel of a wall" {
   set_time_limit(2m)
-  (tab, palace) = (open_still(), chapters[0].palace)
+  (tab, palace) = (open_page(is_still: true), chapters[0].palace)
   box = tab.bounding_box(css("#palace"))
   wall = Plan(palace, box.width, box.height).cell(1, 1)
   for quarters in -4..=4 {

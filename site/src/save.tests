@@ -1,4 +1,5 @@
 import json
+import ./helpers/saves { every_night_won }
 import ./nights/nights { chapters }
 import ./rules/palace { Deed }
 import ./story/chronicle { tell }
@@ -100,10 +101,6 @@ test "each night and each deed is still at the position that saves name it by" {
     expect Set.of(deeds).size == deeds.size
   }
 }
-
-// This is how the page saved in January 2027. A change that breaks it breaks readers' saves too, so
-// don't make it afresh.
-pub const every_night_won: Str = embed "old_saves/every_night_won.json"
 
 test "an old save of each night still plays to the same end" {
   save = json.decode<Save>(every_night_won)

@@ -1,19 +1,19 @@
 // Walking to a far room with one click, in a window of 1280 by 800 unless a test resizes it.
-import json
 import test_tabs { BrowserTab, TestColor, becomes_true, css, wait }
 import ./dreams/year { dream }
 import ./helpers {
-  act, check_the_way_back, divide_in_four, go_to, headings, open_phone, pick_dream, pick_night,
-  saved_turns, turn_back_tool, wax, ways_back,
+  act, check_the_way_back, divide_in_four, headings, pick_dream, pick_night, turn_back_tool, wax,
+  ways_back,
 }
+import ./helpers/saves { go_to, saved_text, saved_turns }
+import ./helpers/tabs { open_page }
 import ./helpers/turns { both_keys_used, divided, paced_until_wax_is }
 import ./nights/nights { chapters }
 import ./paint/plan { Plan }
 import ./rules/night { Turn }
 import ./rules/palace { Palace }
 import ./rules/rooms { Room }
-import ./save { Progress, Save }
-import ./views/stage { amber, click_room, color, is_within_width, middle_of, open_still, rose }
+import ./views/stage { amber, click_room, color, is_within_width, middle_of, rose }
 import ./views/tools { hold }
 
 with test_tabs
@@ -39,7 +39,7 @@ fn scenes(tab: BrowserTab, voice: Str) -> List<Text> { tab.texts(css("#prose-{vo
 
 test "a far room is lit and priced, and a click walks there by the ways that the self knows" {
   set_time_limit(2m)
-  tab = open_still()
+  tab = open_page(is_still: true)
   tab.click("Step both ways")
   expect outline_of(tab, first_palace, :hall) != amber
   expect tip_of(tab, first_palace, :hall) == "Go to the Gate Hall (2 wax)"
@@ -63,7 +63,7 @@ test "a far room is lit and priced, and a click walks there by the ways that the
 
 test "the self who acted last goes before a nearer one, and after a reload it's door by door" {
   set_time_limit(2m)
-  tab = open_still()
+  tab = open_page(is_still: true)
   pick_night(tab, "The Last Dance")
   tab.click("Step both ways")
   click_room(tab, chapters[1].palace, :hall)
@@ -76,7 +76,7 @@ test "the self who acted last goes before a nearer one, and after a reload it's 
 
 test "a locked room takes the self with the key, and a mirror still divides whoever is at it" {
   set_time_limit(2m)
-  (tab, palace) = (open_still(), chapters[3].palace)
+  (tab, palace) = (open_page(is_still: true), chapters[3].palace)
   pick_night(tab, chapters[3].title)
   tab.click("Step both ways")
   click_room(tab, palace, :clock_room)
@@ -92,7 +92,7 @@ test "a locked room takes the self with the key, and a mirror still divides whoe
 
 test "four selves come to a room one click at a time, the nearest and leftmost first" {
   set_time_limit(2m)
-  tab = open_still()
+  tab = open_page(is_still: true)
   pick_night(tab, "Ilse")
   divide_in_four(tab)
   expect wax(tab) == "32 of 42 wax"
@@ -110,7 +110,7 @@ test "four selves come to a room one click at a time, the nearest and leftmost f
 
 test "in a dream, the higher offer breaks a tie, and a self next door still goes first" {
   set_time_limit(2m)
-  (tab, palace) = (open_still(), dream(1).palace)
+  (tab, palace) = (open_page(is_still: true), dream(1).palace)
   pick_dream(tab, "1")
   tab.click("Step both ways")
   expect tab.texts(css("#self-amber .offer.brief span:not(.cost)")) == ["Map Room", "Salon"]
@@ -126,7 +126,7 @@ test "in a dream, the higher offer breaks a tie, and a self next door still goes
 
 test "a walk that the wax won't cover isn't begun, and one on the last wax is finished" {
   set_time_limit(2m)
-  tab = open_still()
+  tab = open_page(is_still: true)
   tab.click("Step left")
   for _ in 0..9 {
     act(tab, "amber", ["Go to the Cloakroom", "Go to the Nursery"])
@@ -150,7 +150,7 @@ test "a walk that the wax won't cover isn't begun, and one on the last wax is fi
 
 test "a far click leaves the same save and the same page as taking its doors one by one" {
   set_time_limit(2m)
-  tab = open_still()
+  tab = open_page(is_still: true)
   go_to(tab, 1, divided)
   for room in ["Gallery", "Ballroom", "Cloakroom", "Gate Hall"] {
     act(tab, "amber", ["Go to the {room}"])
@@ -158,15 +158,15 @@ test "a far click leaves the same save and the same page as taking its doors one
 
   // Only the tool differs, since it can take back all four.
   screen = tab.screen().replace("[Turn back]", "[Turn back 4 actions]")
-  by_hand = (tab.stored(:local, "one-candle"), screen)
+  by_hand = (saved_text(tab), screen)
   go_to(tab, 1, divided)
   click_room(tab, chapters[1].palace, :hall)
-  expect (tab.stored(:local, "one-candle"), tab.screen()) == by_hand
+  expect (saved_text(tab), tab.screen()) == by_hand
 }
 
 test "ten doors round three sides of a dream are one click, and one press to undo" {
   set_time_limit(2m)
-  (tab, palace) = (open_still(), dream(274).palace)
+  (tab, palace) = (open_page(is_still: true), dream(274).palace)
   pick_dream(tab, "274")
   act(tab, "amber", ["Step left", "Go to the Music Room"])
   expect tip_of(tab, palace, :ballroom) == "Go to the Ballroom (10 wax)"
@@ -178,7 +178,7 @@ test "ten doors round three sides of a dream are one click, and one press to und
 
 test "a double click on a far room sends one self, and not two" {
   set_time_limit(2m)
-  tab = open_still()
+  tab = open_page(is_still: true)
   tab.click("Step both ways")
   expect tip_of(tab, first_palace, :hall) is not none
   tab.double_click(css("#palace"))
@@ -202,7 +202,7 @@ fn leave_rose_at_the_gate(tab: BrowserTab) {
 
 test "on a phone, the first tap on a self's far room brings up its column, and the second walks" {
   set_time_limit(2m)
-  tab = open_phone()
+  tab = open_page(is_phone: true)
   leave_rose_at_the_gate(tab)
   before = tab.bounding_box(css("#palace"))
   tap_room(tab, first_palace, :hall)
@@ -215,7 +215,7 @@ test "on a phone, the first tap on a self's far room brings up its column, and t
 
 test "a self next door still walks in at the first tap, whoever is out of sight there" {
   set_time_limit(2m)
-  tab = open_phone()
+  tab = open_page(is_phone: true)
   leave_rose_at_the_gate(tab)
   act(tab, "amber", ["Go to the Cloakroom"])
   tap_room(tab, first_palace, :hall)
@@ -224,7 +224,7 @@ test "a self next door still walks in at the first tap, whoever is out of sight 
 
 test "one column on the screen is enough for a far room to be walked to" {
   set_time_limit(2m)
-  (tab, palace) = (open_phone(), chapters[4].palace)
+  (tab, palace) = (open_page(is_phone: true), chapters[4].palace)
   pick_night(tab, "Ilse")
   divide_in_four(tab)
   act(tab, "jade", ["Go to the Ballroom", "Go to the Gate Hall"])
@@ -236,7 +236,7 @@ test "one column on the screen is enough for a far room to be walked to" {
 
 test "a room promises no walk while a click would only bring up a column that's partly off" {
   set_time_limit(2m)
-  tab = open_still()
+  tab = open_page(is_still: true)
   tab.resize(560, 740)
   leave_rose_at_the_gate(tab)
   expect tab.bounding_box(css("#self-rose")).x < 320.0
@@ -263,7 +263,7 @@ fn turning_back(tab: BrowserTab, presses: Int) -> List<Int> {
 
 test "one press of Turn back or Z undoes a walk, and no more, however long it's held" {
   set_time_limit(2m)
-  tab = open_still()
+  tab = open_page(is_still: true)
   walk_to_the_gate(tab)
   tab.click("Turn back 2 actions")
   expect headings(tab)[0] == "Amber in the Nursery" and wax(tab) == "18 of 20 wax"
@@ -277,7 +277,7 @@ test "one press of Turn back or Z undoes a walk, and no more, however long it's 
 
 test "after another action or another walk, turning back goes door by door" {
   set_time_limit(2m)
-  tab = open_still()
+  tab = open_page(is_still: true)
   walk_to_the_gate(tab)
   act(tab, "rose", ["Borrow the silver key"])
   expect turning_back(tab, 3) == [16, 17, 18]
@@ -288,7 +288,7 @@ test "after another action or another walk, turning back goes door by door" {
 
 test "the same doors, taken again by hand after a walk was undone, go back one at a time" {
   set_time_limit(2m)
-  tab = open_still()
+  tab = open_page(is_still: true)
   walk_to_the_gate(tab)
   expect turning_back(tab, 1) == [18]
   act(tab, "amber", ["Go to the Cloakroom", "Go to the Gate Hall"])
@@ -297,7 +297,7 @@ test "the same doors, taken again by hand after a walk was undone, go back one a
 
 test "a hint, a refused reunion and a click that moves nobody leave a walk to be undone whole" {
   set_time_limit(2m)
-  tab = open_still()
+  tab = open_page(is_still: true)
   act(tab, "amber", ["Step both ways", "Borrow the brass key"])
   act(tab, "rose", ["Borrow the silver key"])
   for _ in 0..2 { click_room(tab, first_palace, :hall) }
@@ -310,7 +310,7 @@ test "a hint, a refused reunion and a click that moves nobody leave a walk to be
 
 test "a walk isn't undone whole in another night, or on coming back from one" {
   set_time_limit(2m)
-  tab = open_still()
+  tab = open_page(is_still: true)
   pick_night(tab, "The Last Dance")
   act(tab, "amber", ["Step left", "Go to the Gallery"])
   pick_night(tab, "The Two Keys")
@@ -324,7 +324,7 @@ test "a walk isn't undone whole in another night, or on coming back from one" {
 
 test "another tab sees all of a walk, and once it has acted, turning back goes door by door" {
   set_time_limit(2m)
-  (tab, other) = (open_still(), open_still())
+  (tab, other) = (open_page(is_still: true), open_page(is_still: true))
   walk_to_the_gate(tab)
   expect headings(other)[0] == "Amber in the Gate Hall"
   act(other, "rose", ["Borrow the silver key"])
@@ -334,11 +334,9 @@ test "another tab sees all of a walk, and once it has acted, turning back goes d
 
 test "a tab that slept takes no part of a walk, and then turns back only one of the other's turns" {
   set_time_limit(2m)
-  tab = open_still()
+  tab = open_page(is_still: true)
   tab.click("Step both ways")
-  var newer = Save {}
-  newer.nights[0] = Progress { turns: both_keys_used }
-  tab.store(:local, "one-candle", json.encode(newer), is_heard: false)
+  go_to(tab, 0, both_keys_used, is_heard: false)
   click_room(tab, first_palace, :hall)
   expect saved_turns(tab) == both_keys_used and wax(tab) == "14 of 20 wax"
   expect turning_back(tab, 1) == [15]
@@ -346,7 +344,7 @@ test "a tab that slept takes no part of a walk, and then turns back only one of 
 
 test "when a walk burns the last wax, Z undoes it, and the ending's offer takes back what it says" {
   set_time_limit(2m)
-  tab = open_still()
+  tab = open_page(is_still: true)
   go_to(tab, 0, paced_until_wax_is(2))
   click_room(tab, first_palace, :nursery)
   expect tab.is_visible("The candle goes out")
@@ -357,7 +355,7 @@ test "when a walk burns the last wax, Z undoes it, and the ending's offer takes 
 
 test "the tool says how many actions it would erase, until a press or a reload" {
   set_time_limit(2m)
-  (tab, palace, tool) = (open_still(), dream(274).palace, turn_back_tool())
+  (tab, palace, tool) = (open_page(is_still: true), dream(274).palace, turn_back_tool())
   pick_dream(tab, "274")
   act(tab, "amber", ["Step left", "Go to the Music Room"])
   expect wax(tab).starts_with("31 of") and tab.texts(tool) == ["Turn back"]
@@ -376,7 +374,7 @@ test "the tool says how many actions it would erase, until a press or a reload" 
 
 test "on a phone, the number shows on the tool's icon, and moves nothing" {
   set_time_limit(2m)
-  (tab, tool) = (open_phone(), turn_back_tool())
+  (tab, tool) = (open_page(is_phone: true), turn_back_tool())
   pick_night(tab, "The Last Dance")
   tab.click("Step both ways")
   before = tab.bounding_boxes(css("#palace, .tools button"))
@@ -394,7 +392,7 @@ test "on a phone, the number shows on the tool's icon, and moves nothing" {
 
 test "when a walk puts the candle out, the tool and the ending each have their own number" {
   set_time_limit(2m)
-  tab = open_still()
+  tab = open_page(is_still: true)
   tab.click("Step left")
   for _ in 0..8 {
     act(tab, "amber", ["Go to the Cloakroom", "Go to the Nursery"])
@@ -409,7 +407,7 @@ test "when a walk puts the candle out, the tool and the ending each have their o
 // The third night has the longest title, and the tools have their names above 1216 pixels.
 test "in any width of window, the count shows once, and its coming and going moves no palace" {
   set_time_limit(2m)
-  (tab, tool) = (open_still(), turn_back_tool())
+  (tab, tool) = (open_page(is_still: true), turn_back_tool())
   go_to(tab, 2, divided)
   for width in [320, 560, 704, 705, 800, 993, 1216, 1217, 1280] {
     tab.resize(width, 800)

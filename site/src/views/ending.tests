@@ -2,13 +2,14 @@ import json
 import random
 import test_tabs { BrowserTab, TestColor, becomes_true, css, wait }
 import ../helpers {
-  Offline, act, check_the_way_back, go_to, headings, make_up, meet_with_two_keys, open_page,
-  open_phone, pace_until_dark, pick_night, return_the_silver_key, short_window, shows_whole, wax,
-  ways_back,
+  act, check_the_way_back, headings, make_up, meet_with_two_keys, pace_until_dark, pick_night,
+  return_the_silver_key, short_window, shows_whole, wax, ways_back,
 }
 import ../helpers/random_play { play_out }
+import ../helpers/saves { every_night_won, go_to, saved_in, store, store_text }
+import ../helpers/tabs { Offline, open_page }
 import ../helpers/turns { best_way, paced_until_dark }
-import ../save { Save, every_night_won }
+import ../save { Save }
 import ../search/searcher { Searcher }
 import ../story/chronicle { tell }
 
@@ -163,8 +164,8 @@ fn is_at_its_top(tab: BrowserTab, height: Int = 740) -> Bool {
 
 test "on a phone, one ending after another opens at its top" {
   set_time_limit(2m)
-  tab = open_phone()
-  tab.store(:local, "one-candle", every_night_won)
+  tab = open_page(is_phone: true)
+  store_text(tab, every_night_won)
   pick_night(tab, "Cold Iron")
   scroll_down(tab)
   expect not is_at_its_top(tab)
@@ -181,12 +182,12 @@ type Way = the_next_night | the_list | another_tabs_night | another_tabs_turns |
 test "whatever leads to an ending, it opens at its top, and then stays where it's scrolled to" {
   set_time_limit(2m)
   (width, height) = each((390, 740), (740, short_window), (320, 340))
-  tab = open_phone()
+  tab = open_page(is_phone: true)
   tab.set_frame_rate(1)
   tab.resize(width, height)
   for way in Way.all {
     var save = Save { ..json.decode<Save>(every_night_won), night_number: 0 }
-    tab.store(:local, "one-candle", json.encode(save))
+    store(tab, save)
     scroll_down(tab)
     match way {
       :the_next_night => tab.press_in("The next night", "enter")
@@ -205,9 +206,9 @@ test "whatever leads to an ending, it opens at its top, and then stays where it'
     // A way back may arrive, and another tab saves something about another night.
     scroll_down(tab)
     heading = tab.bounding_box(css(".ending h2"))
-    save = json.decode<Save>(tab.stored(:local, "one-candle") else "")
+    save = saved_in(tab)
     save.nights.swap_remove(2)
-    tab.store(:local, "one-candle", json.encode(save))
+    store(tab, save)
     wait(2s)
     expect tab.bounding_box(css(".ending h2")) == heading
   }

@@ -1,8 +1,7 @@
 import test_tabs { BrowserTab, css, role }
-import ../helpers {
-  headings, is_on_screen, open_page, pick_dream, pick_night, short_window, top_bar, wax,
-}
 import ../dreams/year { DreamNumber, dream }
+import ../helpers { headings, is_on_screen, pick_dream, pick_night, short_window, top_bar, wax }
+import ../helpers/tabs { open_page }
 
 with test_tabs
 

@@ -1,10 +1,12 @@
 import random
 import test_tabs { BrowserTab, becomes_true, css, wait }
 import ../helpers {
-  Offline, act, check_the_way_back, go_to, headings, into_the_cistern, is_on_screen,
-  meet_with_two_keys, open_page, open_phone, pick_night, short_window, shows_whole, wax,
+  act, check_the_way_back, headings, into_the_cistern, is_on_screen, meet_with_two_keys, pick_night,
+  short_window, shows_whole, wax,
 }
 import ../helpers/random_play { play_out }
+import ../helpers/saves { go_to }
+import ../helpers/tabs { Offline, open_page }
 import ../helpers/turns { best_way }
 import ../nights/nights { chapters }
 import ../search/searcher { Searcher }
@@ -199,7 +201,7 @@ fn check_advice_on_a_phone(tab: BrowserTab, label: Str, name: Str) {
 
 test "on a phone, the advised offer shows whole when another's column was in the middle" {
   set_time_limit(2m)
-  tab = open_phone()
+  tab = open_page(is_phone: true)
   pick_night(tab, "Ilse")
   act(tab, "amber", ["Step both ways", "Put on the sun mask", "Go to the Dressing Room"])
   act(tab, "amber", ["Step left", "Promise to stay", "Go to the Music Room"])
@@ -211,7 +213,7 @@ test "on a phone, the advised offer shows whole when another's column was in the
 
 test "so it does after a tap on the palace has brought up another column" {
   set_time_limit(2m)
-  tab = open_phone()
+  tab = open_page(is_phone: true)
   act(tab, "amber", ["Step both ways", "Borrow the brass key", "Wind the music box"])
   act(tab, "amber", ["Go to the Cloakroom", "Give back the brass key"])
   tap_room(tab, chapters[0].palace, :library)
@@ -220,7 +222,7 @@ test "so it does after a tap on the palace has brought up another column" {
 
 test "so it does after the flame has been followed for twenty actions" {
   set_time_limit(2m)
-  tab = open_phone()
+  tab = open_page(is_phone: true)
   pick_night(tab, "Cold Iron")
   for _ in 0..20 {
     ask(tab)
@@ -236,7 +238,7 @@ test "wherever anything has scrolled to, the advised offer shows, and its senten
   (width, height) = each((390, 740), (320, 260), (740, short_window), (320, 200), (600, 480))
   chapter = chapters[4]
   way = best_way(chapter)
-  tab = open_phone()
+  tab = open_page(is_phone: true)
   tab.set_frame_rate(1)
   tab.resize(width, height)
   var dice = random.new(width)

@@ -1,11 +1,13 @@
 // These read the picture back. In a window of 1280 by 800, the first night's rooms are 287 by 130
 // pixels, starting at (210, 81), and the candle stands at x = 105, from y = 84 down to 310.
 import random
-import test_tabs { BrowserTab, TestColor, css, open_blank_tab, wait }
+import test_tabs { BrowserTab, TestColor, css, wait }
 import ../helpers {
-  act, divide_in_four, go_to, headings, into_the_cistern, is_on_screen, make_up, meet_with_two_keys,
-  pick_night, return_the_silver_key, saved_turns, short_window, wax,
+  act, divide_in_four, headings, into_the_cistern, is_on_screen, make_up, meet_with_two_keys,
+  pick_night, return_the_silver_key, short_window, wax,
 }
+import ../helpers/saves { go_to, saved_turns }
+import ../helpers/tabs { open_page }
 import ../helpers/turns { best_way, divided, paced_until_wax_is, turns_of }
 import ../nights/nights { chapters }
 import ../paint/cast { standing_spot }
@@ -18,14 +20,6 @@ with test_tabs
 pub const amber = TestColor { r: 255, g: 194, b: 102, a: 255 }
 pub const rose = TestColor { r: 255, g: 148, b: 184, a: 255 }
 
-pub fn open_still() -> BrowserTab {
-  tab = open_blank_tab()
-  tab.set_reduced_motion(true)
-  tab.set_frame_rate(4)
-  tab.visit("/")
-  tab
-}
-
 pub fn color(tab: BrowserTab, x: F64, y: F64) -> TestColor {
   wait(600ms)
   tab.color_at(css("#palace"), x, y)
@@ -37,7 +31,7 @@ fn brightness(tab: BrowserTab, x: F64, y: F64) -> Int {
 }
 
 test "each self is drawn in its own room and color" {
-  tab = open_still()
+  tab = open_page(is_still: true)
   expect color(tab, 640.0, 195.0) == amber
   act(tab, "amber", ["Step both ways", "Go to the Cloakroom"])
   expect color(tab, 353.0, 325.0) == amber and color(tab, 927.0, 195.0) == rose
@@ -67,7 +61,7 @@ fn face_of(tab: BrowserTab, who: Int) -> Text {
 
 test "each figure wears its own mask, until it's given back" {
   set_time_limit(2m)
-  tab = open_still()
+  tab = open_page(is_still: true)
   tab.resize(1366, 650)
   pick_night(tab, "Ilse")
   divide_in_four(tab)
@@ -131,7 +125,7 @@ const worn: List<Worn> = [
 
 test "a figure shows each other belonging while it has it, and not a coin that's been spent" {
   set_time_limit(2m)
-  tab = open_still()
+  tab = open_page(is_still: true)
   tab.resize(1920, 1200)
   for thing in worn {
     turns = turns_of(thing.moves)
@@ -145,7 +139,7 @@ test "a figure shows each other belonging while it has it, and not a coin that's
 }
 
 test "the palace's label names a shared room once, and no room after the guest has left" {
-  tab = open_still()
+  tab = open_page(is_still: true)
   meet_with_two_keys(tab)
   expect tab.name_of(css("#palace")) == "The palace, with you in the Gate Hall."
   act(tab, "amber", ["Go to the Cloakroom"])
@@ -162,7 +156,7 @@ test "all through a night, the label has each column's room once, in their order
   number = each(3, 4)
   chapter = chapters[number]
   way = best_way(chapter)
-  tab = open_still()
+  tab = open_page(is_still: true)
   for taken in 0..way.size {
     go_to(tab, number, way[..taken])
     var rooms = List<Text>()
@@ -179,7 +173,7 @@ test "all through a night, the label has each column's room once, in their order
 }
 
 test "a room is dark until it's entered, and dim once it's left" {
-  tab = open_still()
+  tab = open_page(is_still: true)
   unseen = brightness(tab, 310.0, 120.0)
   tab.click("Step left")
   lit = brightness(tab, 310.0, 120.0)
@@ -188,20 +182,20 @@ test "a room is dark until it's entered, and dim once it's left" {
 }
 
 test "the candle is half as tall when half of its wax is gone" {
-  tab = open_still()
+  tab = open_page(is_still: true)
   expect brightness(tab, 88.0, 90.0) > 600
   meet_with_two_keys(tab)
   expect brightness(tab, 88.0, 191.0) < 400 and brightness(tab, 88.0, 201.0) > 600
 }
 
 test "a memory glimmers in its room until it's found" {
-  tab = open_still()
+  tab = open_page(is_still: true)
   act(tab, "amber", ["Step both ways", "Borrow the brass key", "Wind the music box"])
   expect brightness(tab, 410.0, 123.0) < 550 and brightness(tab, 984.0, 123.0) > 700
 }
 
 test "the glass cracks between two selves who are refused, until they move" {
-  tab = open_still()
+  tab = open_page(is_still: true)
   meet_with_two_keys(tab)
   before = color(tab, 634.0, 306.0).r  // This is between two bars of the gate.
   act(tab, "amber", ["Rejoin Rose"])
@@ -211,7 +205,7 @@ test "the glass cracks between two selves who are refused, until they move" {
 }
 
 test "dawn comes when the guest leaves, and goes if that's taken back" {
-  tab = open_still()
+  tab = open_page(is_still: true)
   meet_with_two_keys(tab)
   make_up(tab)
   night_sky = color(tab, 1250.0, 200.0)
@@ -229,7 +223,7 @@ fn click_at(tab: BrowserTab, x: F64, y: F64) {
 }
 
 test "a click on the mirror divides, and one on a room walks there if anyone can" {
-  tab = open_still()
+  tab = open_page(is_still: true)
   click_at(tab, 640.0, 280.0)  // Nobody can walk to the hall yet.
   click_at(tab, 640.0, 150.0)
   click_at(tab, 50.0, 280.0)
@@ -246,7 +240,7 @@ test "a click on the mirror divides, and one on a room walks there if anyone can
 }
 
 test "a double click on a room moves one self, and not two" {
-  tab = open_still()
+  tab = open_page(is_still: true)
   act(tab, "amber", ["Step both ways", "Go to the Cloakroom"])
   act(tab, "rose", ["Go to the Pantry"])
   tab.point_at(css("#palace"), 640.0, 280.0)
@@ -273,7 +267,7 @@ pub fn is_within_width(tab: BrowserTab, voice: Str) -> Bool {
 }
 
 test "on a phone held sideways, a click on the mirror leaves the palace where it was" {
-  tab = open_still()
+  tab = open_page(is_still: true)
   tab.resize(844, 390)
   before = tab.bounding_box(css("#palace"))
   click_room(tab, chapters[0].palace, :guest_room)
@@ -282,7 +276,7 @@ test "on a phone held sideways, a click on the mirror leaves the palace where it
 }
 
 test "on a phone held upright, a click on a room brings up the self who walks there" {
-  tab = open_still()
+  tab = open_page(is_still: true)
   tab.resize(390, 740)
   click_room(tab, chapters[0].palace, :guest_room)
   expect not is_within_width(tab, "rose")
@@ -296,7 +290,7 @@ test "on a phone held upright, a click on a room brings up the self who walks th
 test "a click on any room scrolls only sideways, and to the self that it's about" {
   set_time_limit(2m)
   (width, height) = each((844, 390), (740, 290), (390, 740), (320, 500))
-  tab = open_still()
+  tab = open_page(is_still: true)
   tab.resize(width, height)
   chapter = chapters[4]
   var dice = random.new(7), most_selves = 0
@@ -326,7 +320,7 @@ test "a click on any room scrolls only sideways, and to the self that it's about
 }
 
 test "an ending comes into view, even if a click on the palace brought it on" {
-  tab = open_still()
+  tab = open_page(is_still: true)
   tab.resize(each(740, 320), short_window)
   go_to(tab, 0, paced_until_wax_is(1))
   click_room(tab, chapters[0].palace, :hall)
@@ -334,7 +328,7 @@ test "an ending comes into view, even if a click on the palace brought it on" {
 }
 
 test "so does the way back, when such a click leaves nobody able to act" {
-  tab = open_still()
+  tab = open_page(is_still: true)
   pick_night(tab, "One Coin, Spent Twice")
   act(tab, "amber", into_the_cistern[..4])
   tab.resize(each(740, 320), short_window)

@@ -1,17 +1,16 @@
-import json
 import random
 import test_tabs { BrowserTab, becomes_true, css, role, wait }
 import ../helpers {
-  act, go_to, headings, into_the_cistern, make_up, meet_with_two_keys, open_page, pick_night,
-  saved_turns, turn_back_tool, wax,
+  act, headings, into_the_cistern, make_up, meet_with_two_keys, pick_night, turn_back_tool, wax,
 }
 import ../helpers/random_play { wander }
+import ../helpers/saves { go_to, saved_in, saved_turns, store }
+import ../helpers/tabs { open_page }
 import ../helpers/turns { met_with_two_keys, paced_until_dark }
 import ../numbers { chapter_at, number_of }
-import ../save { Save }
 import ../story/chronicle { tell }
 import ../story/clicks { click_on }
-import ./stage { click_room, open_still }
+import ./stage { click_room }
 
 with test_tabs
 
@@ -65,12 +64,11 @@ fn open_at(position: Position) -> BrowserTab {
 
 // How many of the night's actions `press` erases. They're then put back.
 fn erased_by(tab: BrowserTab, press: fn()) -> Int {
-  text = tab.stored(:local, "one-candle") else panic("nothing is saved")
-  before = json.decode<Save>(text)
+  before = saved_in(tab)
   press()
-  after = json.decode<Save>(tab.stored(:local, "one-candle") else "")
+  after = saved_in(tab)
   if tab.count(css("dialog")) > 0 { tab.press("escape") }
-  tab.store(:local, "one-candle", text)
+  store(tab, before)
   wait(600ms)  // Any sooner, and the next press could be dropped as half of a double click.
   number = before.night_number
   before.progress(number).turns.size - after.progress(number).turns.size
@@ -113,7 +111,7 @@ type Step = walk | ask | reload | press_z | click_the_tool | enter_on_the_tool
 test "all through a night that's played at random, a press erases just what its button says" {
   set_time_limit(2m)
   (number, width) = each((1, 1280), (3, 1024), (number_of(274), 1280))
-  (tab, tool) = (open_still(), turn_back_tool())
+  (tab, tool) = (open_page(is_still: true), turn_back_tool())
   tab.set_frame_rate(1)
   tab.resize(width, 800)
   var dice = random.new(number), most_erased = 0
