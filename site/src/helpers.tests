@@ -101,22 +101,3 @@ pub fn check_the_way_back(tab: BrowserTab, night_number: Int, turns: [Turn]) {
   expect best_way_out(chapter.palace, tell(chapter, kept).night) is not none
   expect best_way_out(chapter.palace, tell(chapter, turns[..kept.size + 1]).night) is none
 }
-
-// This is a phone on its side, under the browser's own bars. The page is twice as tall.
-pub const short_window = 290
-
-// Whether all of it is in a window of that height.
-pub fn is_on_screen(tab: BrowserTab, target: Str) -> Bool {
-  (box, page) = (tab.bounding_box(target), tab.bounding_box(css("html")))
-  (0.0 <= box.x.round() and (box.x + box.width).round() <= page.width)
-    and (0.0 <= box.y.round() and (box.y + box.height).round() <= F64(short_window))
-}
-
-// Whether all of it is in a window of that height, and none is scrolled out of the box that it's
-// in.
-pub fn shows_whole(tab: BrowserTab, target: Str, inside: Str, height: Int = 740) -> Bool {
-  (box, frame) = (tab.bounding_box(target), tab.bounding_box(inside))
-  (top, bottom) = (max(frame.y, 0.0), min(frame.y + frame.height, F64(height)))
-  (frame.x - box.x < 1.0 and box.x + box.width - frame.x - frame.width < 1.0)
-    and (top - box.y < 1.0 and box.y + box.height - bottom < 1.0)
-}

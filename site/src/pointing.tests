@@ -2,6 +2,7 @@
 import random
 import test_tabs { BrowserTab, css, wait }
 import ./helpers { make_up, meet_with_two_keys, pick_night }
+import ./helpers/canvas { amber, has_hand, outline_of, point_at_room, rose, tip }
 import ./helpers/random_play { wander }
 import ./helpers/saves { go_to, saved_turns }
 import ./helpers/tabs { open_page }
@@ -9,15 +10,8 @@ import ./helpers/turns { divided }
 import ./nights/nights { chapters }
 import ./paint/plan { Plan }
 import ./rules/night { Turn }
-import ./views/stage { amber, rose }
-import ./walking { outline_of, tip_of }
 
 with test_tabs
-
-fn tip_now(tab: BrowserTab) -> Text? {
-  wait(1s)
-  tab.attribute(css("div:has(> #palace)"), "title")
-}
 
 test "a tip doesn't stay with a room that has scrolled away from the pointer" {
   set_time_limit(2m)
@@ -26,12 +20,14 @@ test "a tip doesn't stay with a room that has scrolled away from the pointer" {
   pick_night(tab, "Cold Iron")
   tab.click("Step both ways")
   tab.scroll_by(css("#palace"), 0.0, -1000.0)
-  expect tip_of(tab, palace, :gallery) == "Go to the Gallery"
+  point_at_room(tab, palace, :gallery)
+  expect tip(tab) == "Go to the Gallery"
   expect outline_of(tab, palace, :gallery) == amber
   top = tab.bounding_box(css("#palace")).y
   tab.scroll_by(css("#palace"), 0.0, 60.0)
   expect tab.bounding_box(css("#palace")).y == top - 60.0
-  expect tip_now(tab) is none | some("Go to the Cloakroom (2 wax)")
+  wait(1s)
+  expect tip(tab) is none | some("Go to the Cloakroom (2 wax)")
   expect outline_of(tab, palace, :gallery) != amber
 }
 
@@ -40,9 +36,11 @@ test "nor with one that a narrower window has moved" {
   tab = open_page(is_still: true)
   pick_night(tab, "The Last Dance")
   tab.click("Step both ways")
-  expect tip_of(tab, chapters[1].palace, :ballroom) == "Go to the Ballroom (2 wax)"
+  point_at_room(tab, chapters[1].palace, :ballroom)
+  expect tip(tab) == "Go to the Ballroom (2 wax)"
   tab.resize(1000, 800)
-  expect tip_now(tab) is none | some("Go to the Cloakroom")
+  wait(1s)
+  expect tip(tab) is none | some("Go to the Cloakroom")
 }
 
 test "nor with a room of the night before" {
@@ -54,9 +52,11 @@ test "nor with a room of the night before" {
   meet_with_two_keys(tab)
   make_up(tab)
   tab.click("Leave the palace")
-  expect tip_of(tab, chapters[0].palace, :hall) is none
+  point_at_room(tab, chapters[0].palace, :hall)
+  expect tip(tab) is none
   tab.press_in("The next night", "enter")
-  expect tip_now(tab) is none | some("Go to the Ballroom (2 wax)")
+  wait(1s)
+  expect tip(tab) is none | some("Go to the Ballroom (2 wax)")
 }
 
 // What the tip should have said of a click that took these turns.
@@ -71,13 +71,13 @@ fn tip_for(turns: [Turn]) -> Text {
 
 // Clicks without moving the pointer, unless nothing is promised. It returns whether it clicked.
 fn check_the_promise(tab: BrowserTab) -> Bool {
-  (promised, before) = (tip_now(tab), saved_turns(tab))
-  has_hand = tab.count(css(".inviting")) == 1
-  if promised is none and not has_hand { return false }
+  wait(1s)
+  (promised, is_invited, before) = (tip(tab), has_hand(tab), saved_turns(tab))
+  if promised is none and not is_invited { return false }
   tab.pointer_down()
   tab.pointer_up()
   taken = saved_turns(tab)[before.size..].list()
-  expect promised == tip_for(taken) and has_hand != taken.is_empty()
+  expect promised == tip_for(taken) and is_invited != taken.is_empty()
   true
 }
 
@@ -98,7 +98,7 @@ test "whatever happens while the pointer rests, a tip, a hand or a light is true
     tab.scroll_by(css("#palace"), 0.0, -1000.0)
     places = chapters[number].palace.places
     room = places[dice.below(places.size)].room
-    _ = tip_of(tab, chapters[number].palace, room)
+    point_at_room(tab, chapters[number].palace, room)
     match meanwhile {
       :nothing => {}
       :a_scroll => tab.scroll_by(css("#palace"), 0.0, F64(20 + dice.below(60)))
@@ -113,8 +113,9 @@ test "whatever happens while the pointer rests, a tip, a hand or a light is true
 
     palace = chapters[number].palace
     if palace.place(room) is not none and [amber, rose].has(outline_of(tab, palace, room)) {
-      tip = tip_now(tab) else ""
-      expect tip.contains(room.title) or not (tip.is_empty() or tip.starts_with("Go to"))
+      wait(1s)
+      said = tip(tab) else ""
+      expect said.contains(room.title) or not (said.is_empty() or said.starts_with("Go to"))
     }
 
     if check_the_promise(tab) { clicks += 1 }

@@ -1,38 +1,23 @@
 // Walking to a far room with one click, in a window of 1280 by 800 unless a test resizes it.
-import test_tabs { BrowserTab, TestColor, becomes_true, css, wait }
+import test_tabs { BrowserTab, becomes_true, css }
 import ./dreams/year { dream }
 import ./helpers {
   act, check_the_way_back, divide_in_four, headings, pick_dream, pick_night, turn_back_tool, wax,
   ways_back,
 }
+import ./helpers/canvas {
+  amber, click_room, first_palace, has_hand, outline_of, point_at_room, rose, tap_room, tip,
+}
 import ./helpers/saves { go_to, saved_text, saved_turns }
+import ./helpers/screen { has_slid_off }
 import ./helpers/tabs { open_page }
 import ./helpers/turns { both_keys_used, divided, paced_until_wax_is }
 import ./nights/nights { chapters }
-import ./paint/plan { Plan }
 import ./rules/night { Turn }
-import ./rules/palace { Palace }
 import ./rules/rooms { Room }
-import ./views/stage { amber, click_room, color, is_within_width, middle_of, rose }
 import ./views/tools { hold }
 
 with test_tabs
-
-const first_palace = chapters[0].palace
-
-// Points at the room, and reads its tip.
-pub fn tip_of(tab: BrowserTab, palace: Palace, room: Room) -> Text? {
-  spot = middle_of(tab, palace, room)
-  tab.point_at(css("#palace"), spot.x, spot.y)
-  tab.attribute(css("div:has(> #palace)"), "title")
-}
-
-pub fn outline_of(tab: BrowserTab, palace: Palace, room: Room) -> TestColor {
-  box = tab.bounding_box(css("#palace"))
-  place = palace.place(room) else panic("{room.name} has no place")
-  frame = Plan(palace, box.width, box.height).frame(place)
-  color(tab, frame.x + frame.width / 4.0, frame.bottom())
-}
 
 // The rooms that a self's column has described, in order.
 fn scenes(tab: BrowserTab, voice: Str) -> List<Text> { tab.texts(css("#prose-{voice} b")) }
@@ -42,17 +27,20 @@ test "a far room is lit and priced, and a click walks there by the ways that the
   tab = open_page(is_still: true)
   tab.click("Step both ways")
   expect outline_of(tab, first_palace, :hall) != amber
-  expect tip_of(tab, first_palace, :hall) == "Go to the Gate Hall (2 wax)"
-  expect outline_of(tab, first_palace, :hall) == amber and tab.count(css(".inviting")) == 1
+  point_at_room(tab, first_palace, :hall)
+  expect tip(tab) == "Go to the Gate Hall (2 wax)"
+  expect outline_of(tab, first_palace, :hall) == amber and has_hand(tab)
   click_room(tab, first_palace, :hall)
   expect headings(tab) == ["Amber in the Gate Hall", "Rose in the Library"]
   expect scenes(tab, "amber") == ["Guest Room.", "Nursery.", "Cloakroom.", "Gate Hall."]
   expect wax(tab) == "16 of 20 wax"
-  expect tip_of(tab, first_palace, :hall) == "Go to the Gate Hall (2 wax)"
+  point_at_room(tab, first_palace, :hall)
+  expect tip(tab) == "Go to the Gate Hall (2 wax)"
   expect outline_of(tab, first_palace, :hall) == rose
 
   for room in [Room.library, Room.guest_room] {
-    expect tip_of(tab, first_palace, room) is none
+    point_at_room(tab, first_palace, room)
+    expect tip(tab) is none
     click_room(tab, first_palace, room)
     expect wax(tab) == "16 of 20 wax"
   }
@@ -133,8 +121,9 @@ test "a walk that the wax won't cover isn't begun, and one on the last wax is fi
   }
 
   before = saved_turns(tab)
-  expect tip_of(tab, first_palace, :hall) == "There isn’t enough wax."
-  expect outline_of(tab, first_palace, :hall) == amber and tab.count(css(".inviting")) == 0
+  point_at_room(tab, first_palace, :hall)
+  expect tip(tab) == "There isn’t enough wax."
+  expect outline_of(tab, first_palace, :hall) == amber and not has_hand(tab)
   click_room(tab, first_palace, :hall)
   expect saved_turns(tab) == before and wax(tab) == "1 of 20 wax"
   tab.click("Turn back")
@@ -169,7 +158,8 @@ test "ten doors round three sides of a dream are one click, and one press to und
   (tab, palace) = (open_page(is_still: true), dream(274).palace)
   pick_dream(tab, "274")
   act(tab, "amber", ["Step left", "Go to the Music Room"])
-  expect tip_of(tab, palace, :ballroom) == "Go to the Ballroom (10 wax)"
+  point_at_room(tab, palace, :ballroom)
+  expect tip(tab) == "Go to the Ballroom (10 wax)"
   click_room(tab, palace, :ballroom)
   expect headings(tab) == ["You in the Ballroom"] and saved_turns(tab).size == 12
   tab.press("z")
@@ -180,16 +170,10 @@ test "a double click on a far room sends one self, and not two" {
   set_time_limit(2m)
   tab = open_page(is_still: true)
   tab.click("Step both ways")
-  expect tip_of(tab, first_palace, :hall) is not none
+  point_at_room(tab, first_palace, :hall)
+  expect tip(tab) is not none
   tab.double_click(css("#palace"))
   expect headings(tab) == ["Amber in the Gate Hall", "Rose in the Library"]
-}
-
-pub fn tap_room(tab: BrowserTab, palace: Palace, room: Room) {
-  wait(1s)
-  spot = middle_of(tab, palace, room)
-  tab.finger_down(css("#palace"), spot.x, spot.y)
-  tab.finger_up()
 }
 
 // On the first night, this leaves Amber in the Nursery with 15 wax, and her column on the screen.
@@ -197,7 +181,7 @@ fn leave_rose_at_the_gate(tab: BrowserTab) {
   tab.click("Step both ways")
   act(tab, "rose", ["Go to the Pantry", "Go to the Gate Hall"])
   act(tab, "amber", ["Borrow the brass key"])
-  expect is_within_width(tab, "amber") and not is_within_width(tab, "rose")
+  expect not has_slid_off(tab, "amber") and has_slid_off(tab, "rose")
 }
 
 test "on a phone, the first tap on a self's far room brings up its column, and the second walks" {
@@ -206,10 +190,10 @@ test "on a phone, the first tap on a self's far room brings up its column, and t
   leave_rose_at_the_gate(tab)
   before = tab.bounding_box(css("#palace"))
   tap_room(tab, first_palace, :hall)
-  expect is_within_width(tab, "rose") and wax(tab) == "15 of 20 wax"
+  expect not has_slid_off(tab, "rose") and wax(tab) == "15 of 20 wax"
   tap_room(tab, first_palace, :hall)
   expect headings(tab) == ["Amber in the Gate Hall", "Rose in the Gate Hall"]
-  expect is_within_width(tab, "amber") and wax(tab) == "13 of 20 wax"
+  expect not has_slid_off(tab, "amber") and wax(tab) == "13 of 20 wax"
   expect tab.bounding_box(css("#palace")) == before
 }
 
@@ -229,9 +213,9 @@ test "one column on the screen is enough for a far room to be walked to" {
   divide_in_four(tab)
   act(tab, "jade", ["Go to the Ballroom", "Go to the Gate Hall"])
   act(tab, "iris", ["Go to the Cistern", "Go to the Gate Hall"])
-  expect is_within_width(tab, "iris") and not is_within_width(tab, "jade")
+  expect not has_slid_off(tab, "iris") and has_slid_off(tab, "jade")
   tap_room(tab, palace, :hall)
-  expect headings(tab)[2] == "Rose in the Gate Hall" and is_within_width(tab, "rose")
+  expect headings(tab)[2] == "Rose in the Gate Hall" and not has_slid_off(tab, "rose")
 }
 
 test "a room promises no walk while a click would only bring up a column that's partly off" {
@@ -240,10 +224,11 @@ test "a room promises no walk while a click would only bring up a column that's 
   tab.resize(560, 740)
   leave_rose_at_the_gate(tab)
   expect tab.bounding_box(css("#self-rose")).x < 320.0
-  expect tip_of(tab, first_palace, :hall) is none and outline_of(tab, first_palace, :hall) != amber
+  point_at_room(tab, first_palace, :hall)
+  expect tip(tab) is none and outline_of(tab, first_palace, :hall) != amber
   click_room(tab, first_palace, :hall)
   expect wax(tab) == "15 of 20 wax" and outline_of(tab, first_palace, :hall) == amber
-  expect tab.attribute(css(".inviting"), "title") == "Go to the Gate Hall (2 wax)"
+  expect has_hand(tab) and tip(tab) == "Go to the Gate Hall (2 wax)"
 }
 
 // On the first night, Amber walks two doors to the gate, which leaves 16 wax.

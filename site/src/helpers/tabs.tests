@@ -3,6 +3,7 @@ import test_tabs { BrowserTab, open_blank_tab }
 import ../rules/night { Turn }
 import ../search/searcher { Searcher }
 import ./saves { store_text }
+import ./screen { phone_height }
 
 // The window is 1280 by 800, unless it's a phone's, which is 390 by 740 and has a touch screen. A
 // still page has asked for less motion, so its picture can be read back. `saved` is in the browser
@@ -18,7 +19,7 @@ pub fn open_page(
   if is_still { tab.set_reduced_motion(true) }
   if is_phone {
     tab.add_touch_screen()
-    tab.resize(390, 740)
+    tab.resize(390, phone_height)
   }
 
   if saved is some(text) { store_text(tab, text) }

@@ -3,10 +3,11 @@ import random
 import test_tabs { BrowserTab, TestColor, becomes_true, css, wait }
 import ../helpers {
   act, check_the_way_back, headings, make_up, meet_with_two_keys, pace_until_dark, pick_night,
-  return_the_silver_key, short_window, shows_whole, wax, ways_back,
+  return_the_silver_key, wax, ways_back,
 }
 import ../helpers/random_play { play_out }
 import ../helpers/saves { every_night_won, go_to, saved_in, store, store_text }
+import ../helpers/screen { phone_height, scroll, short_window, shows_whole }
 import ../helpers/tabs { Offline, open_page }
 import ../helpers/turns { best_way, paced_until_dark }
 import ../save { Save }
@@ -150,16 +151,11 @@ test "however the candle is burned out in any night, the ending has the way back
   }
 }
 
-// The ending scrolls first, and then the page.
-fn scroll_down(tab: BrowserTab) {
-  for _ in 0..2 { tab.scroll_by(css(".ending"), 0.0, 2000.0) }
-}
-
 // The ending has 20 pixels of padding above its heading.
-fn is_at_its_top(tab: BrowserTab, height: Int = 740) -> Bool {
+fn is_at_its_top(tab: BrowserTab, height: Int) -> Bool {
   (ending, heading) = (css(".ending"), css(".ending h2"))
   (tab.bounding_box(heading).y - tab.bounding_box(ending).y).round() == 20.0
-    and shows_whole(tab, heading, ending, height: height)
+    and shows_whole(tab, heading, height, inside: ending)
 }
 
 test "on a phone, one ending after another opens at its top" {
@@ -167,14 +163,14 @@ test "on a phone, one ending after another opens at its top" {
   tab = open_page(is_phone: true)
   store_text(tab, every_night_won)
   pick_night(tab, "Cold Iron")
-  scroll_down(tab)
-  expect not is_at_its_top(tab)
+  scroll(tab, css(".ending"), 2000.0)
+  expect not is_at_its_top(tab, phone_height)
   tab.tap("The next night")
   expect tab.texts(css(".ending h2")) == ["One person leaves, with 5 true memories"]
-  expect is_at_its_top(tab)
-  scroll_down(tab)
+  expect is_at_its_top(tab, phone_height)
+  scroll(tab, css(".ending"), 2000.0)
   pick_night(tab, "Cold Iron")
-  expect is_at_its_top(tab)
+  expect is_at_its_top(tab, phone_height)
 }
 
 type Way = the_next_night | the_list | another_tabs_night | another_tabs_turns | leaving | a_reload
@@ -188,7 +184,7 @@ test "whatever leads to an ending, it opens at its top, and then stays where it'
   for way in Way.all {
     var save = Save { ..json.decode<Save>(every_night_won), night_number: 0 }
     store(tab, save)
-    scroll_down(tab)
+    scroll(tab, css(".ending"), 2000.0)
     match way {
       :the_next_night => tab.press_in("The next night", "enter")
       :the_list => pick_night(tab, "Ilse")
@@ -201,10 +197,10 @@ test "whatever leads to an ending, it opens at its top, and then stays where it'
       :a_reload => tab.reload()
     }
 
-    expect is_at_its_top(tab, height: height)
+    expect is_at_its_top(tab, height)
 
     // A way back may arrive, and another tab saves something about another night.
-    scroll_down(tab)
+    scroll(tab, css(".ending"), 2000.0)
     heading = tab.bounding_box(css(".ending h2"))
     save = saved_in(tab)
     save.nights.swap_remove(2)

@@ -1,6 +1,7 @@
 import test_tabs { BrowserTab, css, role }
 import ../dreams/year { DreamNumber, dream }
-import ../helpers { headings, is_on_screen, pick_dream, pick_night, short_window, top_bar, wax }
+import ../helpers { headings, pick_dream, pick_night, top_bar, wax }
+import ../helpers/screen { short_window, shows_whole }
 import ../helpers/tabs { open_page }
 
 with test_tabs
@@ -67,5 +68,5 @@ test "the refusal can be seen in a short window" {
   tab = open_page()
   tab.resize(each(320, 740), short_window)
   pick_dream(tab, "400")
-  expect is_on_screen(tab, role(:alert))
+  expect shows_whole(tab, role(:alert), short_window)
 }

@@ -1,17 +1,17 @@
 import random
 import test_tabs { BrowserTab, becomes_true, css, wait }
 import ../helpers {
-  act, check_the_way_back, headings, into_the_cistern, is_on_screen, meet_with_two_keys, pick_night,
-  short_window, shows_whole, wax,
+  act, check_the_way_back, headings, into_the_cistern, meet_with_two_keys, pick_night, wax,
 }
+import ../helpers/canvas { tap_room }
 import ../helpers/random_play { play_out }
 import ../helpers/saves { go_to }
+import ../helpers/screen { phone_height, scroll, short_window, shows_whole }
 import ../helpers/tabs { Offline, open_page }
 import ../helpers/turns { best_way }
 import ../nights/nights { chapters }
 import ../search/searcher { Searcher }
 import ../story/chronicle { tell }
-import ../walking { tap_room }
 
 with test_tabs
 
@@ -145,18 +145,15 @@ test "without a worker, it gives each kind of advice just the same" with Searche
   expect tab.texts(css(".hint")) == [advice]
 }
 
-// The columns scroll first, and then the page.
-fn scroll(tab: BrowserTab, down_by: F64) {
-  for _ in 0..2 { tab.scroll_by(css("#self-amber .offers"), 0.0, down_by) }
-}
+const ambers_offers = css("#self-amber .offers")
 
 test "a refusal can be seen in a short window that's scrolled down to the offers" {
   tab = open_page()
   tab.resize(740, short_window)
   meet_with_two_keys(tab)
-  scroll(tab, 1000.0)
+  scroll(tab, ambers_offers, 1000.0)
   act(tab, "amber", ["Rejoin Rose"])
-  expect is_on_screen(tab, css(".refusal"))
+  expect shows_whole(tab, css(".refusal"), short_window)
 }
 
 type Answer = refusal | next_action | no_way_out
@@ -174,10 +171,10 @@ test "every answer comes into view each time, wherever the page is scrolled to" 
   }
 
   for down_by in [1000.0, -1000.0, 1000.0] {
-    scroll(tab, down_by)
+    scroll(tab, ambers_offers, down_by)
     if answer == :refusal { act(tab, "amber", ["Rejoin Rose"]) } else { tab.press("a") }
     expect becomes_true(5s, () => not tab.has_text(css(".notice"), "thinking"))
-    expect is_on_screen(tab, shown)
+    expect shows_whole(tab, shown, short_window)
   }
 }
 
@@ -186,17 +183,17 @@ test "the way back comes into view when the reader has scrolled down to take the
   tab.resize(320, short_window)
   pick_night(tab, "One Coin, Spent Twice")
   act(tab, "amber", into_the_cistern[..4])
-  scroll(tab, 1000.0)
+  scroll(tab, ambers_offers, 1000.0)
   act(tab, "amber", into_the_cistern[4..])
   wait(1s)
-  expect is_on_screen(tab, css(".hint"))
+  expect shows_whole(tab, css(".hint"), short_window)
 }
 
 fn check_advice_on_a_phone(tab: BrowserTab, label: Str, name: Str) {
   ask(tab)
   expect tab.texts(css(".hint")) == ["The flame leans toward “{label}” for {name}."]
-  expect shows_whole(tab, css(".advised"), css(".selves"))
-  expect shows_whole(tab, css(".hint"), css("main"))
+  expect shows_whole(tab, css(".advised"), phone_height, inside: css(".selves"))
+  expect shows_whole(tab, css(".hint"), phone_height, inside: css("main"))
 }
 
 test "on a phone, the advised offer shows whole when another's column was in the middle" {
@@ -249,8 +246,8 @@ test "wherever anything has scrolled to, the advised offer shows, and its senten
     tab.scroll_by(css("#palace"), 0.0, F64(dice.below(800) - 400))
     tab.press("a")
     expect becomes_true(5s, () => tab.count(hint) == 1)
-    expect shows_whole(tab, advised, row, height: height)
-    if shows_whole(tab, hint, css("main"), height: height) { continue }
+    expect shows_whole(tab, advised, height, inside: row)
+    if shows_whole(tab, hint, height, inside: css("main")) { continue }
 
     // The two are never closer than when the columns are scrolled to their foot.
     tab.scroll_by(advised, 0.0, 1000.0)

@@ -3,27 +3,20 @@
 import random
 import test_tabs { BrowserTab, TestColor, css, wait }
 import ../helpers {
-  act, divide_in_four, headings, into_the_cistern, is_on_screen, make_up, meet_with_two_keys,
-  pick_night, return_the_silver_key, short_window, wax,
+  act, divide_in_four, headings, into_the_cistern, make_up, meet_with_two_keys, pick_night,
+  return_the_silver_key, wax,
 }
+import ../helpers/canvas { amber, click_at, click_room, color, rose }
 import ../helpers/saves { go_to, saved_turns }
+import ../helpers/screen { has_slid_off, short_window, shows_whole }
 import ../helpers/tabs { open_page }
 import ../helpers/turns { best_way, divided, paced_until_wax_is, turns_of }
 import ../nights/nights { chapters }
 import ../paint/cast { standing_spot }
 import ../rules/night { Move }
-import ../rules/palace { Palace }
 import ../story/chronicle { tell }
 
 with test_tabs
-
-pub const amber = TestColor { r: 255, g: 194, b: 102, a: 255 }
-pub const rose = TestColor { r: 255, g: 148, b: 184, a: 255 }
-
-pub fn color(tab: BrowserTab, x: F64, y: F64) -> TestColor {
-  wait(600ms)
-  tab.color_at(css("#palace"), x, y)
-}
 
 fn brightness(tab: BrowserTab, x: F64, y: F64) -> Int {
   seen = color(tab, x, y)
@@ -215,13 +208,6 @@ test "dawn comes when the guest leaves, and goes if that's taken back" {
   expect color(tab, 1250.0, 200.0) == night_sky
 }
 
-fn click_at(tab: BrowserTab, x: F64, y: F64) {
-  wait(1s)
-  tab.point_at(css("#palace"), x, y)
-  tab.pointer_down()
-  tab.pointer_up()
-}
-
 test "a click on the mirror divides, and one on a room walks there if anyone can" {
   tab = open_page(is_still: true)
   click_at(tab, 640.0, 280.0)  // Nobody can walk to the hall yet.
@@ -248,24 +234,6 @@ test "a double click on a room moves one self, and not two" {
   expect wax(tab) == "15 of 20 wax"
 }
 
-// The middle of a room, in the canvas's pixels.
-pub fn middle_of(tab: BrowserTab, palace: Palace, room: Room) -> Point {
-  box = tab.bounding_box(css("#palace"))
-  place = palace.place(room) else panic("{room.name} has no place")
-  frame = Plan(palace, box.width, box.height).frame(place)
-  Point { x: frame.middle(), y: frame.y + frame.height / 2.0 }
-}
-
-pub fn click_room(tab: BrowserTab, palace: Palace, room: Room) {
-  spot = middle_of(tab, palace, room)
-  click_at(tab, spot.x, spot.y)
-}
-
-pub fn is_within_width(tab: BrowserTab, voice: Str) -> Bool {
-  (column, page) = (tab.bounding_box(css("#self-{voice}")), tab.bounding_box(css("html")))
-  0.0 <= column.x.round() and (column.x + column.width).round() <= page.width
-}
-
 test "on a phone held sideways, a click on the mirror leaves the palace where it was" {
   tab = open_page(is_still: true)
   tab.resize(844, 390)
@@ -279,10 +247,10 @@ test "on a phone held upright, a click on a room brings up the self who walks th
   tab = open_page(is_still: true)
   tab.resize(390, 740)
   click_room(tab, chapters[0].palace, :guest_room)
-  expect not is_within_width(tab, "rose")
+  expect has_slid_off(tab, "rose")
   click_room(tab, chapters[0].palace, :pantry)
   expect headings(tab) == ["Amber in the Nursery", "Rose in the Pantry"]
-  expect is_within_width(tab, "rose")
+  expect not has_slid_off(tab, "rose")
 }
 
 // The rooms include those that a self can walk to, those that one stands in, and those that are
@@ -312,7 +280,7 @@ test "a click on any room scrolls only sideways, and to the self that it's about
       most_selves = max(most_selves, told.columns.size)
       standing = told.night.selves.find_where(guest => guest.room == room)
       who = if told.turns == before.1 { standing else continue } else { told.last_to_act }
-      expect is_within_width(tab, told.columns[who].voice.name)
+      expect not has_slid_off(tab, told.columns[who].voice.name)
     }
   }
 
@@ -324,7 +292,7 @@ test "an ending comes into view, even if a click on the palace brought it on" {
   tab.resize(each(740, 320), short_window)
   go_to(tab, 0, paced_until_wax_is(1))
   click_room(tab, chapters[0].palace, :hall)
-  expect is_on_screen(tab, css("h2", text: "The candle goes out"))
+  expect shows_whole(tab, css("h2", text: "The candle goes out"), short_window)
 }
 
 test "so does the way back, when such a click leaves nobody able to act" {
@@ -334,5 +302,5 @@ test "so does the way back, when such a click leaves nobody able to act" {
   tab.resize(each(740, 320), short_window)
   click_room(tab, chapters[2].palace, :cistern)
   wait(1s)
-  expect is_on_screen(tab, css(".hint"))
+  expect shows_whole(tab, css(".hint"), short_window)
 }

@@ -3,6 +3,7 @@ import test_tabs { BrowserTab, becomes_true, css, role, wait }
 import ../helpers {
   act, headings, into_the_cistern, make_up, meet_with_two_keys, pick_night, turn_back_tool, wax,
 }
+import ../helpers/canvas { click_room }
 import ../helpers/random_play { wander }
 import ../helpers/saves { go_to, saved_in, saved_turns, store }
 import ../helpers/tabs { open_page }
@@ -10,7 +11,6 @@ import ../helpers/turns { met_with_two_keys, paced_until_dark }
 import ../numbers { chapter_at, number_of }
 import ../story/chronicle { tell }
 import ../story/clicks { click_on }
-import ./stage { click_room }
 
 with test_tabs
 
