@@ -1,7 +1,7 @@
 import test_tabs { TestColor, css, role, wait }
-import ./helpers {
-  act, divide_in_four, headings, make_up, meet_with_two_keys, offer, pick_night, pockets, wax,
-}
+import ./helpers/plays { divide_in_four, make_up, meet_with_two_keys }
+import ./helpers/readings { headings, pockets, wax }
+import ./helpers/steps { act, offer, pick_night }
 import ./helpers/tabs { open_page }
 
 with test_tabs

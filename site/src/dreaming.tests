@@ -2,8 +2,9 @@
 import json
 import test_tabs { BrowserTab, becomes_true, css, wait }
 import ./dreams/year { DreamNumber, dream }
-import ./helpers { act, headings, pick_dream, pick_night, top_bar, wax, ways_back }
+import ./helpers/readings { advised, headings, top_bar, wax, ways_back }
 import ./helpers/saves { saved_in, saved_turns, store, store_text }
+import ./helpers/steps { act, ask, pick_dream, pick_night }
 import ./helpers/tabs { open_page }
 import ./helpers/turns { best_way }
 import ./nights/chapter { Chapter }
@@ -12,14 +13,12 @@ import ./save { Progress, Save }
 
 with test_tabs
 
-fn advised(tab: BrowserTab) -> Text {
-  tab.click("Ask the flame")
-  expect becomes_true(30s, () => tab.count(css(".advised")) == 1)
-  tab.attribute(css(".advised"), "aria-label") else ""
-}
-
 fn follow_the_flame_to_the_gate(tab: BrowserTab) {
-  while advised(tab) != "Leave the palace" { tab.click(css(".advised")) }
+  loop {
+    ask(tab)
+    if advised(tab) == "Leave the palace" { return }
+    tab.click(css(".advised"))
+  }
 }
 
 // Another tab plays all but the last turn of what's on the screen, and this one leaves.
@@ -146,7 +145,9 @@ test "when another tab opens another dream, the question and the advice go, and 
   (tab, other) = (open_page(), open_page())
   pick_dream(tab, "17")
   take_an_action(tab)
-  if each(true, false) { _ = advised(tab) } else { tab.click("Ask the flame") }
+  is_answered = each(true, false)
+  if is_answered { ask(tab) } else { tab.click("Ask the flame") }
+  expect (advised(tab) is not none) == is_answered
   tab.click("Relight")
   expect tab.is_visible("Start again")
   pick_dream(other, "18")

@@ -1,8 +1,10 @@
 import json
 import sim { always }
 import test_tabs { becomes_true, css, role, wait }
-import ./helpers { act, headings, make_up, meet_with_two_keys, pick_night, pockets, wax, ways_back }
+import ./helpers/plays { make_up, meet_with_two_keys }
+import ./helpers/readings { headings, pockets, wax, ways_back }
 import ./helpers/saves { every_night_won, go_to, saved_in, store_text }
+import ./helpers/steps { act, pick_night }
 import ./helpers/tabs { open_page }
 import ./helpers/turns {
   at_the_jetty, in_the_cistern, paced_until_dark, paced_until_wax_is, paid_the_sibyl, turns_of,

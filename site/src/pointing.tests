@@ -1,10 +1,11 @@
 // A room's tip and light, when the palace changes under a pointer that rests.
 import random
 import test_tabs { BrowserTab, css, wait }
-import ./helpers { make_up, meet_with_two_keys, pick_night }
 import ./helpers/canvas { amber, has_hand, outline_of, point_at_room, rose, tip }
+import ./helpers/plays { make_up, meet_with_two_keys }
 import ./helpers/random_play { wander }
 import ./helpers/saves { go_to, saved_turns }
+import ./helpers/steps { pick_night }
 import ./helpers/tabs { open_page }
 import ./helpers/turns { divided }
 import ./nights/nights { chapters }

@@ -1,21 +1,19 @@
 // Walking to a far room with one click, in a window of 1280 by 800 unless a test resizes it.
 import test_tabs { BrowserTab, becomes_true, css }
 import ./dreams/year { dream }
-import ./helpers {
-  act, check_the_way_back, divide_in_four, headings, pick_dream, pick_night, turn_back_tool, wax,
-  ways_back,
-}
 import ./helpers/canvas {
   amber, click_room, first_palace, has_hand, outline_of, point_at_room, rose, tap_room, tip,
 }
+import ./helpers/plays { divide_in_four }
+import ./helpers/readings { headings, wax, ways_back }
 import ./helpers/saves { go_to, saved_text, saved_turns }
 import ./helpers/screen { has_slid_off }
+import ./helpers/steps { act, check_the_way_back, hold, pick_dream, pick_night, turn_back_tool }
 import ./helpers/tabs { open_page }
 import ./helpers/turns { both_keys_used, divided, paced_until_wax_is }
 import ./nights/nights { chapters }
 import ./rules/night { Turn }
 import ./rules/rooms { Room }
-import ./views/tools { hold }
 
 with test_tabs
 

@@ -1,13 +1,12 @@
 import json
 import random
 import test_tabs { BrowserTab, TestColor, becomes_true, css, wait }
-import ../helpers {
-  act, check_the_way_back, headings, make_up, meet_with_two_keys, pace_until_dark, pick_night,
-  return_the_silver_key, wax, ways_back,
-}
+import ../helpers/plays { make_up, meet_with_two_keys, pace_until_dark, return_the_silver_key }
 import ../helpers/random_play { play_out }
+import ../helpers/readings { headings, wax, ways_back }
 import ../helpers/saves { every_night_won, go_to, saved_in, store, store_text }
 import ../helpers/screen { phone_height, scroll, short_window, shows_whole }
+import ../helpers/steps { act, check_the_way_back, pick_night }
 import ../helpers/tabs { Offline, open_page }
 import ../helpers/turns { best_way, paced_until_dark }
 import ../save { Save }

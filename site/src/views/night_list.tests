@@ -1,7 +1,8 @@
 import test_tabs { BrowserTab, css, role }
 import ../dreams/year { DreamNumber, dream }
-import ../helpers { headings, pick_dream, pick_night, top_bar, wax }
+import ../helpers/readings { headings, top_bar, wax }
 import ../helpers/screen { short_window, shows_whole }
+import ../helpers/steps { pick_dream, pick_night }
 import ../helpers/tabs { open_page }
 
 with test_tabs

@@ -1,12 +1,12 @@
 import random
 import test_tabs { BrowserTab, becomes_true, css, wait }
-import ../helpers {
-  act, check_the_way_back, headings, into_the_cistern, meet_with_two_keys, pick_night, wax,
-}
 import ../helpers/canvas { tap_room }
+import ../helpers/plays { go_into_the_cistern, go_to_the_jetty, meet_with_two_keys }
 import ../helpers/random_play { play_out }
+import ../helpers/readings { headings, notice, wax }
 import ../helpers/saves { go_to }
 import ../helpers/screen { phone_height, scroll, short_window, shows_whole }
+import ../helpers/steps { act, ask, check_the_way_back, pick_night }
 import ../helpers/tabs { Offline, open_page }
 import ../helpers/turns { best_way }
 import ../nights/nights { chapters }
@@ -14,11 +14,6 @@ import ../search/searcher { Searcher }
 import ../story/chronicle { tell }
 
 with test_tabs
-
-fn ask(tab: BrowserTab) {
-  tab.click("Ask the flame")
-  expect becomes_true(30s, () => tab.count(css(".hint")) == 1)
-}
 
 test "the flame names a self and its next action, and asking burns nothing" {
   tab = open_page()
@@ -62,23 +57,21 @@ test "when the night is lost, the flame offers to turn back to the last hopeful 
 
 const no_way_out = "The flame gutters. There is no way out from here."
 
-fn line(tab: BrowserTab) -> Text { tab.texts(css(".notice")).join("") }
-
 test "when nobody can act, the flame offers a way back unasked, and again after a reload" {
   tab = open_page()
   pick_night(tab, "One Coin, Spent Twice")
-  goal = line(tab)
+  goal = notice(tab)
   expect goal.starts_with("Leave by the gate")
-  act(tab, "amber", into_the_cistern[..4])
+  go_to_the_jetty(tab)
   wait(2s)
-  expect line(tab) == goal
-  act(tab, "amber", into_the_cistern[4..])
-  expect becomes_true(2s, () => line(tab) == "{no_way_out} Turn back 5 actions")
+  expect notice(tab) == goal
+  go_into_the_cistern(tab)
+  expect becomes_true(2s, () => notice(tab) == "{no_way_out} Turn back 5 actions")
   tab.reload()
-  expect becomes_true(2s, () => line(tab) == "{no_way_out} Turn back 5 actions")
+  expect becomes_true(2s, () => notice(tab) == "{no_way_out} Turn back 5 actions")
   tab.click("Turn back 5 actions")
   expect headings(tab) == ["You in the Guest Room"] and wax(tab) == "30 of 30 wax"
-  expect line(tab) == goal
+  expect notice(tab) == goal
 }
 
 test "wherever a night stops dead there's a way back, and one action sooner the flame is quiet" {
@@ -92,7 +85,7 @@ test "wherever a night stops dead there's a way back, and one action sooner the 
       dead_ends += 1
       go_to(tab, number, turns[..turns.size - 1])
       wait(1s)
-      expect line(tab).starts_with("Leave by the gate")
+      expect notice(tab).starts_with("Leave by the gate")
       go_to(tab, number, turns)
       check_the_way_back(tab, number, turns)
     }
@@ -182,9 +175,9 @@ test "the way back comes into view when the reader has scrolled down to take the
   tab = open_page()
   tab.resize(320, short_window)
   pick_night(tab, "One Coin, Spent Twice")
-  act(tab, "amber", into_the_cistern[..4])
+  go_to_the_jetty(tab)
   scroll(tab, ambers_offers, 1000.0)
-  act(tab, "amber", into_the_cistern[4..])
+  go_into_the_cistern(tab)
   wait(1s)
   expect shows_whole(tab, css(".hint"), short_window)
 }

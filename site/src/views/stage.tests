@@ -2,13 +2,14 @@
 // pixels, starting at (210, 81), and the candle stands at x = 105, from y = 84 down to 310.
 import random
 import test_tabs { BrowserTab, TestColor, css, wait }
-import ../helpers {
-  act, divide_in_four, headings, into_the_cistern, make_up, meet_with_two_keys, pick_night,
-  return_the_silver_key, wax,
-}
 import ../helpers/canvas { amber, click_at, click_room, color, rose }
+import ../helpers/plays {
+  divide_in_four, go_to_the_jetty, make_up, meet_with_two_keys, return_the_silver_key,
+}
+import ../helpers/readings { headings, wax }
 import ../helpers/saves { go_to, saved_turns }
 import ../helpers/screen { has_slid_off, short_window, shows_whole }
+import ../helpers/steps { act, pick_night }
 import ../helpers/tabs { open_page }
 import ../helpers/turns { best_way, divided, paced_until_wax_is, turns_of }
 import ../nights/nights { chapters }
@@ -298,7 +299,7 @@ test "an ending comes into view, even if a click on the palace brought it on" {
 test "so does the way back, when such a click leaves nobody able to act" {
   tab = open_page(is_still: true)
   pick_night(tab, "One Coin, Spent Twice")
-  act(tab, "amber", into_the_cistern[..4])
+  go_to_the_jetty(tab)
   tab.resize(each(740, 320), short_window)
   click_room(tab, chapters[2].palace, :cistern)
   wait(1s)

@@ -1,11 +1,11 @@
 import random
 import test_tabs { BrowserTab, becomes_true, css, role, wait }
-import ../helpers {
-  act, headings, into_the_cistern, make_up, meet_with_two_keys, pick_night, turn_back_tool, wax,
-}
 import ../helpers/canvas { click_room }
+import ../helpers/plays { go_into_the_cistern, go_to_the_jetty, make_up, meet_with_two_keys }
 import ../helpers/random_play { wander }
+import ../helpers/readings { headings, wax }
 import ../helpers/saves { go_to, saved_in, saved_turns, store }
+import ../helpers/steps { act, hold, pick_night, turn_back_tool }
 import ../helpers/tabs { open_page }
 import ../helpers/turns { met_with_two_keys, paced_until_dark }
 import ../numbers { chapter_at, number_of }
@@ -23,12 +23,6 @@ test "the night can be played from the keyboard" {
   expect headings(tab).size == 2
   tab.press("z")
   expect wax(tab) == "20 of 20 wax"
-}
-
-pub fn hold(tab: BrowserTab, key: Str, repeats: Int = 2) {
-  tab.key_down(key)
-  for _ in 0..repeats { tab.key_repeat(key) }
-  tab.key_up(key)
 }
 
 test "one press of Z takes back one action, however long it's held" {
@@ -49,7 +43,8 @@ fn open_at(position: Position) -> BrowserTab {
     :burned_out => go_to(tab, 0, paced_until_dark)
     :shut_in => {
       pick_night(tab, "One Coin, Spent Twice")
-      act(tab, "amber", into_the_cistern)
+      go_to_the_jetty(tab)
+      go_into_the_cistern(tab)
     }
     :won => {
       go_to(tab, 0, met_with_two_keys)
