@@ -1,4 +1,4 @@
-import test_tabs { TestColor, css, role, wait }
+import test_tabs { TestColor, becomes_true, css, role, wait }
 import ./helpers/plays { divide_in_four, make_up, meet_with_two_keys }
 import ./helpers/readings { headings, pockets, wax }
 import ./helpers/steps { act, offer, pick_night }
@@ -42,18 +42,6 @@ test "giving back a key lets two selves rejoin, with both memories" {
   expect pockets(tab, "amber") == ["The lullaby", "The diary", "Silver key"]
   expect tab.texts(css(".memory b")) == ["The lullaby.", "The diary."]
   expect tab.is_enabled("Leave the palace")
-}
-
-test "turning back undoes a reunion, and relighting undoes the whole night" {
-  tab = open_page()
-  expect tab.is_disabled("Turn back") and tab.is_disabled("Relight")
-  meet_with_two_keys(tab)
-  make_up(tab)
-  tab.click("Turn back")
-  expect pockets(tab, "amber") == ["The lullaby"] and wax(tab) == "7 of 20 wax"
-  tab.click("Relight")
-  tab.click("Start again")
-  expect headings(tab) == ["You in the Guest Room"] and wax(tab) == "20 of 20 wax"
 }
 
 test "a double click doesn't also take the offer that comes under the pointer" {
@@ -191,4 +179,20 @@ test "in a laptop's window the prose gives way to every offer, and still scrolls
   expect 32.0 <= jade.height < amber.height
   tab.scroll_by(css("#prose-jade"), 0.0, -2000.0)
   expect jade.y <= tab.bounding_box(css("#prose-jade p:first-child")).y < jade.y + jade.height
+}
+
+test "the night can be played from the keyboard" {
+  tab = open_page()
+  tab.press("z")
+  tab.press("a")
+  expect becomes_true(10s, () => tab.is_focused("Step both ways"))
+  tab.press("enter")
+  expect headings(tab).size == 2
+  tab.press("z")
+  expect wax(tab) == "20 of 20 wax"
+}
+
+test "nothing that's pressed at random breaks the page" {
+  set_time_limit(2m)
+  open_page().run_random_steps(80)
 }

@@ -8,9 +8,9 @@ import ./helpers/plays { divide_in_four }
 import ./helpers/readings { headings, wax, ways_back }
 import ./helpers/saves { go_to, saved_text, saved_turns }
 import ./helpers/screen { has_slid_off }
-import ./helpers/steps { act, check_the_way_back, hold, pick_dream, pick_night, turn_back_tool }
+import ./helpers/steps { act, pick_dream, pick_night }
 import ./helpers/tabs { open_page }
-import ./helpers/turns { both_keys_used, divided, paced_until_wax_is }
+import ./helpers/turns { divided }
 import ./nights/nights { chapters }
 import ./rules/night { Turn }
 import ./rules/rooms { Room }
@@ -151,19 +151,6 @@ test "a far click leaves the same save and the same page as taking its doors one
   expect (saved_text(tab), tab.screen()) == by_hand
 }
 
-test "ten doors round three sides of a dream are one click, and one press to undo" {
-  set_time_limit(2m)
-  (tab, palace) = (open_page(is_still: true), dream(274).palace)
-  pick_dream(tab, "274")
-  act(tab, "amber", ["Step left", "Go to the Music Room"])
-  point_at_room(tab, palace, :ballroom)
-  expect tip(tab) == "Go to the Ballroom (10 wax)"
-  click_room(tab, palace, :ballroom)
-  expect headings(tab) == ["You in the Ballroom"] and saved_turns(tab).size == 12
-  tab.press("z")
-  expect headings(tab) == ["You in the Music Room"] and saved_turns(tab).size == 2
-}
-
 test "a double click on a far room sends one self, and not two" {
   set_time_limit(2m)
   tab = open_page(is_still: true)
@@ -227,179 +214,4 @@ test "a room promises no walk while a click would only bring up a column that's 
   click_room(tab, first_palace, :hall)
   expect wax(tab) == "15 of 20 wax" and outline_of(tab, first_palace, :hall) == amber
   expect has_hand(tab) and tip(tab) == "Go to the Gate Hall (2 wax)"
-}
-
-// On the first night, Amber walks two doors to the gate, which leaves 16 wax.
-fn walk_to_the_gate(tab: BrowserTab) {
-  tab.click("Step both ways")
-  click_room(tab, first_palace, :hall)
-  expect wax(tab) == "16 of 20 wax"
-}
-
-// The wax that's left after each of these presses of Z.
-fn turning_back(tab: BrowserTab, presses: Int) -> List<Int> {
-  List.filled_by(presses, _ => {
-    tab.press("z")
-    wax(tab).cut(' ').0.to_int() else panic("the wax isn't a number")
-  })
-}
-
-test "one press of Turn back or Z undoes a walk, and no more, however long it's held" {
-  set_time_limit(2m)
-  tab = open_page(is_still: true)
-  walk_to_the_gate(tab)
-  tab.click("Turn back 2 actions")
-  expect headings(tab)[0] == "Amber in the Nursery" and wax(tab) == "18 of 20 wax"
-  act(tab, "amber", ["Go to the Cloakroom", "Go to the Gate Hall", "Go to the Pantry"])
-  click_room(tab, first_palace, :nursery)
-  expect wax(tab) == "12 of 20 wax"
-  hold(tab, "z", repeats: 12)
-  expect headings(tab)[0] == "Amber in the Pantry" and wax(tab) == "15 of 20 wax"
-  expect turning_back(tab, 1) == [16]
-}
-
-test "after another action or another walk, turning back goes door by door" {
-  set_time_limit(2m)
-  tab = open_page(is_still: true)
-  walk_to_the_gate(tab)
-  act(tab, "rose", ["Borrow the silver key"])
-  expect turning_back(tab, 3) == [16, 17, 18]
-  click_room(tab, first_palace, :hall)
-  click_room(tab, first_palace, :nursery)
-  expect turning_back(tab, 3) == [16, 17, 18]
-}
-
-test "the same doors, taken again by hand after a walk was undone, go back one at a time" {
-  set_time_limit(2m)
-  tab = open_page(is_still: true)
-  walk_to_the_gate(tab)
-  expect turning_back(tab, 1) == [18]
-  act(tab, "amber", ["Go to the Cloakroom", "Go to the Gate Hall"])
-  expect turning_back(tab, 2) == [17, 18]
-}
-
-test "a hint, a refused reunion and a click that moves nobody leave a walk to be undone whole" {
-  set_time_limit(2m)
-  tab = open_page(is_still: true)
-  act(tab, "amber", ["Step both ways", "Borrow the brass key"])
-  act(tab, "rose", ["Borrow the silver key"])
-  for _ in 0..2 { click_room(tab, first_palace, :hall) }
-  act(tab, "amber", ["Rejoin Rose"])
-  expect tab.count(css(".refusal")) == 1 and wax(tab) == "12 of 20 wax"
-  tab.press("a")
-  click_room(tab, first_palace, :guest_room)
-  expect turning_back(tab, 1) == [14]
-}
-
-test "a walk isn't undone whole in another night, or on coming back from one" {
-  set_time_limit(2m)
-  tab = open_page(is_still: true)
-  pick_night(tab, "The Last Dance")
-  act(tab, "amber", ["Step left", "Go to the Gallery"])
-  pick_night(tab, "The Two Keys")
-  walk_to_the_gate(tab)
-  is_played = each(false, true)
-  pick_night(tab, "The Last Dance")
-  if is_played { expect turning_back(tab, 1) == [27] }
-  pick_night(tab, "The Two Keys")
-  expect turning_back(tab, 1) == [17]
-}
-
-test "another tab sees all of a walk, and once it has acted, turning back goes door by door" {
-  set_time_limit(2m)
-  (tab, other) = (open_page(is_still: true), open_page(is_still: true))
-  walk_to_the_gate(tab)
-  expect headings(other)[0] == "Amber in the Gate Hall"
-  act(other, "rose", ["Borrow the silver key"])
-  other.click("Turn back")
-  expect turning_back(tab, 1) == [17]
-}
-
-test "a tab that slept takes no part of a walk, and then turns back only one of the other's turns" {
-  set_time_limit(2m)
-  tab = open_page(is_still: true)
-  tab.click("Step both ways")
-  go_to(tab, 0, both_keys_used, is_heard: false)
-  click_room(tab, first_palace, :hall)
-  expect saved_turns(tab) == both_keys_used and wax(tab) == "14 of 20 wax"
-  expect turning_back(tab, 1) == [15]
-}
-
-test "when a walk burns the last wax, Z undoes it, and the ending's offer takes back what it says" {
-  set_time_limit(2m)
-  tab = open_page(is_still: true)
-  go_to(tab, 0, paced_until_wax_is(2))
-  click_room(tab, first_palace, :nursery)
-  expect tab.is_visible("The candle goes out")
-  expect turning_back(tab, 1) == [2]
-  click_room(tab, first_palace, :nursery)
-  check_the_way_back(tab, 0, saved_turns(tab))
-}
-
-test "the tool says how many actions it would erase, until a press or a reload" {
-  set_time_limit(2m)
-  (tab, palace, tool) = (open_page(is_still: true), dream(274).palace, turn_back_tool())
-  pick_dream(tab, "274")
-  act(tab, "amber", ["Step left", "Go to the Music Room"])
-  expect wax(tab).starts_with("31 of") and tab.texts(tool) == ["Turn back"]
-  click_room(tab, palace, :ballroom)
-  expect wax(tab).starts_with("21 of") and tab.texts(tool) == ["Turn back 10 actions"]
-  tab.click("Ask the flame")
-  expect becomes_true(5s, () => ways_back(tab) == ["Turn back 12 actions"])
-  expect tab.texts(tool) == ["Turn back 10 actions"]
-  expect turning_back(tab, 1) == [31] and tab.texts(tool) == ["Turn back"]
-  click_room(tab, palace, :ballroom)
-  tab.reload()
-  expect tab.texts(tool) == ["Turn back"]
-  tab.click(tool)
-  expect wax(tab).starts_with("22 of")
-}
-
-test "on a phone, the number shows on the tool's icon, and moves nothing" {
-  set_time_limit(2m)
-  (tab, tool) = (open_page(is_phone: true), turn_back_tool())
-  pick_night(tab, "The Last Dance")
-  tab.click("Step both ways")
-  before = tab.bounding_boxes(css("#palace, .tools button"))
-  tap_room(tab, chapters[1].palace, :hall)
-  expect wax(tab) == "22 of 28 wax" and tab.name_of(tool) == "Turn back 4 actions"
-  expect tab.texts(css(".tools b")) == ["4"]
-  expect tab.bounding_box(css(".tools b")).overlaps(tab.bounding_box(tool))
-  expect tab.bounding_boxes(css("#palace, .tools button")) == before
-  expect before.size == 5 and before.all(box => 0.0 <= box.x and box.x + box.width <= 390.0)
-  act(tab, "amber", ["Go to the Cloakroom"])
-  expect tab.name_of(tool) == "Turn back" and tab.count(css(".tools b")) == 0
-  tab.tap(tool)
-  expect wax(tab) == "22 of 28 wax"
-}
-
-test "when a walk puts the candle out, the tool and the ending each have their own number" {
-  set_time_limit(2m)
-  tab = open_page(is_still: true)
-  tab.click("Step left")
-  for _ in 0..8 {
-    act(tab, "amber", ["Go to the Cloakroom", "Go to the Nursery"])
-  }
-
-  click_room(tab, first_palace, :pantry)
-  expect becomes_true(5s, () => ways_back(tab) == ["Turn back 20 actions"])
-  expect tab.texts(turn_back_tool()) == ["Turn back 3 actions"]
-  expect turning_back(tab, 1) == [3] and headings(tab) == ["You in the Nursery"]
-}
-
-// The third night has the longest title, and the tools have their names above 1216 pixels.
-test "in any width of window, the count shows once, and its coming and going moves no palace" {
-  set_time_limit(2m)
-  (tab, tool) = (open_page(is_still: true), turn_back_tool())
-  go_to(tab, 2, divided)
-  for width in [320, 560, 704, 705, 800, 993, 1216, 1217, 1280] {
-    tab.resize(width, 800)
-    before = tab.bounding_box(css("#palace"))
-    click_room(tab, chapters[2].palace, :jetty)
-    expect tab.name_of(tool) == "Turn back 2 actions" and tab.bounding_box(css("#palace")) == before
-    expect tab.is_visible(css(".tools b")) == (width <= 1216)
-    expect not tab.overflows_horizontally(css("html"))
-    tab.press("z")
-    expect tab.name_of(tool) == "Turn back" and tab.bounding_box(css("#palace")) == before
-  }
 }

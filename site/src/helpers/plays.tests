@@ -1,7 +1,10 @@
 // Parts of nights, played by their offers. To begin at a position without playing up to it, use
 // `go_to` in saves.tests.
-import test_tabs { BrowserTab }
-import ./steps { act }
+import test_tabs { BrowserTab, wait }
+import ./saves { go_to }
+import ./steps { act, pick_night }
+import ./tabs { open_page }
+import ./turns { met_with_two_keys, paced_until_dark }
 
 // On the first night, each self borrows a key, uses it and comes down to the gate, for ten wax.
 pub fn meet_with_two_keys(tab: BrowserTab) {
@@ -51,4 +54,27 @@ pub fn divide_in_four(tab: BrowserTab) {
     "Step both ways",
   ])
   act(tab, "rose", ["Put on the moon mask", "Go to the Gallery", "Step both ways"])
+}
+
+pub type Situation = under_way | shut_in | burned_out | won
+
+pub fn open_at(situation: Situation) -> BrowserTab {
+  tab = open_page()
+  match situation {
+    :under_way => go_to(tab, 0, met_with_two_keys)
+    :burned_out => go_to(tab, 0, paced_until_dark)
+    :shut_in => {
+      pick_night(tab, "One Coin, Spent Twice")
+      go_to_the_jetty(tab)
+      go_into_the_cistern(tab)
+    }
+    :won => {
+      go_to(tab, 0, met_with_two_keys)
+      make_up(tab)
+      tab.click("Leave the palace")
+    }
+  }
+
+  wait(1s)
+  tab
 }

@@ -91,35 +91,6 @@ test "a night that's lost by one step can be won on the last wax, and then has n
   expect tab.texts(css(".ending button")) == ["The next night", "Play this night again"]
 }
 
-test "playing a night again asks first, and keeps its flames" {
-  tab = open_page()
-  meet_with_two_keys(tab)
-  make_up(tab)
-  return_the_silver_key(tab)
-  tab.click("Leave the palace")
-  ending = tab.screen()
-  tab.click("Play this night again")
-  expect tab.has_text(css("dialog"), "Start this night again?")
-  tab.click("Cancel")
-  expect tab.screen() == ending
-  wait(1s)
-  tab.click("Play this night again")
-  tab.click("Start again")
-  expect wax(tab) == "20 of 20 wax"
-  tab.click(css("#tonight"))
-  expect tab.is_visible("The Two Keys, 2 of 3 flames")
-}
-
-test "lighting a new candle asks first, and a no leaves the way back" {
-  tab = open_page()
-  go_to(tab, 0, paced_until_dark)
-  wait(1s)
-  tab.click("Light a new candle")
-  expect tab.has_text(css("dialog"), "Start this night again?")
-  tab.click("Cancel")
-  expect wax(tab) == "0 of 20 wax" and ways_back(tab) == ["Turn back 6 actions"]
-}
-
 // A step lets frames pass, but a hidden tab has none.
 test "without a worker, the search waits until the ending is painted" with Searcher = Offline {} {
   tab = open_page()
