@@ -2,6 +2,7 @@
 // `go_to` in saves.tests.
 import test_tabs { BrowserTab, wait }
 import ./saves { go_to }
+import ./screen { has_slid_off }
 import ./steps { act, pick_night }
 import ./tabs { open_page }
 import ./turns { met_with_two_keys, paced_until_dark }
@@ -77,4 +78,13 @@ pub fn open_at(situation: Situation) -> BrowserTab {
 
   wait(1s)
   tab
+}
+
+// On the first night, in a narrow window, this leaves Amber in the Nursery with 15 wax, and her
+// column on the screen.
+pub fn leave_rose_at_the_gate(tab: BrowserTab) {
+  tab.click("Step both ways")
+  act(tab, "rose", ["Go to the Pantry", "Go to the Gate Hall"])
+  act(tab, "amber", ["Borrow the brass key"])
+  expect not has_slid_off(tab, "amber") and has_slid_off(tab, "rose")
 }

@@ -23,3 +23,6 @@ pub fn advised(tab: BrowserTab) -> Text? {
 pub fn ways_back(tab: BrowserTab) -> List<Text> {
   tab.texts(css("button:not(.tools *)")).filter(label => label.starts_with("Turn back "))
 }
+
+// The rooms that a self's column has described, in order.
+pub fn scenes(tab: BrowserTab, voice: Str) -> List<Text> { tab.texts(css("#prose-{voice} b")) }

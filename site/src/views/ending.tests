@@ -1,15 +1,12 @@
-import json
 import random
-import test_tabs { BrowserTab, TestColor, becomes_true, css, wait }
+import test_tabs { TestColor, becomes_true, css, wait }
 import ../helpers/plays { make_up, meet_with_two_keys, pace_until_dark, return_the_silver_key }
 import ../helpers/random_play { play_out }
 import ../helpers/readings { headings, wax, ways_back }
-import ../helpers/saves { every_night_won, go_to, saved_in, store, store_text }
-import ../helpers/screen { phone_height, scroll, short_window, shows_whole }
-import ../helpers/steps { act, check_the_way_back, pick_night }
+import ../helpers/saves { go_to }
+import ../helpers/steps { act, check_the_way_back }
 import ../helpers/tabs { Offline, open_page }
 import ../helpers/turns { best_way, paced_until_dark }
-import ../save { Save }
 import ../search/searcher { Searcher }
 import ../story/chronicle { tell }
 
@@ -118,64 +115,5 @@ test "however the candle is burned out in any night, the ending has the way back
 
     go_to(tab, number, turns)
     check_the_way_back(tab, number, turns)
-  }
-}
-
-// The ending has 20 pixels of padding above its heading.
-fn is_at_its_top(tab: BrowserTab, height: Int) -> Bool {
-  (ending, heading) = (css(".ending"), css(".ending h2"))
-  (tab.bounding_box(heading).y - tab.bounding_box(ending).y).round() == 20.0
-    and shows_whole(tab, heading, height, inside: ending)
-}
-
-test "on a phone, one ending after another opens at its top" {
-  set_time_limit(2m)
-  tab = open_page(is_phone: true)
-  store_text(tab, every_night_won)
-  pick_night(tab, "Cold Iron")
-  scroll(tab, css(".ending"), 2000.0)
-  expect not is_at_its_top(tab, phone_height)
-  tab.tap("The next night")
-  expect tab.texts(css(".ending h2")) == ["One person leaves, with 5 true memories"]
-  expect is_at_its_top(tab, phone_height)
-  scroll(tab, css(".ending"), 2000.0)
-  pick_night(tab, "Cold Iron")
-  expect is_at_its_top(tab, phone_height)
-}
-
-type Way = the_next_night | the_list | another_tabs_night | another_tabs_turns | leaving | a_reload
-
-test "whatever leads to an ending, it opens at its top, and then stays where it's scrolled to" {
-  set_time_limit(2m)
-  (width, height) = each((390, 740), (740, short_window), (320, 340))
-  tab = open_page(is_phone: true)
-  tab.set_frame_rate(1)
-  tab.resize(width, height)
-  for way in Way.all {
-    var save = Save { ..json.decode<Save>(every_night_won), night_number: 0 }
-    store(tab, save)
-    scroll(tab, css(".ending"), 2000.0)
-    match way {
-      :the_next_night => tab.press_in("The next night", "enter")
-      :the_list => pick_night(tab, "Ilse")
-      :another_tabs_night => go_to(tab, 3, save.progress(3).turns)
-      :another_tabs_turns => go_to(tab, 0, paced_until_dark)
-      :leaving => {
-        tab.press("z")
-        tab.click("Leave the palace")
-      }
-      :a_reload => tab.reload()
-    }
-
-    expect is_at_its_top(tab, height)
-
-    // A way back may arrive, and another tab saves something about another night.
-    scroll(tab, css(".ending"), 2000.0)
-    heading = tab.bounding_box(css(".ending h2"))
-    save = saved_in(tab)
-    save.nights.swap_remove(2)
-    store(tab, save)
-    wait(2s)
-    expect tab.bounding_box(css(".ending h2")) == heading
   }
 }

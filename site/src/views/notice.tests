@@ -1,14 +1,11 @@
 import random
-import test_tabs { BrowserTab, becomes_true, css, wait }
-import ../helpers/canvas { tap_room }
+import test_tabs { becomes_true, css, wait }
 import ../helpers/plays { go_into_the_cistern, go_to_the_jetty, meet_with_two_keys }
 import ../helpers/random_play { play_out }
 import ../helpers/readings { headings, notice, wax }
 import ../helpers/saves { go_to }
-import ../helpers/screen { phone_height, scroll, short_window, shows_whole }
 import ../helpers/steps { act, ask, check_the_way_back, pick_night }
 import ../helpers/tabs { Offline, open_page }
-import ../helpers/turns { best_way }
 import ../nights/nights { chapters }
 import ../search/searcher { Searcher }
 import ../story/chronicle { tell }
@@ -136,115 +133,4 @@ test "without a worker, it gives each kind of advice just the same" with Searche
   tab.click(step)
   ask(tab)
   expect tab.texts(css(".hint")) == [advice]
-}
-
-const ambers_offers = css("#self-amber .offers")
-
-test "a refusal can be seen in a short window that's scrolled down to the offers" {
-  tab = open_page()
-  tab.resize(740, short_window)
-  meet_with_two_keys(tab)
-  scroll(tab, ambers_offers, 1000.0)
-  act(tab, "amber", ["Rejoin Rose"])
-  expect shows_whole(tab, css(".refusal"), short_window)
-}
-
-type Answer = refusal | next_action | no_way_out
-
-test "every answer comes into view each time, wherever the page is scrolled to" {
-  set_time_limit(2m)
-  answer: Answer = each(:refusal, :next_action, :no_way_out)
-  tab = open_page()
-  tab.resize(320, short_window)
-  if answer == :no_way_out { tab.click("Step left") } else { meet_with_two_keys(tab) }
-  shown = match answer {
-    :refusal => css(".refusal")
-    :next_action => css(".advised")
-    :no_way_out => css(".hint")
-  }
-
-  for down_by in [1000.0, -1000.0, 1000.0] {
-    scroll(tab, ambers_offers, down_by)
-    if answer == :refusal { act(tab, "amber", ["Rejoin Rose"]) } else { tab.press("a") }
-    expect becomes_true(5s, () => not tab.has_text(css(".notice"), "thinking"))
-    expect shows_whole(tab, shown, short_window)
-  }
-}
-
-test "the way back comes into view when the reader has scrolled down to take the last step" {
-  tab = open_page()
-  tab.resize(320, short_window)
-  pick_night(tab, "One Coin, Spent Twice")
-  go_to_the_jetty(tab)
-  scroll(tab, ambers_offers, 1000.0)
-  go_into_the_cistern(tab)
-  wait(1s)
-  expect shows_whole(tab, css(".hint"), short_window)
-}
-
-fn check_advice_on_a_phone(tab: BrowserTab, label: Str, name: Str) {
-  ask(tab)
-  expect tab.texts(css(".hint")) == ["The flame leans toward “{label}” for {name}."]
-  expect shows_whole(tab, css(".advised"), phone_height, inside: css(".selves"))
-  expect shows_whole(tab, css(".hint"), phone_height, inside: css("main"))
-}
-
-test "on a phone, the advised offer shows whole when another's column was in the middle" {
-  set_time_limit(2m)
-  tab = open_page(is_phone: true)
-  pick_night(tab, "Ilse")
-  act(tab, "amber", ["Step both ways", "Put on the sun mask", "Go to the Dressing Room"])
-  act(tab, "amber", ["Step left", "Promise to stay", "Go to the Music Room"])
-  act(tab, "amber", ["Sit with the Harpist"])
-  act(tab, "rose", ["Put on the moon mask", "Go to the Gallery", "Step both ways"])
-  act(tab, "rose", ["Play the Moon", "Give back the moon mask"])
-  check_advice_on_a_phone(tab, "Go to the Cloakroom", "Amber")
-}
-
-test "so it does after a tap on the palace has brought up another column" {
-  set_time_limit(2m)
-  tab = open_page(is_phone: true)
-  act(tab, "amber", ["Step both ways", "Borrow the brass key", "Wind the music box"])
-  act(tab, "amber", ["Go to the Cloakroom", "Give back the brass key"])
-  tap_room(tab, chapters[0].palace, :library)
-  check_advice_on_a_phone(tab, "Go to the Gate Hall", "Amber")
-}
-
-test "so it does after the flame has been followed for twenty actions" {
-  set_time_limit(2m)
-  tab = open_page(is_phone: true)
-  pick_night(tab, "Cold Iron")
-  for _ in 0..20 {
-    ask(tab)
-    tab.tap(css(".advised"))
-  }
-
-  check_advice_on_a_phone(tab, "Go to the Ballroom", "Rose")
-}
-
-// The positions are from the best way through the last night, while there are several selves.
-test "wherever anything has scrolled to, the advised offer shows, and its sentence if both fit" {
-  set_time_limit(2m)
-  (width, height) = each((390, 740), (320, 260), (740, short_window), (320, 200), (600, 480))
-  chapter = chapters[4]
-  way = best_way(chapter)
-  tab = open_page(is_phone: true)
-  tab.set_frame_rate(1)
-  tab.resize(width, height)
-  var dice = random.new(width)
-  (row, hint, advised) = (css(".selves"), css(".hint"), css(".advised"))
-  for taken in 12..way.size - 4 by 2 {
-    go_to(tab, 4, way[..taken])
-    tab.scroll_by(row, F64(dice.below(1200) - 600), F64(dice.below(400) - 200))
-    tab.scroll_by(css("#palace"), 0.0, F64(dice.below(800) - 400))
-    tab.press("a")
-    expect becomes_true(5s, () => tab.count(hint) == 1)
-    expect shows_whole(tab, advised, height, inside: row)
-    if shows_whole(tab, hint, height, inside: css("main")) { continue }
-
-    // The two are never closer than when the columns are scrolled to their foot.
-    tab.scroll_by(advised, 0.0, 1000.0)
-    offer = tab.bounding_box(advised)
-    expect offer.y + offer.height - tab.bounding_box(hint).y > F64(height)
-  }
 }

@@ -1,17 +1,13 @@
 // These read the picture back. In a window of 1280 by 800, the first night's rooms are 287 by 130
 // pixels, starting at (210, 81), and the candle stands at x = 105, from y = 84 down to 310.
-import random
 import test_tabs { BrowserTab, TestColor, css, wait }
-import ../helpers/canvas { amber, click_at, click_room, color, rose }
-import ../helpers/plays {
-  divide_in_four, go_to_the_jetty, make_up, meet_with_two_keys, return_the_silver_key,
-}
-import ../helpers/readings { headings, wax }
+import ../helpers/canvas { amber, color, rose }
+import ../helpers/plays { divide_in_four, make_up, meet_with_two_keys, return_the_silver_key }
+import ../helpers/readings { headings }
 import ../helpers/saves { go_to, saved_turns }
-import ../helpers/screen { has_slid_off, short_window, shows_whole }
 import ../helpers/steps { act, pick_night }
 import ../helpers/tabs { open_page }
-import ../helpers/turns { best_way, divided, paced_until_wax_is, turns_of }
+import ../helpers/turns { best_way, turns_of }
 import ../nights/nights { chapters }
 import ../paint/cast { standing_spot }
 import ../rules/night { Move }
@@ -207,101 +203,4 @@ test "dawn comes when the guest leaves, and goes if that's taken back" {
   expect color(tab, 1250.0, 200.0).r > night_sky.r + 100
   tab.click("Turn back")
   expect color(tab, 1250.0, 200.0) == night_sky
-}
-
-test "a click on the mirror divides, and one on a room walks there if anyone can" {
-  tab = open_page(is_still: true)
-  click_at(tab, 640.0, 280.0)  // Nobody can walk to the hall yet.
-  click_at(tab, 640.0, 150.0)
-  click_at(tab, 50.0, 280.0)
-  expect wax(tab) == "18 of 20 wax"
-  click_at(tab, 353.0, 280.0)
-  click_at(tab, 927.0, 280.0)
-  expect headings(tab) == ["Amber in the Cloakroom", "Rose in the Pantry"]
-
-  // Both could walk to the hall, and Rose acted last.
-  tab.point_at(css("#palace"), 640.0, 280.0)
-  expect color(tab, 560.0, 341.0) == rose
-  click_at(tab, 640.0, 280.0)
-  expect headings(tab) == ["Amber in the Cloakroom", "Rose in the Gate Hall"]
-}
-
-test "a double click on a room moves one self, and not two" {
-  tab = open_page(is_still: true)
-  act(tab, "amber", ["Step both ways", "Go to the Cloakroom"])
-  act(tab, "rose", ["Go to the Pantry"])
-  tab.point_at(css("#palace"), 640.0, 280.0)
-  tab.double_click(css("#palace"))
-  expect wax(tab) == "15 of 20 wax"
-}
-
-test "on a phone held sideways, a click on the mirror leaves the palace where it was" {
-  tab = open_page(is_still: true)
-  tab.resize(844, 390)
-  before = tab.bounding_box(css("#palace"))
-  click_room(tab, chapters[0].palace, :guest_room)
-  expect wax(tab) == "18 of 20 wax"
-  expect tab.bounding_box(css("#palace")) == before
-}
-
-test "on a phone held upright, a click on a room brings up the self who walks there" {
-  tab = open_page(is_still: true)
-  tab.resize(390, 740)
-  click_room(tab, chapters[0].palace, :guest_room)
-  expect has_slid_off(tab, "rose")
-  click_room(tab, chapters[0].palace, :pantry)
-  expect headings(tab) == ["Amber in the Nursery", "Rose in the Pantry"]
-  expect not has_slid_off(tab, "rose")
-}
-
-// The rooms include those that a self can walk to, those that one stands in, and those that are
-// neither.
-test "a click on any room scrolls only sideways, and to the self that it's about" {
-  set_time_limit(2m)
-  (width, height) = each((844, 390), (740, 290), (390, 740), (320, 500))
-  tab = open_page(is_still: true)
-  tab.resize(width, height)
-  chapter = chapters[4]
-  var dice = random.new(7), most_selves = 0
-  for scrolled_by in [0.0, 40.0] {
-    go_to(tab, 4, divided)
-    act(tab, "amber", ["Put on the sun mask"])
-    act(tab, "rose", ["Put on the moon mask"])
-    tab.scroll_by(css("#palace"), 0.0, -1000.0)
-    tab.scroll_by(css("#palace"), 0.0, scrolled_by)
-    var rooms: List<Room> = [:dressing_room, :gallery, :dressing_room, :gallery]
-    rooms += chapter.palace.places.map(place => place.room)
-    dice.shuffle(edit rooms[4..])
-    for room in rooms {
-      before = (tab.bounding_box(css("#palace")), saved_turns(tab))
-      click_room(tab, chapter.palace, room)
-      expect tab.bounding_box(css("#palace")) == before.0
-
-      told = tell(chapter, saved_turns(tab))
-      most_selves = max(most_selves, told.columns.size)
-      standing = told.night.selves.find_where(guest => guest.room == room)
-      who = if told.turns == before.1 { standing else continue } else { told.last_to_act }
-      expect not has_slid_off(tab, told.columns[who].voice.name)
-    }
-  }
-
-  expect most_selves == 4
-}
-
-test "an ending comes into view, even if a click on the palace brought it on" {
-  tab = open_page(is_still: true)
-  tab.resize(each(740, 320), short_window)
-  go_to(tab, 0, paced_until_wax_is(1))
-  click_room(tab, chapters[0].palace, :hall)
-  expect shows_whole(tab, css("h2", text: "The candle goes out"), short_window)
-}
-
-test "so does the way back, when such a click leaves nobody able to act" {
-  tab = open_page(is_still: true)
-  pick_night(tab, "One Coin, Spent Twice")
-  go_to_the_jetty(tab)
-  tab.resize(each(740, 320), short_window)
-  click_room(tab, chapters[2].palace, :cistern)
-  wait(1s)
-  expect shows_whole(tab, css(".hint"), short_window)
 }

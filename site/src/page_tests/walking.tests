@@ -1,50 +1,47 @@
-// Walking to a far room with one click, in a window of 1280 by 800 unless a test resizes it.
-import test_tabs { BrowserTab, becomes_true, css }
-import ./dreams/year { dream }
-import ./helpers/canvas {
-  amber, click_room, first_palace, has_hand, outline_of, point_at_room, rose, tap_room, tip,
+// Who goes where at a click on a room, near or far.
+import test_tabs { becomes_true, css }
+import ../dreams/year { dream }
+import ../helpers/canvas {
+  amber, click_at, click_room, color, first_palace, has_hand, outline_of, point_at_room, rose,
+  tap_room, tip,
 }
-import ./helpers/plays { divide_in_four }
-import ./helpers/readings { headings, wax, ways_back }
-import ./helpers/saves { go_to, saved_text, saved_turns }
-import ./helpers/screen { has_slid_off }
-import ./helpers/steps { act, pick_dream, pick_night }
-import ./helpers/tabs { open_page }
-import ./helpers/turns { divided }
-import ./nights/nights { chapters }
-import ./rules/night { Turn }
-import ./rules/rooms { Room }
+import ../helpers/plays { divide_in_four, leave_rose_at_the_gate }
+import ../helpers/readings { headings, scenes, wax, ways_back }
+import ../helpers/saves { go_to, saved_text, saved_turns }
+import ../helpers/screen { has_slid_off }
+import ../helpers/steps { act, pick_dream, pick_night }
+import ../helpers/tabs { open_page }
+import ../helpers/turns { divided }
+import ../nights/nights { chapters }
+import ../rules/night { Turn }
 
 with test_tabs
 
-// The rooms that a self's column has described, in order.
-fn scenes(tab: BrowserTab, voice: Str) -> List<Text> { tab.texts(css("#prose-{voice} b")) }
-
-test "a far room is lit and priced, and a click walks there by the ways that the self knows" {
-  set_time_limit(2m)
+// In a window of 1280 by 800, the first night's rooms are 287 by 130 pixels, starting at (210, 81).
+test "a click on the mirror divides, and one on a room walks there if anyone can" {
   tab = open_page(is_still: true)
-  tab.click("Step both ways")
-  expect outline_of(tab, first_palace, :hall) != amber
-  point_at_room(tab, first_palace, :hall)
-  expect tip(tab) == "Go to the Gate Hall (2 wax)"
-  expect outline_of(tab, first_palace, :hall) == amber and has_hand(tab)
-  click_room(tab, first_palace, :hall)
-  expect headings(tab) == ["Amber in the Gate Hall", "Rose in the Library"]
-  expect scenes(tab, "amber") == ["Guest Room.", "Nursery.", "Cloakroom.", "Gate Hall."]
-  expect wax(tab) == "16 of 20 wax"
-  point_at_room(tab, first_palace, :hall)
-  expect tip(tab) == "Go to the Gate Hall (2 wax)"
-  expect outline_of(tab, first_palace, :hall) == rose
+  click_at(tab, 640.0, 280.0)  // Nobody can walk to the hall yet.
+  click_at(tab, 640.0, 150.0)
+  click_at(tab, 50.0, 280.0)
+  expect wax(tab) == "18 of 20 wax"
+  click_at(tab, 353.0, 280.0)
+  click_at(tab, 927.0, 280.0)
+  expect headings(tab) == ["Amber in the Cloakroom", "Rose in the Pantry"]
 
-  for room in [Room.library, Room.guest_room] {
-    point_at_room(tab, first_palace, room)
-    expect tip(tab) is none
-    click_room(tab, first_palace, room)
-    expect wax(tab) == "16 of 20 wax"
-  }
+  // Both could walk to the hall, and Rose acted last.
+  tab.point_at(css("#palace"), 640.0, 280.0)
+  expect color(tab, 560.0, 341.0) == rose
+  click_at(tab, 640.0, 280.0)
+  expect headings(tab) == ["Amber in the Cloakroom", "Rose in the Gate Hall"]
+}
 
-  click_room(tab, first_palace, :nursery)
-  expect headings(tab)[0] == "Amber in the Nursery" and wax(tab) == "14 of 20 wax"
+test "a double click on a room moves one self, and not two" {
+  tab = open_page(is_still: true)
+  act(tab, "amber", ["Step both ways", "Go to the Cloakroom"])
+  act(tab, "rose", ["Go to the Pantry"])
+  tab.point_at(css("#palace"), 640.0, 280.0)
+  tab.double_click(css("#palace"))
+  expect wax(tab) == "15 of 20 wax"
 }
 
 test "the self who acted last goes before a nearer one, and after a reload it's door by door" {
@@ -161,14 +158,6 @@ test "a double click on a far room sends one self, and not two" {
   expect headings(tab) == ["Amber in the Gate Hall", "Rose in the Library"]
 }
 
-// On the first night, this leaves Amber in the Nursery with 15 wax, and her column on the screen.
-fn leave_rose_at_the_gate(tab: BrowserTab) {
-  tab.click("Step both ways")
-  act(tab, "rose", ["Go to the Pantry", "Go to the Gate Hall"])
-  act(tab, "amber", ["Borrow the brass key"])
-  expect not has_slid_off(tab, "amber") and has_slid_off(tab, "rose")
-}
-
 test "on a phone, the first tap on a self's far room brings up its column, and the second walks" {
   set_time_limit(2m)
   tab = open_page(is_phone: true)
@@ -201,17 +190,4 @@ test "one column on the screen is enough for a far room to be walked to" {
   expect not has_slid_off(tab, "iris") and has_slid_off(tab, "jade")
   tap_room(tab, palace, :hall)
   expect headings(tab)[2] == "Rose in the Gate Hall" and not has_slid_off(tab, "rose")
-}
-
-test "a room promises no walk while a click would only bring up a column that's partly off" {
-  set_time_limit(2m)
-  tab = open_page(is_still: true)
-  tab.resize(560, 740)
-  leave_rose_at_the_gate(tab)
-  expect tab.bounding_box(css("#self-rose")).x < 320.0
-  point_at_room(tab, first_palace, :hall)
-  expect tip(tab) is none and outline_of(tab, first_palace, :hall) != amber
-  click_room(tab, first_palace, :hall)
-  expect wax(tab) == "15 of 20 wax" and outline_of(tab, first_palace, :hall) == amber
-  expect has_hand(tab) and tip(tab) == "Go to the Gate Hall (2 wax)"
 }

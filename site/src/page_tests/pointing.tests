@@ -1,18 +1,62 @@
-// A room's tip and light, when the palace changes under a pointer that rests.
+// A room's tip, light and hand, which have to be true of the next click.
 import random
 import test_tabs { BrowserTab, css, wait }
-import ./helpers/canvas { amber, has_hand, outline_of, point_at_room, rose, tip }
-import ./helpers/plays { make_up, meet_with_two_keys }
-import ./helpers/random_play { wander }
-import ./helpers/saves { go_to, saved_turns }
-import ./helpers/steps { pick_night }
-import ./helpers/tabs { open_page }
-import ./helpers/turns { divided }
-import ./nights/nights { chapters }
-import ./paint/plan { Plan }
-import ./rules/night { Turn }
+import ../helpers/canvas {
+  amber, click_room, first_palace, has_hand, outline_of, point_at_room, rose, tip,
+}
+import ../helpers/plays { leave_rose_at_the_gate, make_up, meet_with_two_keys }
+import ../helpers/random_play { wander }
+import ../helpers/readings { headings, scenes, wax }
+import ../helpers/saves { go_to, saved_turns }
+import ../helpers/steps { pick_night }
+import ../helpers/tabs { open_page }
+import ../helpers/turns { divided }
+import ../nights/nights { chapters }
+import ../paint/plan { Plan }
+import ../rules/night { Turn }
+import ../rules/rooms { Room }
 
 with test_tabs
+
+test "a far room is lit and priced, and a click walks there by the ways that the self knows" {
+  set_time_limit(2m)
+  tab = open_page(is_still: true)
+  tab.click("Step both ways")
+  expect outline_of(tab, first_palace, :hall) != amber
+  point_at_room(tab, first_palace, :hall)
+  expect tip(tab) == "Go to the Gate Hall (2 wax)"
+  expect outline_of(tab, first_palace, :hall) == amber and has_hand(tab)
+  click_room(tab, first_palace, :hall)
+  expect headings(tab) == ["Amber in the Gate Hall", "Rose in the Library"]
+  expect scenes(tab, "amber") == ["Guest Room.", "Nursery.", "Cloakroom.", "Gate Hall."]
+  expect wax(tab) == "16 of 20 wax"
+  point_at_room(tab, first_palace, :hall)
+  expect tip(tab) == "Go to the Gate Hall (2 wax)"
+  expect outline_of(tab, first_palace, :hall) == rose
+
+  for room in [Room.library, Room.guest_room] {
+    point_at_room(tab, first_palace, room)
+    expect tip(tab) is none
+    click_room(tab, first_palace, room)
+    expect wax(tab) == "16 of 20 wax"
+  }
+
+  click_room(tab, first_palace, :nursery)
+  expect headings(tab)[0] == "Amber in the Nursery" and wax(tab) == "14 of 20 wax"
+}
+
+test "a room promises no walk while a click would only bring up a column that's partly off" {
+  set_time_limit(2m)
+  tab = open_page(is_still: true)
+  tab.resize(560, 740)
+  leave_rose_at_the_gate(tab)
+  expect tab.bounding_box(css("#self-rose")).x < 320.0
+  point_at_room(tab, first_palace, :hall)
+  expect tip(tab) is none and outline_of(tab, first_palace, :hall) != amber
+  click_room(tab, first_palace, :hall)
+  expect wax(tab) == "15 of 20 wax" and outline_of(tab, first_palace, :hall) == amber
+  expect has_hand(tab) and tip(tab) == "Go to the Gate Hall (2 wax)"
+}
 
 test "a tip doesn't stay with a room that has scrolled away from the pointer" {
   set_time_limit(2m)
@@ -32,7 +76,7 @@ test "a tip doesn't stay with a room that has scrolled away from the pointer" {
   expect outline_of(tab, palace, :gallery) != amber
 }
 
-test "nor with one that a narrower window has moved" {
+test "a tip doesn't stay with a room that a narrower window has moved from under the pointer" {
   set_time_limit(2m)
   tab = open_page(is_still: true)
   pick_night(tab, "The Last Dance")
@@ -44,7 +88,7 @@ test "nor with one that a narrower window has moved" {
   expect tip(tab) is none | some("Go to the Cloakroom")
 }
 
-test "nor with a room of the night before" {
+test "a tip doesn't stay with a room of the night before" {
   set_time_limit(2m)
   tab = open_page(is_still: true)
   pick_night(tab, "The Last Dance")
