@@ -1,3 +1,4 @@
+// Playing by the offers in the columns. The page's other rules each have a file in page_tests/.
 import test_tabs { TestColor, becomes_true, css, role, wait }
 import ./helpers/plays { divide_in_four, make_up, meet_with_two_keys }
 import ./helpers/readings { headings, pockets, wax }
@@ -134,51 +135,6 @@ test "the first and the fourth of four selves are refused by name, and then rejo
   act(tab, "amber", ["Give back the sun mask", "Rejoin Iris"])
   expect headings(tab) == ["Amber in the Cloakroom", "Jade in the Theater", "Rose in the Theater"]
   expect pockets(tab, "amber") == ["Moon mask at odds with Jade"] and wax(tab) == "24 of 42 wax"
-}
-
-test "a phone fits the page, and every offer of the most crowded column" {
-  tab = open_page()
-  tab.resize(360, 700)
-  pick_night(tab, "Ilse")
-  divide_in_four(tab)
-  expect not tab.overflows_horizontally(css("html"))
-  column = tab.bounding_box(css("#self-rose"))
-  for button in tab.bounding_boxes(css("#self-rose .offer")) {
-    expect button.y + button.height <= column.y + column.height
-  }
-}
-
-test "each column shows its latest line, even after the reader has scrolled back" {
-  tab = open_page()
-  meet_with_two_keys(tab)
-  tab.scroll_by(css("#prose-amber"), 0.0, -2000.0)
-  act(tab, "amber", ["Go to the Cloakroom"])
-  for voice in ["amber", "rose"] {
-    box = tab.bounding_box(css("#prose-{voice}"))
-    line = tab.bounding_box(css("#prose-{voice} p:last-child"))
-    expect box.y < line.y and line.y + line.height <= box.y + box.height
-  }
-}
-
-test "in a laptop's window the prose gives way to every offer, and still scrolls" {
-  set_time_limit(2m)
-  (width, height) = each((1366, 650), (1280, 600), (1440, 720))
-  tab = open_page()
-  tab.resize(width, height)
-  pick_night(tab, "Ilse")
-  divide_in_four(tab)
-  expect wax(tab) == "32 of 42 wax" and tab.count(css(".offer")) == 14
-  row = tab.bounding_box(css(".selves"))
-  expect tab.bounding_box(css("#palace")).y >= 0.0 and row.y + row.height <= F64(height)
-  for button in tab.bounding_boxes(css(".offer")) {
-    expect row.y < button.y and button.y + button.height <= row.y + row.height
-    expect 0.0 < button.x and button.x + button.width < F64(width)
-  }
-
-  (jade, amber) = (tab.bounding_box(css("#prose-jade")), tab.bounding_box(css("#prose-amber")))
-  expect 32.0 <= jade.height < amber.height
-  tab.scroll_by(css("#prose-jade"), 0.0, -2000.0)
-  expect jade.y <= tab.bounding_box(css("#prose-jade p:first-child")).y < jade.y + jade.height
 }
 
 test "the night can be played from the keyboard" {

@@ -144,7 +144,7 @@ test "a turn that can't be read costs only itself and the rest of that night's t
   expect read_save(text) == save
 }
 
-test "any other part that can't be read costs only itself" {
+test "a night or a count in a save that can't be read costs only itself" {
   var save = json.decode<Save>(every_night_won)
   (number, odd) = (each(0..5), unreadable[each(0..unreadable.size)])
   expect read_save(damaged(save, `"night_number":4`, `"night_number":` + odd))

@@ -1,13 +1,13 @@
 // What comes into view by itself: a column, a refusal, the flame's answer and an ending.
 import json
 import random
-import test_tabs { BrowserTab, becomes_true, css, wait }
+import test_tabs { BrowserTab, becomes_true, css, role, wait }
 import ../helpers/canvas { click_room, tap_room }
 import ../helpers/plays { go_into_the_cistern, go_to_the_jetty, meet_with_two_keys }
 import ../helpers/readings { headings, wax }
 import ../helpers/saves { every_night_won, go_to, saved_in, saved_turns, store, store_text }
 import ../helpers/screen { has_slid_off, phone_height, scroll, short_window, shows_whole }
-import ../helpers/steps { act, ask, pick_night }
+import ../helpers/steps { act, ask, pick_dream, pick_night }
 import ../helpers/tabs { open_page }
 import ../helpers/turns { best_way, divided, paced_until_dark, paced_until_wax_is }
 import ../nights/nights { chapters }
@@ -256,4 +256,11 @@ test "whatever leads to an ending, it opens at its top, and then stays where it'
     wait(2s)
     expect tab.bounding_box(css(".ending h2")) == heading
   }
+}
+
+test "the refusal of a dream's number can be seen in a short window" {
+  tab = open_page()
+  tab.resize(each(320, 740), short_window)
+  pick_dream(tab, "400")
+  expect shows_whole(tab, role(:alert), short_window)
 }

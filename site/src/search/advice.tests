@@ -77,7 +77,7 @@ test "late in the last two nights, the advice is as good all the way to the end 
   expect answers.any(advice => advice is :turn_back(_))
 }
 
-test "from a dead end, with wax left or without, it turns back no further than it must" {
+test "from a dead end, with wax left or without, the flame turns back no further than it must" {
   set_time_limit(2m)
   chapter = chapters[each(0..3)]
   way = best_way(chapter)

@@ -35,7 +35,9 @@ test "the first night takes 13 wax, and can't be done on 12" {
   expect best_by_search(palace, Night(Palace { ..palace, wax: 12 })) is none
 }
 
-test "from anywhere in the first night, it finds what trying everything does" (choices: List<u8>) {
+test "from anywhere in the first night, the search finds what trying everything does" (
+  choices: List<u8>,
+) {
   palace = two_keys.night.palace
   night = after_wandering(palace, Night(palace), [0] + choices.first_items(12))
   expect best_by_search(palace, night) == best_by_trying_everything(palace, night)
@@ -64,7 +66,7 @@ test "a census of every position agrees about the first four nights, and the oth
 }
 
 // This follows the best way for 18 turns, so that there's little enough left to try it all.
-test "after straying late in any night, it finds what trying everything does" {
+test "after straying late in any night, the search finds what trying everything does" {
   set_time_limit(2m)
   chapter = chapters[each(1..chapters.size)]
   palace = chapter.palace
@@ -77,7 +79,7 @@ test "after straying late in any night, it finds what trying everything does" {
 }
 
 // Each self takes either key or none, and the wax runs from too little to enough.
-test "from any meeting of four selves, it finds what trying everything does" {
+test "from any meeting of four selves, the search finds what trying everything does" {
   palace = Palace { ..crowded.palace, wax: each(13..=16) }
   var night = Night(palace)
   for turn in four_meet { night.act(palace, turn) }
@@ -101,7 +103,7 @@ const rival_claims: List<Deed> = [
   Deed { ..deed(""), recalls: [:lullaby, :diary], loses: :paid_sibyl },
 ]
 
-test "when only one pair of four selves can rejoin first, it finds that pair" {
+test "when only one pair of four selves can rejoin first, the search finds that pair" {
   palace = Palace { ..crowded.palace, deeds: rival_claims, brought: :brass_key }
   other = each(1..4)
   one = each(0..other)

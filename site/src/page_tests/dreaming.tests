@@ -1,15 +1,15 @@
 // Dreams, as they're played on the page.
 import json
 import test_tabs { BrowserTab, becomes_true, css, wait }
-import ./dreams/year { DreamNumber, dream }
-import ./helpers/readings { advised, headings, top_bar, wax, ways_back }
-import ./helpers/saves { saved_in, saved_turns, store, store_text }
-import ./helpers/steps { act, ask, pick_dream, pick_night }
-import ./helpers/tabs { open_page }
-import ./helpers/turns { best_way }
-import ./nights/chapter { Chapter }
-import ./nights/nights { chapters }
-import ./save { Progress, Save }
+import ../dreams/year { DreamNumber, dream }
+import ../helpers/readings { advised, headings, top_bar, wax, ways_back }
+import ../helpers/saves { saved_in, saved_turns, store, store_text }
+import ../helpers/steps { act, ask, pick_dream, pick_night }
+import ../helpers/tabs { open_page }
+import ../helpers/turns { best_way }
+import ../nights/chapter { Chapter }
+import ../nights/nights { chapters }
+import ../save { Progress, Save }
 
 with test_tabs
 
@@ -157,7 +157,7 @@ test "when another tab opens another dream, the question and the advice go, and 
 }
 
 // The page before dreams wrote this, with three flames on night 1 and night 3 in the Cistern.
-const shut_in_before_dreams: Str = embed "old_saves/shut_in_before_dreams.json"
+const shut_in_before_dreams: Str = embed "../old_saves/shut_in_before_dreams.json"
 
 test "a save from before dreams opens as it was, and winning a dream leaves it so" {
   set_time_limit(2m)

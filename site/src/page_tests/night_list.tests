@@ -1,7 +1,7 @@
+// The list of nights and dreams.
 import test_tabs { BrowserTab, css, role }
 import ../dreams/year { DreamNumber, dream }
 import ../helpers/readings { headings, top_bar, wax }
-import ../helpers/screen { short_window, shows_whole }
 import ../helpers/steps { pick_dream, pick_night }
 import ../helpers/tabs { open_page }
 
@@ -33,7 +33,7 @@ test "any dream opens by its number, and has the prose that the tests of dreams 
   }
 }
 
-test "the row is for the dream last opened, even from a night and after a reload" {
+test "the list has a row for the dream last opened, even from a night and after a reload" {
   tab = open_page()
   pick_dream(tab, "17")
   pick_night(tab, "Cold Iron")
@@ -63,11 +63,4 @@ test "anything but a dream's number is refused, and the field's keys use no tool
   tab.type("Dream number", " 017 ")
   tab.press("enter")
   expect top_bar(tab) == "Dream 17" and tab.count(css("dialog")) == 0
-}
-
-test "the refusal can be seen in a short window" {
-  tab = open_page()
-  tab.resize(each(320, 740), short_window)
-  pick_dream(tab, "400")
-  expect shows_whole(tab, role(:alert), short_window)
 }

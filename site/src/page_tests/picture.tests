@@ -1,5 +1,5 @@
-// These read the picture back. In a window of 1280 by 800, the first night's rooms are 287 by 130
-// pixels, starting at (210, 81), and the candle stands at x = 105, from y = 84 down to 310.
+// The palace's picture and its label. In a window of 1280 by 800, the first night's rooms are 287
+// by 130 pixels, starting at (210, 81), and the candle stands at x = 105, from y = 84 down to 310.
 import test_tabs { BrowserTab, TestColor, css, wait }
 import ../helpers/canvas { amber, color, rose }
 import ../helpers/plays { divide_in_four, make_up, meet_with_two_keys, return_the_silver_key }
@@ -10,6 +10,7 @@ import ../helpers/tabs { open_page }
 import ../helpers/turns { best_way, turns_of }
 import ../nights/nights { chapters }
 import ../paint/cast { standing_spot }
+import ../paint/plan { Plan }
 import ../rules/night { Move }
 import ../story/chronicle { tell }
 
