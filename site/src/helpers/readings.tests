@@ -14,6 +14,11 @@ pub fn pockets(tab: BrowserTab, voice: Str) -> List<Text> {
 // The line between the palace and the prose.
 pub fn notice(tab: BrowserTab) -> Text { tab.texts(css(".notice")).join("") }
 
+// Whether the notice has the night's goal, and nothing else.
+pub fn shows_the_goal(tab: BrowserTab) -> Bool {
+  notice(tab).starts_with("Leave by the gate") and tab.count(css(".notice p")) == 1
+}
+
 // The label of the offer that's marked as advised.
 pub fn advised(tab: BrowserTab) -> Text? {
   if tab.count(css(".advised")) == 0 { none } else { tab.attribute(css(".advised"), "aria-label") }

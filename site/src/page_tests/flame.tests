@@ -1,7 +1,7 @@
 // Asking the flame for its advice.
 import test_tabs { becomes_true, css, wait }
 import ../helpers/plays { meet_with_two_keys }
-import ../helpers/readings { wax, ways_back }
+import ../helpers/readings { advised, notice, shows_the_goal, wax, ways_back }
 import ../helpers/saves { go_to }
 import ../helpers/steps { act, ask, pick_night }
 import ../helpers/tabs { Offline, open_page }
@@ -88,4 +88,31 @@ test "an answer that the flame was asked for is dropped when another tab moves o
   always(() => ways_back(tab).is_empty(), () => wait(1s))
   tab.press("a")
   expect becomes_true(1s, () => ways_back(tab) == ["Turn back 2 actions"])
+}
+
+test "a refusal and the flame's advice each end the other, and opening the night ends either" {
+  tab = open_page()
+  meet_with_two_keys(tab)
+  advice = "The flame leans toward “Go to the Cloakroom” for Amber."
+  refusal = "Amber holds the brass key, but Rose holds the silver key. "
+    + "The palace lends a guest one key, and never two."
+  ask(tab)
+  expect notice(tab) == advice
+  act(tab, "amber", ["Rejoin Rose"])
+  expect notice(tab) == refusal and advised(tab) is none
+  ask(tab)
+  expect notice(tab) == advice and advised(tab) == "Go to the Cloakroom"
+  if each(false, true) { act(tab, "amber", ["Rejoin Rose"]) }
+  pick_night(tab, "The Two Keys")
+  expect shows_the_goal(tab) and advised(tab) is none and wax(tab) == "10 of 20 wax"
+}
+
+test "the flame's answer is dropped if a reunion is refused while it thinks" {
+  tab = open_page()
+  meet_with_two_keys(tab)
+  tab.press("a")
+  expect notice(tab) == "The flame wavers, thinking…"
+  act(tab, "amber", ["Rejoin Rose"])
+  wait(2s)
+  expect tab.count(css(".refusal")) == 1 and tab.count(css(".goal, .hint, .advised")) == 0
 }

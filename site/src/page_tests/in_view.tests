@@ -221,6 +221,20 @@ test "on a phone, one ending after another opens at its top" {
   expect is_at_its_top(tab, phone_height)
 }
 
+test "choosing the night that's already open leaves its ending where it's scrolled to" {
+  set_time_limit(2m)
+  tab = open_page(is_phone: true)
+  way = best_way(chapters[4])
+  go_to(tab, 4, way[..way.size - 1])
+  tab.tap("Leave the palace")
+  scroll(tab, css(".ending"), 2000.0)
+  heading = tab.bounding_box(css("h2", text: "One person leaves, with 5 true memories"))
+  pick_night(tab, "Ilse")
+  wait(1s)
+  expect tab.bounding_box(css(".ending h2")) == heading
+  expect not heading.overlaps(tab.bounding_box(css(".ending")))
+}
+
 type Way = the_next_night | the_list | another_tabs_night | another_tabs_turns | leaving | a_reload
 
 test "whatever leads to an ending, it opens at its top, and then stays where it's scrolled to" {

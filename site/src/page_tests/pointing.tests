@@ -58,6 +58,21 @@ test "a room promises no walk while a click would only bring up a column that's 
   expect has_hand(tab) and tip(tab) == "Go to the Gate Hall (2 wax)"
 }
 
+test "a tip and a hand follow the night under a resting pointer, and go when it leaves" {
+  set_time_limit(2m)
+  tab = open_page(is_still: true)
+  tab.click("Step both ways")
+  point_at_room(tab, first_palace, :hall)
+  expect tip(tab) == "Go to the Gate Hall (2 wax)" and has_hand(tab)
+  tab.press("z")
+  expect tip(tab) is none and not has_hand(tab)
+  wait(1s)
+  tab.press_in("Step both ways", "enter")
+  expect tip(tab) == "Go to the Gate Hall (2 wax)" and has_hand(tab)
+  tab.hover(css("h1"))
+  expect tip(tab) is none and not has_hand(tab)
+}
+
 test "a tip doesn't stay with a room that has scrolled away from the pointer" {
   set_time_limit(2m)
   (tab, palace) = (open_page(is_still: true), chapters[3].palace)

@@ -2,8 +2,8 @@
 import json
 import test_tabs { css, role }
 import ../helpers/plays { make_up, meet_with_two_keys }
-import ../helpers/readings { headings, pockets, wax }
-import ../helpers/saves { every_night_won, saved_in, store_text }
+import ../helpers/readings { headings, pockets, shows_the_goal, top_bar, wax }
+import ../helpers/saves { every_night_won, saved_in, saved_text, store_text }
 import ../helpers/steps { act, pick_night }
 import ../helpers/tabs { open_page }
 import ../save { Save }
@@ -86,6 +86,21 @@ test "a damaged save is played as far as it makes sense" {
   store_text(tab, "not a save")
   tab.reload()
   expect wax(tab) == "20 of 20 wax"
+}
+
+test "a save that's cut short is lost whole, and the page starts afresh without a warning" {
+  tab = open_page()
+  afresh = tab.screen()
+  meet_with_two_keys(tab)
+  make_up(tab)
+  tab.click("Leave the palace")
+  text = saved_text(tab)
+  store_text(tab, text.first_bytes(text.size - 1), is_heard: false)
+  tab.reload()
+  expect top_bar(tab) == "Night 1: The Two Keys" and wax(tab) == "20 of 20 wax"
+  expect shows_the_goal(tab) and tab.count(role(:alert)) == 0 and tab.screen() == afresh
+  tab.click(css("#tonight"))
+  expect tab.count(css(".flame")) == 18 and tab.count(css(".flame.won")) == 0
 }
 
 test "a room that the page doesn't know, in one night, costs no flame and no other night" {

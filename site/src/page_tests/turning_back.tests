@@ -5,12 +5,13 @@ import ../dreams/year { dream }
 import ../helpers/canvas { click_room, first_palace, point_at_room, tip }
 import ../helpers/plays { Situation, make_up, meet_with_two_keys, open_at }
 import ../helpers/random_play { wander }
-import ../helpers/readings { headings, pockets, wax, ways_back }
+import ../helpers/readings { headings, pockets, top_bar, wax, ways_back }
 import ../helpers/saves { go_to, saved_in, saved_turns, store }
 import ../helpers/steps { act, check_the_way_back, hold, pick_dream, pick_night, turn_back_tool }
 import ../helpers/tabs { open_page }
-import ../helpers/turns { both_keys_used, paced_until_wax_is }
+import ../helpers/turns { both_keys_used, divided, paced_until_wax_is }
 import ../numbers { chapter_at, number_of }
+import ../save { Progress }
 import ../story/chronicle { tell }
 import ../story/clicks { click_on }
 import ../views/tools { commands }
@@ -127,6 +128,16 @@ test "a walk isn't undone whole in another night, or on coming back from one" {
   expect turning_back(tab, 1) == [17]
 }
 
+test "choosing the night that's already open leaves a walk to be undone door by door" {
+  set_time_limit(2m)
+  tab = open_page(is_still: true)
+  walk_to_the_gate(tab)
+  expect tab.texts(turn_back_tool()) == ["Turn back 2 actions"]
+  pick_night(tab, "The Two Keys")
+  expect tab.texts(turn_back_tool()) == ["Turn back"]
+  expect turning_back(tab, 1) == [17] and headings(tab)[0] == "Amber in the Cloakroom"
+}
+
 test "another tab sees all of a walk, and once it has acted, turning back goes door by door" {
   set_time_limit(2m)
   (tab, other) = (open_page(is_still: true), open_page(is_still: true))
@@ -145,6 +156,21 @@ test "a tab that slept takes no part of a walk, and then turns back only one of 
   click_room(tab, first_palace, :hall)
   expect saved_turns(tab) == both_keys_used and wax(tab) == "14 of 20 wax"
   expect turning_back(tab, 1) == [15]
+}
+
+test "a tab that missed another night's opening saves its walk, and doesn't count it in that night" {
+  set_time_limit(2m)
+  tab = open_page(is_still: true)
+  tab.click("Step both ways")
+  var newer = saved_in(tab)
+  newer.night_number = 1
+  newer.nights[1] = Progress { turns: divided }
+  store(tab, newer, is_heard: false)
+  click_room(tab, first_palace, :hall)
+  expect top_bar(tab) == "Night 2: The Last Dance" and wax(tab) == "26 of 28 wax"
+  expect tab.texts(turn_back_tool()) == ["Turn back"]
+  pick_night(tab, "The Two Keys")
+  expect headings(tab)[0] == "Amber in the Gate Hall" and wax(tab) == "16 of 20 wax"
 }
 
 test "when a walk burns the last wax, Z undoes it, and the ending's offer takes back what it says" {

@@ -6,10 +6,10 @@ import ../helpers/canvas {
   tap_room, tip,
 }
 import ../helpers/plays { divide_in_four, leave_rose_at_the_gate }
-import ../helpers/readings { headings, scenes, wax, ways_back }
+import ../helpers/readings { headings, scenes, shows_the_goal, wax, ways_back }
 import ../helpers/saves { go_to, saved_text, saved_turns }
 import ../helpers/screen { has_slid_off }
-import ../helpers/steps { act, pick_dream, pick_night }
+import ../helpers/steps { act, pick_dream, pick_night, turn_back_tool }
 import ../helpers/tabs { open_page }
 import ../helpers/turns { divided }
 import ../nights/nights { chapters }
@@ -130,6 +130,22 @@ test "a walk that the wax won't cover isn't begun, and one on the last wax is fi
   expect becomes_true(5s, () => ways_back(tab) == ["Turn back 20 actions"])
   tab.click("Turn back 20 actions")
   expect wax(tab) == "20 of 20 wax"
+}
+
+test "on a phone, a tap that's short of wax says nothing, and one next door burns the last of it" {
+  set_time_limit(2m)
+  tab = open_page(is_phone: true)
+  tab.click("Step left")
+  for _ in 0..9 {
+    act(tab, "amber", ["Go to the Cloakroom", "Go to the Nursery"])
+  }
+
+  tap_room(tab, first_palace, :hall)
+  expect headings(tab) == ["You in the Nursery"] and wax(tab) == "1 of 20 wax"
+  expect shows_the_goal(tab)
+  tap_room(tab, first_palace, :cloakroom)
+  expect tab.is_visible("The candle goes out") and tab.name_of(turn_back_tool()) == "Turn back"
+  expect becomes_true(5s, () => ways_back(tab) == ["Turn back 20 actions"])
 }
 
 test "a far click leaves the same save and the same page as taking its doors one by one" {

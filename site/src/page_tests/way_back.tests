@@ -7,7 +7,7 @@ import ../helpers/plays {
   return_the_silver_key,
 }
 import ../helpers/random_play { play_out }
-import ../helpers/readings { headings, notice, wax, ways_back }
+import ../helpers/readings { headings, notice, shows_the_goal, wax, ways_back }
 import ../helpers/saves { every_night_won, go_to, saved_in, store_text }
 import ../helpers/steps { act, ask, check_the_way_back, pick_night }
 import ../helpers/tabs { Offline, open_page }
@@ -18,6 +18,8 @@ import ../search/searcher { Searcher }
 import ../story/chronicle { tell }
 
 with test_tabs
+
+const no_way_out = "The flame gutters. There is no way out from here."
 
 test "when the night is lost, the flame offers to turn back to the last hopeful moment" {
   tab = open_page()
@@ -37,8 +39,6 @@ test "when the night is lost, the flame offers to turn back to the last hopeful 
   expect headings(tab) == ["Amber in the Gate Hall", "Rose in the Gate Hall"]
 }
 
-const no_way_out = "The flame gutters. There is no way out from here."
-
 test "when nobody can act, the flame offers a way back unasked, and again after a reload" {
   tab = open_page()
   pick_night(tab, "One Coin, Spent Twice")
@@ -56,6 +56,26 @@ test "when nobody can act, the flame offers a way back unasked, and again after 
   expect notice(tab) == goal
 }
 
+test "asking at a dead end gives the same way back, which is there at once on coming back to it" {
+  tab = open_page()
+  pick_night(tab, "One Coin, Spent Twice")
+  go_to_the_jetty(tab)
+  go_into_the_cistern(tab)
+  way_back = "{no_way_out} Turn back 5 actions"
+  expect becomes_true(2s, () => notice(tab) == way_back)
+  tab.press("a")
+  expect notice(tab) == "The flame wavers, thinking…"
+  expect becomes_true(2s, () => notice(tab) == way_back)
+  tab.press("z")
+  expect shows_the_goal(tab)
+
+  // An answer about another position doesn't make the flame forget this one.
+  if each(false, true) { ask(tab) }
+  wait(1s)
+  go_into_the_cistern(tab)
+  expect notice(tab) == way_back and wax(tab) == "25 of 30 wax"
+}
+
 test "wherever a night stops dead there's a way back, and one action sooner the flame is quiet" {
   set_time_limit(2m)
   tab = open_page()
@@ -67,7 +87,7 @@ test "wherever a night stops dead there's a way back, and one action sooner the 
       dead_ends += 1
       go_to(tab, number, turns[..turns.size - 1])
       wait(1s)
-      expect notice(tab).starts_with("Leave by the gate")
+      expect shows_the_goal(tab)
       go_to(tab, number, turns)
       check_the_way_back(tab, number, turns)
     }
