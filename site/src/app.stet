@@ -29,7 +29,7 @@ view Page() {
     <Masthead/>
     <Stage key={game.night_number}/>
     if game.told.night.is_over() {
-      <Ending key={(game.night_number, game.told.turns)}/>
+      <Ending key={game.position}/>
     } else {
       <Notice/>
       <Columns key={game.night_number}/>

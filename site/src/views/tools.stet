@@ -52,7 +52,7 @@ action relight_if_sure() {
 // Another tab can change the night while the question is open, and a yes would then erase something
 // that the reader was never asked about.
 task withdraw_the_question {
-  restart on game.night_number, game.told.turns
+  restart on game.position
 
   relight_if_sure.stop()
 }
