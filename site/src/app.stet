@@ -29,7 +29,7 @@ view Page() {
     <Masthead/>
     <Stage key={game.night_number}/>
     if game.told.night.is_over() {
-      <Ending key={game.position}/>
+      <Ending/>
     } else {
       <Notice/>
       <Columns key={game.night_number}/>

@@ -19,7 +19,6 @@
   border-radius: 6px;
   font: 0.86rem/1.25 var(--font-sans);
   text-align: start;
-  scroll-margin-block: 1px;  /* A scroll is rounded, and could stop just short of the edge. */
   cursor: pointer;
   transition: background 0.15s, border-color 0.15s;
 }

@@ -4,7 +4,7 @@ import ../game
 import ../rules/night { Move }
 import ../rules/rooms { Room }
 import ../story/offers { Offer, offers }
-import ./notice { show_notice }
+import ./in_view { advised_id, show_notice }
 
 pub view Choices(who: Int, room: Room) {
   <div class="offers" tabindex="-1">
@@ -24,7 +24,7 @@ view OfferButton(offer: Offer, room: Room) {
   }
 
   <button
-    id={if @is_advised { some("advised") } else { none }}
+    id={if @is_advised { some(advised_id) } else { none }}
     class="plain offer"
     class.momentous={@move is :step_both_ways | :rejoin(_) | :leave}
     class.brief={@move is :walk(_) | :step(_) | :rejoin(_) and offer.obstacle is none}

@@ -13,7 +13,7 @@
 .tale { flex: 3 1 24rem; max-width: 46rem; line-height: 1.4; }
 .tally { flex: 2 1 18rem; max-width: 28rem; }
 
-h2 { margin: 0 0 0.7rem; color: var(--gold); font-size: 1.55rem; font-style: italic; font-weight: 400; outline: none; scroll-margin-block: 1px; }
+.outcome { margin: 0 0 0.7rem; color: var(--gold); font-size: 1.55rem; font-style: italic; font-weight: 400; outline: none; }
 
 ul { margin: 0; padding: 0; list-style: none; }
 

@@ -7,25 +7,14 @@ import ../numbers { number_of }
 import ../paint/brush { fit }
 import ../paint/strands { paint_braid }
 import ../story/braid { braid }
+import ./in_view { EndingBox, EndingHeading }
 import ./notice { WayBack }
 import ./tools { use_tool }
 
 pub view Ending() {
-  <section class="ending" aria-label="The end of the night">
+  <EndingBox class="ending" aria-label="The end of the night">
     if game.told.night.has_left { <Escaped/> } else { <BurnedOut/> }
-  </section>
-}
-
-// Taking the focus doesn't scroll to a heading that's partly in the window.
-view Heading(text: Str) {
-  <h2 id="outcome" tabindex="-1" autofocus on.mount={Window.scroll_into_view("outcome")}>{text}</h2>
-}
-
-// After a reload the browser scrolls back to where the page was, which may be past the heading.
-task reload_an_ending_at_its_top {
-  restart on game.told.night.is_over()
-
-  window.history.scroll_restoration = if game.told.night.is_over() { :manual } else { :auto }
+  </EndingBox>
 }
 
 view Escaped() {
@@ -33,7 +22,7 @@ view Escaped() {
   live missed = game.chapter.palace.memories().size - @known.size
 
   <div class="tale">
-    <Heading text="One person leaves, with {@known.size} true memories"/>
+    <EndingHeading class="outcome" text="One person leaves, with {@known.size} true memories"/>
     <ul class="memories">
       for memory in @known { <li><b>"{memory.title}. "</b>{memory.text}</li> }
     </ul>
@@ -85,7 +74,7 @@ view BurnedOut() {
   live selves = game.told.night.selves.size
 
   <div class="tale">
-    <Heading text="The candle goes out"/>
+    <EndingHeading class="outcome" text="The candle goes out"/>
     <p class="moral">
       if @selves == 1 {
         "You are all in one piece, but the gate needs a light to count you by."

@@ -2,10 +2,10 @@
 import ../game
 import ../search/advice { Advice }
 import ../story/offers { label }
-import ./columns
+import ./in_view { notice_id, show_advice }
 
 pub view Notice() {
-  <div id="notice" class="notice" aria-live="polite">
+  <div id={notice_id} class="notice" aria-live="polite">
     if not game.conflicts.is_empty() {
       <div class="refusal" role="alert">
         for sentence in game.conflicts { <p>{sentence}</p> }
@@ -22,16 +22,8 @@ pub view Notice() {
   </div>
 }
 
-// In a short window, the page may have been scrolled past the notice.
-pub fn show_notice() { Window.scroll_into_view("notice") }
-
 view Hint(advice: Advice) {
-  fn come_into_view() {
-    show_notice()
-    if advice is :next(turn, _) { columns.show_advised(game.told.columns[turn.who].voice) }
-  }
-
-  <p class="hint" on.mount={come_into_view()}>
+  <p class="hint" on.mount={show_advice(advice)}>
     match advice {
       :next(turn, out_of_reach) => {
         if out_of_reach > 0 {

@@ -7,7 +7,7 @@ import ../paint/picture { paint, paint_invitation, paint_refusal }
 import ../paint/plan { Frame, Plan, Point }
 import ../rules/rooms { Room }
 import ../story/clicks { click_on, tip }
-import ./columns
+import ./in_view { has_slid_off }
 
 // Any narrower, and the candle would leave no room for a palace.
 const narrowest_canvas = 100.0
@@ -76,7 +76,7 @@ fn is_out_of_sight(room: Room) -> Bool {
   var is_occupied = false
   for who, guest in game.told.night.selves {
     if guest.room != room { continue }
-    if not columns.has_slid_off(game.told.columns[who].voice) { return false }
+    if not has_slid_off(game.told.columns[who].voice) { return false }
     is_occupied = true
   }
 
@@ -101,7 +101,7 @@ fn press(event: PointerEvent) {
   }
 }
 
-fn bring_up(who: Int) { columns.slide_to(game.told.columns[who].voice) }
+fn bring_up(who: Int) { in_view.show_column(game.told.columns[who].voice) }
 
 fn description() -> Text {
   if game.told.night.has_left { return "The palace at dawn. You have left." }
