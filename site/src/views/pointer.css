@@ -1,0 +1,1 @@
+.inviting { cursor: pointer; }
