@@ -1,11 +1,34 @@
 // Playing by the offers in the columns. The page's other rules each have a file in page_tests/.
 import test_tabs { TestColor, becomes_true, css, role, wait }
 import ./helpers/plays { divide_in_four, make_up, meet_with_two_keys }
-import ./helpers/readings { headings, pockets, wax }
+import ./helpers/readings { headings, notice, pockets, wax }
 import ./helpers/steps { act, offer, pick_night }
 import ./helpers/tabs { open_page }
 
 with test_tabs
+
+test "the night in README.md plays as it's shown there, to three flames" {
+  tab = open_page()
+  tab.click("Step both ways")
+  expect headings(tab) == ["Amber in the Nursery", "Rose in the Library"]
+  expect wax(tab) == "18 of 20 wax"
+  act(tab, "rose", ["Borrow the silver key", "Unlock the diary"])
+  act(tab, "rose", ["Go to the Pantry", "Go to the Gate Hall"])
+  act(tab, "amber", ["Borrow the brass key", "Wind the music box"])
+  act(tab, "amber", ["Go to the Cloakroom", "Go to the Gate Hall"])
+  expect tab.texts(css(".known")) == ["The lullaby", "The diary"] and wax(tab) == "10 of 20 wax"
+  tab.click("Rejoin Rose")
+  expect notice(tab)
+    == "Amber holds the brass key, but Rose holds the silver key. "
+      + "The palace lends a guest one key, and never two."
+  tab.click("Turn back")
+  expect headings(tab)[0] == "Amber in the Cloakroom" and wax(tab) == "11 of 20 wax"
+  act(tab, "amber", ["Give back the brass key", "Go to the Gate Hall", "Rejoin Rose"])
+  tab.click("Leave the palace")
+  expect tab.is_visible("One person leaves, with 2 true memories")
+  expect tab.texts(css(".honors .won"))
+    == ["Out whole, on 13 wax", "Every memory", "Every memory, on only 13 wax"]
+}
 
 test "stepping both ways makes two columns, which burn one candle" {
   tab = open_page()
